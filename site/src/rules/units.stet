@@ -1,0 +1,31 @@
+// Every figure is a whole number of some small unit, so sums are exact in any order.
+
+// A length in nanometers, to the picometer.
+pub type Nm = Decimal(3)
+
+// A length that someone enters. Ten micrometers is far beyond any lithography budget, and having a
+// limit keeps every square within an i128.
+pub type Amount = Nm where 0 <= it <= 10_000, "Enter a length from 0 to 10,000 nm."
+
+pub type Percent = Decimal(1)
+pub type Share = Percent where 0 <= it <= 100, "Enter a share from 0 to 100%."
+
+// What's left of an Amount after corrections is counted in femtometers, a thousand times finer.
+pub type Femtometers = Int where -10_000_000_000 <= it <= 10_000_000_000
+
+pub const max_picometers = 10_000_000
+pub const femtometers_per_picometer = 1000
+
+// Rows and causes are known by numbers that are never used twice.
+pub type Id = Int
+
+pub fn femtometers(length: Nm) -> Int { length.units * femtometers_per_picometer }
+
+// Errors are rounded up, so one that's shown as within a limit really is.
+pub fn rounded_up(error: Int) -> Nm {
+  claim (result.units - 1) * 1000 < error <= result.units * 1000
+
+  Nm.units(error.ceil_div(femtometers_per_picometer))
+}
+
+expect rounded_up(1_414_001) == 1.415 and rounded_up(1_414_000) == 1.414 and rounded_up(0) == 0
