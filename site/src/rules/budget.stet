@@ -1,0 +1,70 @@
+// A budget is a limit, and a tree of rows whose errors have to fit within it.
+import ./combining { Source }
+import ./corrections { Correction }
+import ./units { Amount, Id }
+
+pub data Contribution { source: Source, size: Amount }
+
+// A group only tidies what's in it. A stage is a group that also corrects.
+pub type Kind = contribution(Contribution) | group | stage(Correction)
+
+// The most error that a row's team may hand upward.
+pub type Allowance = unset | open(Amount) | locked(Amount)
+
+pub data Row {
+  name: Text,
+  kind: Kind,
+  parent: Id? = none,
+  // A row with no team belongs to the team of the group that it's in.
+  team: Text = "",
+  allowance: Allowance = :unset,
+}
+
+pub data Budget {
+  title: Text,
+  limit: Amount,
+  causes: Map<Id, Text> = Map(),
+  rows: Map<Id, Row> = Map(),
+  // The order in which rows are listed. No figure depends on it.
+  order: List<Id> = [],
+  next_id: Id = 1,
+}
+
+pub fn Allowance.amount(self) -> Amount? {
+  match self {
+    :unset => none
+    :open(amount) | :locked(amount) => amount
+  }
+}
+
+pub fn Row.can_hold_rows(self) -> Bool { @kind is not :contribution(_) }
+
+// `start` and the groups round it, from the inside out.
+pub fn Budget.groups_from(self, start: Id?) -> List<Id> { climb(@rows, start, @rows.size) }
+
+// The groups round a row, from the inside out.
+pub fn Budget.groups_above(self, id: Id) -> List<Id> { @groups_from(@rows.get(id)?.parent) }
+
+// Counting the steps makes this end even if a damaged file has put a group inside itself.
+pub fn climb(rows: Map<Id, Row>, start: Id?, steps: Size) -> List<Id> {
+  id = start else return []
+  row = rows.get(id) else return []
+  if steps == 0 or not row.can_hold_rows() { return [] }
+
+  [id] + climb(rows, row.parent, steps - 1)
+}
+
+// Whether a row is `top` or is somewhere inside it. A `top` of none is the whole machine.
+pub fn Budget.is_within(self, id: Id, top: Id?) -> Bool {
+  group = top else return true
+  id == group or @groups_above(id).has(group)
+}
+
+// The corrections that these groups make. A plain group makes none.
+pub fn Budget.corrections_in(self, groups: [Id]) -> List<Correction> {
+  groups.filter_map(id => correction_of(@rows, id))
+}
+
+pub fn correction_of(rows: Map<Id, Row>, id: Id) -> Correction? {
+  if (try rows.get(id)).kind is :stage(correction) { correction } else { none }
+}

@@ -1,0 +1,55 @@
+// Adds a budget's errors upward.
+//
+// Groups never add up their own subtotals. Every figure is worked out afresh from the contributions
+// beneath it, so how they're grouped can't matter, and a cause's errors meet wherever they are.
+import ./budget { Budget, Row }
+import ./combining { Source, Tally, Term }
+import ./corrections { Remainder }
+import ./units { Amount, Id, Nm }
+
+// A contribution as it's seen from somewhere above it, with the part that the stages between leave.
+pub data Feed { id: Id, source: Source, size: Amount, remainder: Remainder }
+
+pub fn Feed.term(self) -> Term { @term_at(@size) }
+
+// What would arrive if the contribution had another size.
+pub fn Feed.term_at(self, size: Amount) -> Term {
+  // A correction never makes an error larger, or changes its kind or its sign.
+  claim result.source == @source and result.size <= size.units * 1000
+  claim if @remainder == corrections.untouched { result.size == size.units * 1000 }
+
+  Term { source: @source, size: size.units * @remainder / 1_000_000 }
+}
+
+// The contributions that make up a row's error, after its own correction and those inside it.
+// A `top` of none is the whole machine.
+pub fn feeds(budget: Budget, top: Id?) -> List<Feed> {
+  budget.rows.keys().filter_map(id => feed(budget, id, top))
+}
+
+pub fn feed(budget: Budget, id: Id, top: Id?) -> Feed? {
+  row = try budget.rows.get(id)
+  :contribution(it) = row.kind else return none
+  stages = budget.corrections_in(try groups_passed(budget, id, row, top))
+  remainder = corrections.remainder_after(stages, id, it.source)
+
+  Feed { id, source: it.source, size: it.size, remainder }
+}
+
+// The groups that a row's error passes through on its way out of `top`, if it's in there.
+fn groups_passed(budget: Budget, id: Id, row: Row, top: Id?) -> List<Id>? {
+  if top == id { return List<Id>() }
+  groups = budget.groups_from(row.parent)
+  last = top else return groups
+
+  groups[..(try groups.find(last)) + 1]
+}
+
+pub fn tally(budget: Budget, top: Id?) -> Tally {
+  combining.tally(feeds(budget, top).map(it => it.term()), budget.causes.keys())
+}
+
+// The error that a row hands upward.
+pub fn error_of(budget: Budget, top: Id?) -> Nm { units.rounded_up(tally(budget, top).error()) }
+
+pub fn overall_error(budget: Budget) -> Nm { error_of(budget, none) }
