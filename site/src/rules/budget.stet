@@ -1,6 +1,6 @@
 // A budget is a limit, and a tree of rows whose errors have to fit within it.
 import ./combining { Source }
-import ./corrections { Correction }
+import ./corrections { Correction, Target }
 import ./units { Amount, Id }
 
 pub data Contribution { source: Source, size: Amount }
@@ -37,6 +37,10 @@ pub fn Allowance.amount(self) -> Amount? {
   }
 }
 
+pub fn Kind.cause(self) -> Id? {
+  if self is :contribution(it) and it.source is :shared(cause, _) { cause } else { none }
+}
+
 pub fn Row.can_hold_rows(self) -> Bool { @kind is not :contribution(_) }
 
 // `start` and the groups round it, from the inside out.
@@ -67,4 +71,13 @@ pub fn Budget.corrections_in(self, groups: [Id]) -> List<Correction> {
 
 pub fn correction_of(rows: Map<Id, Row>, id: Id) -> Correction? {
   if (try rows.get(id)).kind is :stage(correction) { correction } else { none }
+}
+
+// Whether the cause or the contribution that a target names is in the budget.
+pub fn Budget.knows(self, target: Target) -> Bool {
+  match target {
+    :fixed | :random => true
+    :cause(id) => @causes.has(id)
+    :contribution(id) => @rows.get(id) is some(row) and not row.can_hold_rows()
+  }
 }

@@ -1,0 +1,160 @@
+// The changes that someone can make to a budget. One that's refused leaves the budget as it was.
+import ./budget { Budget, Kind, Row }
+import ./corrections { Target }
+import ./units { Amount, Id, Share }
+
+// More than this would make the page slow to respond.
+pub const max_rows = 300
+pub const max_causes = 12
+
+pub table Refusal | message: Str {
+  gone            | "That row or cause is no longer in the budget."
+  not_a_group     | "Only a group or a correction stage can hold other rows."
+  inside_itself   | "A group can't go inside itself."
+  locked          | "Unlock that allowance first."
+  cause_in_use    | "Some contributions still come from that cause."
+  too_many_rows   | "A budget can have up to 300 rows."
+  too_many_causes | "A budget can have up to 12 shared causes."
+}
+
+pub fn add_row(edit it: Budget, row: Row) -> Id {
+  if it.rows.size >= max_rows { fail Refusal.too_many_rows }
+  check_parent(it, row.parent)
+  check_cause(it, row.kind)
+
+  id = new_id(edit it)
+  it.rows[id] = row
+  it.order.push(id)
+  id
+}
+
+// Removes a row with everything in it, and any share of a correction that named one of those.
+pub fn remove_row(edit it: Budget, id: Id) {
+  doomed = it.order.filter(other => it.is_within(other, id))
+  it.rows.retain((other, _) => not doomed.has(other))
+  it.order.retain(other => not doomed.has(other))
+  forget_targets(edit it, doomed.map(other => Target.contribution(other)))
+}
+
+// Puts a row in `parent`, ahead of the row `before`, or else last.
+pub fn move_row(edit it: Budget, id: Id, parent: Id?, before: Id?) {
+  claim if fails { identical(it, old it) } else { it.rows[id].parent == parent }
+  claim if succeeds { differs_only_at(old it, it, id) }
+  claim if succeeds { identical(it.rows[id], Row { ..(old it).rows[id], parent }) }
+
+  if not it.rows.has(id) { fail Refusal.gone }
+  check_parent(it, parent)
+  if parent is some(group) and it.is_within(group, id) { fail Refusal.inside_itself }
+
+  it.rows[id].parent = parent
+  it.order.retain(other => other != id)
+  it.order.insert(it.order.find_where(other => before == other) else it.order.size, id)
+}
+
+// The two budgets have the same causes and the same rows, apart from what's in the row `id`.
+pub spec fn differs_only_at(before: Budget, after: Budget, id: Id) -> Bool {
+  before.rows.has(id)
+    and after.rows.keys() == before.rows.keys()
+    and identical(after.causes, before.causes)
+    and every other: Id {
+      other == id or identical(after.rows.get(other), before.rows.get(other))
+    }
+}
+
+pub fn rename(edit it: Budget, id: Id, name: Str) { row_at(edit it, id).name = name }
+
+pub fn set_team(edit it: Budget, id: Id, team: Str) { row_at(edit it, id).team = team }
+
+// A contribution stays a contribution, and a group may become a stage or go back.
+pub fn set_kind(edit it: Budget, id: Id, kind: Kind) {
+  check_cause(it, kind)
+  edit row = row_at(edit it, id)
+  if row.can_hold_rows() == (kind is :contribution(_)) { fail Refusal.not_a_group }
+
+  row.kind = kind
+}
+
+// Sets the share that a stage removes from a target. With none, it stops aiming at that target.
+pub fn set_share(edit it: Budget, id: Id, target: Target, share: Share?) {
+  if not it.knows(target) { fail Refusal.gone }
+  :stage(correction) = edit row_at(edit it, id).kind else fail Refusal.not_a_group
+
+  match share {
+    some(percent) => correction.shares[target] = percent
+    none => correction.shares.retain((other, _) => other != target)
+  }
+}
+
+pub fn set_allowance(edit it: Budget, id: Id, amount: Amount?) {
+  claim keeps_locks(old it, it)
+
+  edit row = row_at(edit it, id)
+  if row.allowance is :locked(_) { fail Refusal.locked }
+
+  row.allowance = if amount is some(entered) { :open(entered) } else { :unset }
+}
+
+// Every allowance that was locked is still locked, at the same amount.
+pub spec fn keeps_locks(before: Budget, after: Budget) -> Bool {
+  every id, row in before.rows {
+    if row.allowance is :locked(_) { after.rows.get(id)?.allowance == row.allowance }
+  }
+}
+
+pub fn set_locked(edit it: Budget, id: Id, is_locked: Bool) {
+  claim every other, row in old it.rows {
+    it.rows.get(other) is some(now) and now.allowance.amount() == row.allowance.amount()
+  }
+
+  edit row = row_at(edit it, id)
+  amount = row.allowance.amount() else return
+  row.allowance = if is_locked { :locked(amount) } else { :open(amount) }
+}
+
+pub fn add_cause(edit it: Budget, name: Str) -> Id {
+  if it.causes.size >= max_causes { fail Refusal.too_many_causes }
+
+  id = new_id(edit it)
+  it.causes[id] = name
+  id
+}
+
+pub fn rename_cause(edit it: Budget, id: Id, name: Str) {
+  if not it.causes.has(id) { fail Refusal.gone }
+
+  it.causes[id] = name
+}
+
+pub fn remove_cause(edit it: Budget, id: Id) {
+  if it.rows.any((_, row) => row.kind.cause() == id) { fail Refusal.cause_in_use }
+
+  it.causes.retain((other, _) => other != id)
+  forget_targets(edit it, [:cause(id)])
+}
+
+fn row_at(edit it: Budget, id: Id) -> edit Row fails Refusal {
+  it.rows.get(id) else fail Refusal.gone
+}
+
+fn new_id(edit it: Budget) -> Id {
+  it.next_id += 1
+  it.next_id - 1
+}
+
+fn check_parent(it: Budget, parent: Id?) {
+  id = parent else return
+  row = it.rows.get(id) else fail Refusal.gone
+  if not row.can_hold_rows() { fail Refusal.not_a_group }
+}
+
+fn check_cause(it: Budget, kind: Kind) {
+  if kind.cause() is some(cause) and not it.causes.has(cause) { fail Refusal.gone }
+}
+
+fn forget_targets(edit it: Budget, targets: [Target]) {
+  for _, edit row in it.rows {
+    if edit row.kind is :stage(correction) {
+      correction.shares.retain((target, _) => not targets.has(target))
+    }
+  }
+}

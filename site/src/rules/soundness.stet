@@ -1,0 +1,37 @@
+// A budget that comes from a file or from storage may have been written by hand, so it's checked.
+import ./budget { Budget, Row }
+import ./editing
+import ./units { Id }
+
+const max_id = 1_000_000_000
+
+// Says what's wrong with a budget, or gives none if it's sound.
+pub fn fault(it: Budget) -> Text? {
+  if it.rows.size > editing.max_rows { return editing.Refusal.too_many_rows.message }
+  if it.causes.size > editing.max_causes { return editing.Refusal.too_many_causes.message }
+  if it.order.sorted() != it.rows.keys().sorted() { return "Its order doesn't list each row once." }
+  if not 0 <= it.next_id <= max_id or (it.order + it.causes.keys()).any(id => id >= it.next_id) {
+    return "Its rows and causes are numbered wrongly."
+  }
+
+  for id, row in it.rows {
+    if row_fault(it, id, row) is some(problem) { return "“{row.name}” {problem}." }
+  }
+
+  none
+}
+
+fn row_fault(it: Budget, id: Id, row: Row) -> Str? {
+  groups = it.groups_above(id)
+  if row.parent is not none and groups.is_empty() { return "is in a group that doesn't exist" }
+  if groups.has(id) { return "is inside itself" }
+  if row.kind.cause() is some(cause) and not it.causes.has(cause) {
+    return "comes from a cause that doesn't exist"
+  }
+
+  if row.kind is :stage(correction) and not correction.shares.all((target, _) => it.knows(target)) {
+    return "corrects something that doesn't exist"
+  }
+
+  none
+}

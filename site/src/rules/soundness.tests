@@ -1,0 +1,17 @@
+import ./builders { budget_of, fixed, group, inside, plus, stage }
+
+test "each kind of damage is named" {
+  expect fault(budget_of(1, [group(), inside(1, fixed(1))])) is none
+  expect fault(budget_of(1, [inside(2, group()), inside(1, group())]))
+    == "“Row 1” is inside itself."
+  expect fault(budget_of(1, [fixed(1), inside(1, fixed(1))]))
+    == "“Row 2” is in a group that doesn't exist."
+  expect fault(budget_of(1, [plus(7, 1)])) == "“Row 1” comes from a cause that doesn't exist."
+  expect fault(budget_of(1, [stage([(:cause(7), 5)])]))
+    == "“Row 1” corrects something that doesn't exist."
+  expect fault(Budget { ..budget_of(1, [fixed(1)]), order: [1, 1] })
+    == "Its order doesn't list each row once."
+  expect fault(Budget { ..budget_of(1, [fixed(1)]), next_id: 1 })
+    == "Its rows and causes are numbered wrongly."
+  expect fault(budget_of(1, List.filled(301, fixed(1)))) == "A budget can have up to 300 rows."
+}
