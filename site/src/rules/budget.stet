@@ -51,6 +51,15 @@ pub fn Budget.groups_above(self, id: Id) -> List<Id> { @groups_from(@rows.get(id
 
 // Counting the steps makes this end even if a damaged file has put a group inside itself.
 pub fn climb(rows: Map<Id, Row>, start: Id?, steps: Size) -> List<Id> {
+  claim never panics except ["deep recursion"]
+  claim terminates
+  claim result.size <= steps
+  claim result.is_empty() or start == result[0]
+  claim every i in 1..result.size { rows.get(result[i - 1])?.parent == result[i] }
+  claim if steps > 0 and start is some(first) and rows.get(first) is some(group) {
+    result.is_empty() != group.can_hold_rows()
+  }
+
   id = start else return []
   row = rows.get(id) else return []
   if steps == 0 or not row.can_hold_rows() { return [] }

@@ -1,7 +1,7 @@
 // Short ways to write a budget in a test.
 import ./budget { Allowance, Budget, Contribution, Kind, Row }
 import ./corrections { Correction, Target }
-import ./units { Amount, Id, Share }
+import ./units { Amount, Id, Nm, Share }
 
 pub const heat = 901
 pub const pressure = 902
@@ -48,3 +48,53 @@ pub fn inside(parent: Id, row: Row) -> Row { Row { ..row, parent } }
 pub fn allowed(allowance: Allowance, row: Row) -> Row { Row { ..row, allowance } }
 
 fn row_of(kind: Kind) -> Row { Row { name: "", kind } }
+
+type Thousandths = Int where 0 <= it <= 5000
+
+type Shape =
+  | fixed
+  | random
+  | shared(is_heat: Bool, is_plus: Bool)
+  | group
+  | stage(Share, Share, Share)
+
+// What a generated budget is made from. `place` picks one of the groups that come before the row.
+pub type Sketch {
+  shape: Shape,
+  size: Thousandths,
+  place: u8,
+  allowance: Thousandths?,
+  is_locked: Bool,
+}
+
+pub fn sketched(limit: Amount, sketches: [Sketch]) -> Budget {
+  var rows = List<Row>()
+  var places: List<Id?> = [none]
+  for i, sketch in sketches[..min(sketches.size, 14)] {
+    parent = places[sketch.place % places.size]
+    row = Row { ..shaped(sketch), parent, allowance: allowance_in(sketch) }
+    if row.can_hold_rows() { places.push(i + 1) }
+    rows.push(row)
+  }
+
+  budget_of(limit, rows)
+}
+
+fn shaped(sketch: Sketch) -> Row {
+  size = Nm.units(sketch.size)
+  match sketch.shape {
+    :fixed => fixed(size)
+    :random => random(size)
+    :shared(is_heat, is_plus) => {
+      cause = if is_heat { heat } else { pressure }
+      if is_plus { plus(cause, size) } else { minus(cause, size) }
+    }
+    :group => group()
+    :stage(a, b, c) => stage([(:fixed, a), (:random, b), (:cause(heat), c)])
+  }
+}
+
+fn allowance_in(sketch: Sketch) -> Allowance {
+  amount = Nm.units(sketch.allowance else return :unset)
+  if sketch.is_locked { :locked(amount) } else { :open(amount) }
+}

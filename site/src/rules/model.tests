@@ -1,0 +1,71 @@
+// A slow, plain model of a budget. Unlike the real code, it goes down the tree and uses floats.
+import ./budget { Budget }
+import ./builders { Sketch, sketched }
+import ./combining { Source }
+import ./editing
+import ./totals
+import ./units { Id, Nm }
+
+pub data Part { id: Id, source: Source, nm: F64 }
+
+pub fn as_float(length: Nm) -> F64 { F64(length.units) / 1000.0 }
+
+// Each contribution in `top`, as it leaves there.
+pub fn parts_of(it: Budget, top: Id?) -> List<Part> {
+  var parts = List<Part>()
+  for id, row in it.rows {
+    if row.parent == top { parts.append(parts_of(it, id)) }
+  }
+
+  id = top else return parts
+  match it.rows[id].kind {
+    :contribution(own) => [Part { id, source: own.source, nm: as_float(own.size) }]
+    :group => parts
+    :stage(correction) => parts.map(part => {
+      removed = F64(correction.share_of(part.id, part.source).units) / 1000.0
+      Part { ..part, nm: part.nm * (1.0 - removed) }
+    })
+  }
+}
+
+pub fn combined(parts: [Part]) -> F64 {
+  var direct = 0.0, squares = 0.0, nets = Map<Id, F64>()
+  for part in parts {
+    match part.source {
+      :fixed => direct += part.nm
+      :random => squares += part.nm * part.nm
+      :shared(cause, :plus) => nets.get_or_insert(cause, 0.0) += part.nm
+      :shared(cause, :minus) => nets.get_or_insert(cause, 0.0) -= part.nm
+    }
+  }
+
+  for _, net in nets { squares += net * net }
+
+  direct + squares.sqrt()
+}
+
+test "each row's error is the model's, rounded up to a picometer" (sketches: List<Sketch>) {
+  it = sketched(1, sketches)
+  tops: List<Id?> = [none]
+  for top in tops + it.order.map(id => some(id)) {
+    excess = as_float(totals.error_of(it, top)) - combined(parts_of(it, top))
+    expect -0.00002 < excess < 0.00102
+  }
+}
+
+test "a row or a whole group can move anywhere under the same stages" (sketches: List<Sketch>) {
+  before = sketched(1, sketches)
+  for id in before.order {
+    for parent in before.order.filter(other => before.rows[other].kind is :group) {
+      var after = copy before
+      editing.move_row(edit after, id, parent, none) catch _ { continue }
+      if stages_above(after, id) == stages_above(before, id) {
+        expect totals.tally(after, none) == totals.tally(before, none)
+      }
+    }
+  }
+}
+
+fn stages_above(it: Budget, id: Id) -> List<Id> {
+  it.groups_above(id).filter(group => it.rows[group].kind is :stage(_))
+}
