@@ -53,6 +53,17 @@ pub fn total_push(terms: [Term], cause: Id, sign: Sign) -> Int {
   terms.sum(term => term.push(cause, sign))
 }
 
+// The tally of two lists of terms together. Both have to be for the same causes.
+pub fn Tally.plus(self, other: Tally) -> Tally {
+  require @nets.size == other.nets.size
+
+  Tally {
+    fixed: @fixed + other.fixed,
+    random_squared: @random_squared + other.random_squared,
+    nets: List.filled_by(@nets.size, i => @nets[i] + other.nets[i]),
+  }
+}
+
 // The error in femtometers. The random errors and each cause's net are independent of each other.
 pub fn Tally.error(self) -> Int {
   claim is_root(result - @fixed, @random_squared + @nets.sum(net => net * net))

@@ -1,0 +1,97 @@
+import ./budget { Contribution }
+import ./builders {
+  Sketch, budget_of, fixed, group, heat, inside, minus, plus, random, sketched, stage,
+}
+import ./model
+import ./units { Amount }
+
+fn room_in(it: Budget, id: Id) -> Room { room_of(it, totals.feeds(it, none), id) }
+
+test "a small random error has more room than a fixed one" {
+  it = budget_of(14, [fixed(1), random(3), random(12)])
+  expect room_in(it, 1) == :spare(0.630)
+  expect room_in(it, 2) == :spare(2)
+}
+
+test "a correction above a row gives it more room, and a full one gives it ample room" {
+  expect room_in(budget_of(2, [stage([(:fixed, 75)]), inside(1, fixed(4))]), 2) == :spare(4)
+  expect room_in(budget_of(2, [stage([(:fixed, 75)]), inside(1, fixed(4))]), 1) == :spare(1)
+  expect room_in(budget_of(2, [stage([(:fixed, 100)]), inside(1, fixed(4))]), 2) == :ample
+}
+
+test "a shared error has room to pass through its cancellation and out the other side" {
+  it = budget_of(3, [plus(heat, 4), minus(heat, 2)])
+  expect room_in(it, 1) == :spare(1) and room_in(it, 2) == :spare(5)
+}
+
+test "a group grows by scaling all that's in it" {
+  expect room_in(budget_of(11, [group(), inside(1, random(3)), inside(1, random(4)), fixed(1)]), 1)
+    == :spare(5)
+}
+
+test "a contribution of zero has room, and an empty group has nothing to scale" {
+  it = budget_of(5, [random(0), random(3), group()])
+  expect room_in(it, 1) == :spare(4) and room_in(it, 3) == :nothing_to_scale
+}
+
+test "a budget that's exactly full leaves no room and needs no cut" {
+  expect room_in(budget_of(5, [random(3), random(4)]), 1) == :spare(0)
+}
+
+test "over the limit, a row has to shrink, or has to grow, or can't help" {
+  it = budget_of(3, [plus(heat, 6), minus(heat, 1), fixed(0.5)])
+  expect room_in(it, 1) == :excess(2.5)
+  expect room_in(it, 2) == :counterweight(7.5)
+  expect room_in(it, 3) == :out_of_reach
+}
+
+test "a contribution can use all of its room, and not a picometer more" (sketches: List<Sketch>) {
+  before = sketched(4, sketches)
+  for id, row in before.rows {
+    :contribution(own) = row.kind else continue
+    change = room_in(before, id).change() else continue
+    expect totals.overall_error(resized(before, id, own, own.size + change)) <= 4
+    expect totals.overall_error(resized(before, id, own, own.size + change + 0.001)) > 4
+  }
+}
+
+fn resized(take it: Budget, id: Id, own: Contribution, size: Amount) -> Budget {
+  it.rows[id].kind = :contribution(Contribution { ..own, size })
+  it
+}
+
+test "in the model, a row that uses its room takes the machine to its limit" (
+  sketches: List<Sketch>,
+) {
+  it = sketched(4, sketches)
+  for id in it.order {
+    change = room_in(it, id).change() else continue
+    own = model.combined(model.parts_of(it, id))
+
+    // The model has no rounding, which would be magnified by scaling up a tiny error.
+    if own < 0.1 { continue }
+
+    expect model_after(it, id, (own + model.as_float(change)) / own) < 4.001
+    expect model_after(it, id, (own + model.as_float(change) + 0.002) / own) > 3.999
+  }
+}
+
+fn model_after(it: Budget, id: Id, scale: F64) -> F64 {
+  model.combined(model.parts_of(it, none).map(part => {
+    if it.is_within(part.id, id) {
+      model.Part { ..part, nm: part.nm * max(scale, 0.0) }
+    } else {
+      part
+    }
+  }))
+}
+
+test "the largest sizes and the finest cancellation don't overflow" {
+  it = budget_of(10_000, [
+    group(),
+    inside(1, plus(heat, 10_000)),
+    inside(1, minus(heat, 9999.999)),
+    random(10_000),
+  ])
+  expect room_in(it, 1) == :excess(0.001) and room_in(it, 4) == :excess(0.001)
+}
