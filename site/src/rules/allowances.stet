@@ -1,0 +1,89 @@
+// What a budget comes to if the teams use their allowances.
+import ./budget { Budget }
+import ./combining { Tally, Term, pushes, total_push }
+import ./totals { Feed }
+import ./units { Id, Nm }
+
+// An allowance is a ceiling, and a team that comes in under it cancels less of someone else's
+// error. `signed` supposes that every allowance is used in full, and `cautious` that the worst ones
+// are.
+pub type Outlook = signed | cautious
+
+// The error that a row would hand upward. A contribution with no allowance counts as it is today.
+pub fn promised_error(budget: Budget, top: Id?, outlook: Outlook) -> Nm {
+  terms = totals.feeds(budget, top).map(it => promised_term(budget, it))
+
+  units.rounded_up(error_with(outlook, terms, budget.causes.keys()))
+}
+
+pub fn promised_term(budget: Budget, feed: Feed) -> Term {
+  feed.term_at(budget.rows[feed.id].allowance.amount() else feed.size)
+}
+
+pub fn error_with(outlook: Outlook, terms: [Term], causes: [Id]) -> Int {
+  match outlook {
+    :signed => combining.tally(terms, causes).error()
+    :cautious => cautious_tally(terms, causes).error()
+  }
+}
+
+// A cause does the most harm when all who push one way use their allowances, and the rest use none.
+pub fn cautious_tally(terms: [Term], causes: [Id]) -> Tally {
+  nets = causes.map(it => max(total_push(terms, it, :plus), total_push(terms, it, :minus)))
+
+  Tally { ..combining.tally(terms, causes), nets }
+}
+
+// However far under their allowances the teams come, the cautious figure isn't exceeded.
+pub proof fn cautious_is_a_ceiling(delivered: [Term], allowed: [Term], causes: [Id]) {
+  require is_under(delivered, allowed)
+
+  claim error_with(:signed, delivered, causes) <= error_with(:cautious, allowed, causes)
+
+  sums_are_under(delivered, allowed)
+  prove every cause in causes {
+    0 <= pushes(delivered, cause, :plus) <= pushes(allowed, cause, :plus)
+      and 0 <= pushes(delivered, cause, :minus) <= pushes(allowed, cause, :minus)
+  } by {
+    pushes_are_under(delivered, allowed, cause)
+  }
+
+  squares_are_under(combining.tally(delivered, causes).nets, cautious_tally(allowed, causes).nets)
+}
+
+pub spec fn is_under(delivered: [Term], allowed: [Term]) -> Bool {
+  delivered.size == allowed.size and every i, term in delivered {
+    term.source == allowed[i].source and term.size <= allowed[i].size
+  }
+}
+
+proof fn sums_are_under(delivered: [Term], allowed: [Term]) {
+  require is_under(delivered, allowed)
+
+  claim delivered.sum(term => if term.source is :fixed { term.size } else { 0 })
+    <= allowed.sum(term => if term.source is :fixed { term.size } else { 0 })
+  claim delivered.sum(term => if term.source is :random { term.size * term.size } else { 0 })
+    <= allowed.sum(term => if term.source is :random { term.size * term.size } else { 0 })
+
+  spec last = delivered.size - 1
+  if last >= 0 { sums_are_under(delivered[..last], allowed[..last]) }
+}
+
+proof fn pushes_are_under(delivered: [Term], allowed: [Term], cause: Id) {
+  require is_under(delivered, allowed)
+
+  claim 0 <= pushes(delivered, cause, :plus) <= pushes(allowed, cause, :plus)
+  claim 0 <= pushes(delivered, cause, :minus) <= pushes(allowed, cause, :minus)
+
+  spec last = delivered.size - 1
+  if last >= 0 { pushes_are_under(delivered[..last], allowed[..last], cause) }
+}
+
+proof fn squares_are_under(nets: [Int], bounds: [Int]) {
+  require nets.size == bounds.size and every i, net in nets { -bounds[i] <= net <= bounds[i] }
+
+  claim nets.sum(net => net * net) <= bounds.sum(net => net * net)
+
+  spec last = nets.size - 1
+  if last >= 0 { squares_are_under(nets[..last], bounds[..last]) }
+}
