@@ -23,6 +23,8 @@ pub fn largest_fitting(
 
   var too_much = high
   while too_much - fits > 1 {
+    invariant error_at(fits) <= limit < error_at(too_much)
+
     middle = fits + (too_much - fits) / 2
     if error_at(middle) <= limit { fits = middle } else { too_much = middle }
   }

@@ -1,0 +1,116 @@
+import ./budget { Contribution }
+import ./builders {
+  Sketch, allowed, budget_of, fixed, group, heat, inside, minus, plus, random, sketched, stage,
+}
+import ./model
+
+fn drafted(it: Budget, policy: Policy = Policy {}) -> List<Allowance> {
+  draft(it, policy).rows.values().map(row => row.allowance)
+}
+
+test "free rows grow in proportion until the limit is reached, or shrink to it" {
+  expect drafted(budget_of(12, [fixed(1), random(3), random(4)])) == [:open(2), :open(6), :open(8)]
+  expect drafted(budget_of(3, [fixed(1), random(3), random(4)]))
+    == [:open(0.5), :open(1.5), :open(2)]
+}
+
+test "a locked contribution counts at its allowance, and the others share what's left" {
+  it = budget_of(5, [allowed(:locked(3), random(1)), allowed(:open(9), random(1))])
+  expect drafted(it) == [:locked(3), :open(4)]
+}
+
+test "a locked group is shared among its own rows, and an open one gets what its rows come to" {
+  it = budget_of(13, [
+    allowed(:locked(5), group()),
+    inside(1, random(0.3)),
+    inside(1, random(0.4)),
+    stage([(:random, 50)]),
+    inside(4, random(1)),
+  ])
+  expect drafted(it) == [:locked(5), :open(3), :open(4), :open(12), :open(24)]
+}
+
+test "the inner of two locked groups is settled first" {
+  it = budget_of(9, [
+    allowed(:locked(5), group()),
+    inside(1, allowed(:locked(1), group())),
+    inside(2, fixed(1)),
+    inside(1, fixed(1)),
+  ])
+  expect drafted(it) == [:locked(5), :locked(1), :open(1), :open(4)]
+}
+
+test "the policy sets the proportions and the reserve" {
+  it = budget_of(10, [allowed(:open(4), fixed(3)), fixed(1)])
+  expect drafted(it, policy: Policy { basis: :allowances }) == [:open(8), :open(2)]
+  expect drafted(it, policy: Policy { basis: :equal }) == [:open(5), :open(5)]
+  expect drafted(it, policy: Policy { reserve: 20 }) == [:open(6), :open(2)]
+}
+
+test "a cautious draft takes no credit for cancellation" {
+  it = budget_of(6, [plus(heat, 3), minus(heat, 1)])
+  expect drafted(it) == [:open(9), :open(3)]
+  expect drafted(it, policy: Policy { outlook: :cautious }) == [:open(6), :open(2)]
+}
+
+test "a free row may have to cancel a locked one" {
+  it = budget_of(2, [allowed(:locked(3), plus(heat, 3)), minus(heat, 1)])
+  expect drafted(it) == [:locked(3), :open(5)]
+  expect drafted(it, policy: Policy { outlook: :cautious }) fails Conflict { group: none, .. }
+}
+
+test "locks that don't fit are reported where they clash" {
+  expect drafted(budget_of(2, [allowed(:locked(3), fixed(1)), fixed(1)])) fails Conflict {
+    group: none,
+    needed: 3,
+    available: 2,
+  }
+
+  expect drafted(budget_of(9, [
+    allowed(:locked(1), group()), inside(1, allowed(:locked(2), fixed(1))),
+  ])) fails Conflict { group: some(1), needed: 2, available: 1 }
+}
+
+test "rows that nothing holds back stay as they are, and rows with no estimate share equally" {
+  expect drafted(budget_of(1, [stage([(:fixed, 100)]), inside(1, fixed(7))]))
+    == [:open(0), :open(7)]
+  expect drafted(budget_of(4, [fixed(0), fixed(0)])) == [:open(2), :open(2)]
+  expect drafted(budget_of(4, [])) == []
+}
+
+test "with nothing locked, there's always a draft" (sketches: List<Sketch>, policy: Policy) {
+  var it = sketched(3, sketches)
+  for id in copy it.order { editing.set_locked(edit it, id, false) }
+  expect drafted(it, policy: policy).all(allowance => allowance is :open(_))
+}
+
+test "if teams deliver their drafts, every group and the machine fit" (
+  sketches: List<Sketch>,
+  policy: Policy,
+  shortfall: u8,
+) {
+  revised = draft(sketched(6, sketches), policy) catch _ { return }
+
+  // A cautious draft also has to hold when some teams deliver nothing at all.
+  built = as_delivered(revised, if policy.outlook is :cautious { shortfall } else { 0 })
+  expect model.combined(model.parts_of(built, none)) < model.as_float(policy.available(6)) + 0.0001
+  for id, row in built.rows {
+    expect totals.error_of(built, id) <= (row.allowance.amount() else panic("every row has one"))
+  }
+}
+
+// Each contribution is at its allowance, or at zero if its bit is set in `absent`.
+fn as_delivered(take it: Budget, absent: u8) -> Budget {
+  for id, edit row in it.rows {
+    :contribution(own) = row.kind else continue
+    size: Amount = if ((absent >> (id % 8)) & 1) == 1 {
+      0
+    } else {
+      row.allowance.amount() else own.size
+    }
+
+    row.kind = :contribution(Contribution { source: own.source, size })
+  }
+
+  it
+}
