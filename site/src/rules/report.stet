@@ -1,0 +1,64 @@
+// The figures that the page shows for each row.
+import ./budget { Allowance, Budget, Row }
+import ./room { Room }
+import ./totals
+import ./units { Id, Nm }
+
+// How a row's allowance compares with its error and with its room.
+pub type Standing =
+  | no_allowance
+  | within(margin: Nm)
+  | over(by: Nm)
+  // The row keeps its allowance, but using all of that would take the machine past its limit.
+  | beyond_room(by: Nm)
+
+pub data Line { key id: Id, row: Row, team: Text, error: Nm, room: Room, standing: Standing }
+
+// A line for every row, with each group ahead of what's in it.
+pub fn lines(budget: Budget) -> List<Line> {
+  all = totals.feeds(budget, none)
+
+  outline(budget, none).map(id => {
+    row = budget.rows[id]
+    error = totals.error_of(budget, id)
+    room = room.room_of(budget, all, id)
+    Line {
+      id,
+      row,
+      team: team_of(budget, id),
+      error,
+      room,
+      standing: standing(error, row.allowance, room),
+    }
+  })
+}
+
+// The rows inside `parent` at any depth, in reading order.
+pub fn outline(budget: Budget, parent: Id?) -> List<Id> {
+  children = budget.order.filter(id => budget.rows[id].parent == parent)
+
+  children.flat_map(id => [id] + outline(budget, id))
+}
+
+// The nearest team that's named, on the row or above it. It's empty if there's none.
+pub fn team_of(budget: Budget, id: Id) -> Text {
+  teams = ([id] + budget.groups_above(id)).map(it => budget.rows[it].team)
+
+  teams.first_where(team => not team.is_empty()) else ""
+}
+
+pub fn standing(error: Nm, allowance: Allowance, room: Room) -> Standing {
+  claim (result is :over(_)) == (allowance.amount() is some(most) and error > most)
+  claim if result is :within(margin) and room.change() is some(change) { 0 <= margin <= change }
+
+  margin = (allowance.amount() else return :no_allowance) - error
+  if margin < 0 { return :over(-margin) }
+  if room.change() is some(change) and margin > change { return :beyond_room(margin - change) }
+
+  :within(margin)
+}
+
+pub fn Standing.needs_attention(self) -> Bool { self is :over(_) | :beyond_room(_) }
+
+// The largest error that the row could have while the machine fits.
+pub fn Line.ceiling(self) -> Nm? { @error + try @room.change() }

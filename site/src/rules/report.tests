@@ -1,0 +1,22 @@
+import ./builders { allowed, budget_of, fixed, group, inside }
+
+test "lines follow the tree, and a row takes the nearest team above it" {
+  var it =
+    budget_of(9, [group(), group(), inside(2, fixed(1)), inside(1, fixed(1)), inside(1, fixed(1))])
+  it.rows[1].team = "Optics"
+  it.rows[5].team = "Thermal"
+  expect lines(it).map(line => "{line.id} {line.team}")
+    == ["1 Optics", "4 Optics", "5 Thermal", "2 ", "3 "]
+}
+
+test "an allowance is compared with the error first, and then with the room" {
+  it = budget_of(7, [
+    fixed(1),
+    allowed(:open(0.75), fixed(1)),
+    allowed(:open(1), fixed(1)),
+    allowed(:locked(3), fixed(1)),
+    allowed(:open(3.5), fixed(1)),
+  ])
+  expect lines(it).map(line => line.standing)
+    == [:no_allowance, :over(0.25), :within(0), :within(2), :beyond_room(0.5)]
+}
