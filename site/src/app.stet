@@ -1,8 +1,39 @@
+import site
+import widgets/shortcuts { Command }
+import widgets/toasts
 import ./views/budget_tree { BudgetTree }
+import ./views/top_bar { TopBar }
+import ./workspace
+
+const config = site.Config { base: "./" }
+
+type Shortcut = undo | redo
+
+const commands: List<Command<Shortcut>> = [
+  Command { id: Shortcut.undo, label: "Undo", keys: "mod+z" },
+  Command { id: Shortcut.redo, label: "Redo", keys: "mod+shift+z" },
+]
 
 view Page() {
-  <main class="page">
-    <h1>"Sharing Out the Nanometers"</h1>
+  var listener = shortcuts.Listener()
+
+  <main
+    class="page"
+    on.keydown={
+      shortcut = @listener.press(event, commands) else return
+      match shortcut {
+        :undo => workspace.undo_change()
+        :redo => workspace.redo_change()
+      }
+    }
+  >
+    <TopBar/>
+    if workspace.is_unreadable {
+      <p class="alert warning" role="alert">
+        "The budget that this browser had saved can't be read, so this is the example."
+      </p>
+    }
     <div class="sheet"><BudgetTree/></div>
+    <toasts.ToastList/>
   </main>
 }

@@ -1,12 +1,62 @@
-// The budget that's open, and the row that's selected.
+// The budget that's open, its history, and the row that's selected.
+import storage
+import extra/undo
+import widgets/toasts
+import ./rules/budget { Budget }
+import ./rules/editing { Refusal }
 import ./rules/example
+import ./rules/files
 import ./rules/report
 import ./rules/units { Id }
 
-pub var budget = example.scanner()
-pub live lines = report.lines(@budget)
-
+var history = undo.History<Budget>.new(max_steps: 200)
 var selected_id: Id? = none
+
+// Undo would erase another tab's work, so a change from there ends this tab's history.
+live saved = storage.slot(
+  "budget",
+  example.scanner(),
+  from_text: files.try_read,
+  on.outside_change: @history.clear(),
+)
+
+pub live budget = @saved.value
+pub live is_unreadable = @saved.is_unreadable
+pub live lines = report.lines(@budget)
 pub live selected = @lines.first_where(line => @selected_id == line.id)
+pub live can_undo = @history.can_undo()
+pub live can_redo = @history.can_redo()
 
 pub fn select(id: Id?) { @selected_id = id }
+
+// Makes a change as one step of Undo, or else tells the person why it was refused.
+pub fn change(make_change: fn(edit Budget) fails Refusal) {
+  @saved.read_again()
+  var changed = copy @budget
+  make_change(edit changed) catch refusal {
+    toasts.show(refusal.message, kind: :error)
+    return
+  }
+
+  if changed == @budget { return }
+
+  @history.record(@budget)
+  @saved.set(changed)
+}
+
+pub fn open(other: Budget) {
+  change(it => it = copy other)
+  select(none)
+}
+
+pub fn undo_change() {
+  @saved.read_again()
+  var shown = copy @budget
+  if @history.undo(edit shown) { @saved.set(shown) }
+}
+
+pub fn redo_change() {
+  @saved.read_again()
+  var shown = copy @budget
+  if @history.redo(edit shown) { @saved.set(shown) }
+}

@@ -1,4 +1,5 @@
 // A budget is a limit, and a tree of rows whose errors have to fit within it.
+import json { Json }
 import ./combining { Source }
 import ./corrections { Correction, Target }
 import ./units { Amount, Id }
@@ -29,6 +30,8 @@ pub data Budget {
   order: List<Id> = [],
   next_id: Id = 1,
 }
+
+pub Budget is Json
 
 pub fn Allowance.amount(self) -> Amount? {
   match self {

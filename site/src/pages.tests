@@ -1,0 +1,16 @@
+// Helpers for the tests that open the page.
+import test_tabs { BrowserTab, css, open_blank_tab }
+import ./rules/budget { Budget }
+import ./rules/files
+
+// The window is tall, since the tree only draws the rows that are near the screen.
+pub fn open_budget(it: Budget) -> BrowserTab {
+  tab = open_blank_tab()
+  tab.resize(1400, 1400)
+  tab.visit("/")
+  tab.store(:local, "budget", files.write(it))
+  tab.reload()
+  tab
+}
+
+pub fn names(tab: BrowserTab) -> List<Text> { tab.texts(css(".cells .title")) }

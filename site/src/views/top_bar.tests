@@ -1,0 +1,58 @@
+import test_tabs { css, open_tab, role }
+import ../pages { names, open_budget }
+import ../rules/builders { budget_of, fixed, group, inside }
+
+with test_tabs
+
+test "starting afresh is kept after a reload, and can be undone and redone" {
+  tab = open_budget(budget_of(5, [fixed(1)]))
+  expect tab.is_disabled("Undo") and tab.is_disabled("Redo")
+  tab.click("New")
+  tab.click("Empty budget")
+  expect names(tab) == []
+  tab.click("Undo")
+  expect names(tab) == ["Row 1"]
+  tab.press("control+shift+z")
+  expect names(tab) == []
+  tab.reload()
+  expect names(tab) == []
+}
+
+test "a file is opened and downloaded again unchanged" {
+  tab = open_tab("/")
+  text = files.write(budget_of(5, [fixed(1), fixed(2)]))
+  tab.add_file("mine.json", "application/json", text.bytes)
+  tab.type(css("input[type=file]"), "mine.json")
+  expect names(tab) == ["Row 1", "Row 2"]
+  tab.click("Download")
+  tab.click("Budget file (JSON)")
+  expect tab.downloads().map(file => "{file.name} {file.body.utf8_lossy()}") == ["test.json {text}"]
+}
+
+test "a damaged file leaves the budget alone" {
+  tab = open_budget(budget_of(5, [fixed(1)]))
+  tab.add_file(
+    "loop.json",
+    "application/json",
+    files.write(budget_of(1, [inside(1, group())])).bytes,
+  )
+  tab.type(css("input[type=file]"), "loop.json")
+  expect tab.is_visible("That file can't be opened. “Row 1” is inside itself.")
+  expect names(tab) == ["Row 1"] and tab.is_disabled("Undo")
+}
+
+test "damaged storage is reported" {
+  tab = open_budget(budget_of(1, [inside(1, group())]))
+  expect tab.has_text(css(".alert"), "can't be read") and names(tab)[0] == "Wafer stage"
+}
+
+test "two tabs show the same budget, and neither can undo the other's work" {
+  first = open_budget(budget_of(5, [fixed(1)]))
+  second = open_tab("/")
+  first.click("New")
+  first.click("Empty budget")
+  expect names(second) == [] and first.is_enabled("Undo")
+  second.click("New")
+  second.click("Example scanner")
+  expect names(first)[0] == "Wafer stage" and first.is_disabled("Undo")
+}
