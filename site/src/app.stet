@@ -2,6 +2,7 @@ import site
 import widgets/shortcuts { Command }
 import widgets/toasts
 import ./views/budget_tree { BudgetTree }
+import ./views/summary { Summary }
 import ./views/top_bar { TopBar }
 import ./workspace
 
@@ -33,6 +34,7 @@ view Page() {
         "The budget that this browser had saved can't be read, so this is the example."
       </p>
     }
+    <Summary/>
     <div class="sheet"><BudgetTree/></div>
     <toasts.ToastList/>
   </main>

@@ -14,3 +14,8 @@ pub fn open_budget(it: Budget) -> BrowserTab {
 }
 
 pub fn names(tab: BrowserTab) -> List<Text> { tab.texts(css(".cells .title")) }
+
+pub fn enter(tab: BrowserTab, field: Str, text: Str) {
+  tab.type(field, text)
+  tab.press("enter")
+}

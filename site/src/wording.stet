@@ -1,5 +1,5 @@
 // The words for a budget's figures, wherever they're shown.
-import ./rules/budget { Budget, Contribution, Kind }
+import ./rules/budget { Budget, Kind }
 import ./rules/combining { Source }
 import ./rules/report { Line, Standing }
 import ./rules/room { Room }
@@ -10,17 +10,17 @@ pub fn signed(length: Nm) -> Text {
   if length < 0 { "−{length.abs()}" } else if length > 0 { "+{length}" } else { "{length}" }
 }
 
-pub fn signed_size(it: Contribution) -> Nm {
-  if it.source is :shared(_, :minus) { -it.size } else { it.size }
+// A shared error is shown with its sign.
+pub fn directed(from: Source, size: Nm) -> Text {
+  match from {
+    :shared(_, :plus) => signed(size)
+    :shared(_, :minus) => signed(-size)
+    :fixed | :random => "{size}"
+  }
 }
 
-// A shared contribution's error is shown with its sign.
 pub fn error(line: Line) -> Text {
-  if line.row.kind is :contribution(it) and it.source is :shared(_, _) {
-    return signed(signed_size(it))
-  }
-
-  "{line.error}"
+  if line.row.kind is :contribution(it) { directed(it.source, it.size) } else { "{line.error}" }
 }
 
 pub fn source(budget: Budget, it: Source) -> Text {

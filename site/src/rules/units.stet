@@ -29,3 +29,6 @@ pub fn rounded_up(error: Int) -> Nm {
 }
 
 expect rounded_up(1_414_001) == 1.415 and rounded_up(1_414_000) == 1.414 and rounded_up(0) == 0
+
+// Floats are only used for drawing.
+pub fn as_float(length: Nm) -> F64 { F64(length.units) / 1000.0 }
