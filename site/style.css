@@ -29,3 +29,26 @@ html, body { background: light-dark(#f4f5fa, #0d0e16) }
 }
 
 @media (width < 40rem) { .page { padding-inline: 0.5rem } }
+
+/* A main column, and a panel beside it that stays in view. */
+.with-panel { display: grid; grid-template-columns: minmax(0, 1fr) 23rem; align-items: start; gap: 1rem }
+
+.panel {
+  position: sticky;
+  top: 0.75rem;
+  display: grid;
+  grid-template-columns: minmax(0, 1fr);
+  gap: 0.9rem;
+  max-height: calc(100dvh - 1.5rem);
+  padding: 1rem;
+  overflow-y: auto;
+  font-size: 0.875rem;
+}
+
+.panel :is(h2, h3, p) { margin: 0 }
+.panel :is(h2, h3) { font-size: 0.95rem }
+
+@media (width < 60rem) {
+  .with-panel { display: flex; flex-direction: column; align-items: stretch }
+  .panel { position: static; max-height: none }
+}

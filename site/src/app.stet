@@ -1,7 +1,7 @@
 import site
 import widgets/shortcuts { Command }
 import widgets/toasts
-import ./views/budget_tree { BudgetTree }
+import ./views/budget_tab { BudgetTab }
 import ./views/summary { Summary }
 import ./views/top_bar { TopBar }
 import ./workspace
@@ -35,7 +35,7 @@ view Page() {
       </p>
     }
     <Summary/>
-    <div class="sheet"><BudgetTree/></div>
+    <BudgetTab/>
     <toasts.ToastList/>
   </main>
 }

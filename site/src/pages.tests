@@ -19,3 +19,7 @@ pub fn enter(tab: BrowserTab, field: Str, text: Str) {
   tab.type(field, text)
   tab.press("enter")
 }
+
+pub fn select(tab: BrowserTab, name: Str) { tab.click(css(".cells .title", text: name)) }
+
+pub fn total(tab: BrowserTab) -> Text { tab.texts(css(".total")).join("") }

@@ -1,8 +1,8 @@
 // A budget is a limit, and a tree of rows whose errors have to fit within it.
 import json { Json }
-import ./combining { Source }
+import ./combining { Sign, Source }
 import ./corrections { Correction, Target }
-import ./units { Amount, Id }
+import ./units { Amount, Id, SignedAmount }
 
 pub data Contribution { source: Source, size: Amount }
 
@@ -38,6 +38,27 @@ pub fn Allowance.amount(self) -> Amount? {
     :unset => none
     :open(amount) | :locked(amount) => amount
   }
+}
+
+pub fn Contribution.signed_size(self) -> SignedAmount {
+  if @source.sign() is :minus { -@size } else { @size }
+}
+
+// Only a shared contribution keeps the sign.
+pub fn Contribution.with_signed_size(self, signed: SignedAmount) -> Contribution {
+  claim if @source is :shared(_, _) { result.signed_size() == signed }
+
+  :shared(cause, _) = @source else return Contribution { source: @source, size: signed.abs() }
+
+  Contribution {
+    source: :shared(cause, if signed < 0 { :minus } else { :plus }),
+    size: signed.abs(),
+  }
+}
+
+// Every way in which a contribution can add.
+pub fn Budget.sources(self, sign: Sign) -> List<Source> {
+  [Source.fixed, Source.random] + @causes.keys().map(cause => Source.shared(cause, sign))
 }
 
 pub fn Kind.cause(self) -> Id? {

@@ -14,6 +14,10 @@ pub data Term { source: Source, size: Magnitude }
 // The sums that an error is worked out from. `nets` has one signed sum for each cause.
 pub data Tally { fixed: Int, random_squared: i128, nets: List<Int> }
 
+pub fn Source.sign(self) -> Sign {
+  if self is :shared(_, sign) { sign } else { :plus }
+}
+
 pub fn Term.fixed_part(self) -> Magnitude {
   if @source is :fixed { @size } else { 0 }
 }

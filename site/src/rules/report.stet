@@ -47,6 +47,17 @@ pub fn team_of(budget: Budget, id: Id) -> Text {
   teams.first_where(team => not team.is_empty()) else ""
 }
 
+// Each team that a row names, once, in the order in which they're first met.
+pub fn team_names(budget: Budget) -> List<Text> {
+  var names = List<Text>()
+  for id in outline(budget, none) {
+    team = budget.rows[id].team
+    if not team.is_empty() and not names.has(team) { names.push(team) }
+  }
+
+  names
+}
+
 pub fn standing(error: Nm, allowance: Allowance, room: Room) -> Standing {
   claim (result is :over(_)) == (allowance.amount() is some(most) and error > most)
   claim if result is :within(margin) and room.change() is some(change) { 0 <= margin <= change }

@@ -7,6 +7,9 @@ pub type Nm = Decimal(3)
 // limit keeps every square within an i128.
 pub type Amount = Nm where 0 <= it <= 10_000, "Enter a length from 0 to 10,000 nm."
 
+pub type SignedAmount = Nm
+  where -10_000 <= it <= 10_000, "Enter a length from -10,000 to 10,000 nm."
+
 pub type Percent = Decimal(1)
 pub type Share = Percent where 0 <= it <= 100, "Enter a share from 0 to 100%."
 

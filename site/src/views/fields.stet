@@ -1,4 +1,9 @@
 // Fields that several parts of the page use.
+import icons { Icon }
+import ../rules/budget { Allowance }
+import ../rules/editing
+import ../rules/units { Id }
+import ../workspace
 
 // A name can't be blank, so clearing the field brings back the name that it had.
 pub view NameField(name: Str, on.rename: Text, ...input) {
@@ -9,4 +14,19 @@ pub view NameField(name: Str, on.rename: Text, ...input) {
     on.change={if not value.is_blank() { on.rename(value.trim()) }}
     ...
   />
+}
+
+pub view LockButton(id: Id, name: Str, allowance: Allowance) {
+  is_locked = allowance is :locked(_)
+
+  <button
+    class="ghost icon"
+    aria-label="Lock the allowance of {name}"
+    title={if is_locked { "Locked. A draft leaves it as it is." } else { "Lock this allowance" }}
+    aria-pressed={is_locked}
+    disabled={allowance is :unset}
+    on.click={workspace.change(it => editing.set_locked(edit it, id, not is_locked))}
+  >
+    <Icon name={if is_locked { icons.lock } else { icons.lock_open }}/>
+  </button>
 }

@@ -1,0 +1,132 @@
+// The form for the row that's selected. Each field makes its change when it's left, or at Enter.
+import icons { Icon }
+import text_search
+import widgets/combobox { Combobox }
+import widgets/toasts
+import ../rules/budget { Contribution, Kind }
+import ../rules/editing
+import ../rules/report { Line }
+import ../rules/units { Id, SignedAmount }
+import ../wording
+import ../workspace
+import ./fields { LockButton, NameField }
+import ./marks { KindIcon }
+
+pub view Inspector(line: Line) {
+  id = line.id
+
+  <header>
+    <KindIcon budget={workspace.budget} kind={line.row.kind}/>
+    <NameField
+      id="row-name"
+      class="row-name"
+      aria-label="Name"
+      name={line.row.name}
+      on.rename={workspace.change(it => editing.rename(edit it, id, value))}
+    />
+    <button class="ghost icon" aria-label="Delete row" title="Delete row" on.click={delete(line)}>
+      <Icon name={icons.trash_2}/>
+    </button>
+    <button class="ghost icon" aria-label="Close" title="Close" on.click={workspace.select(none)}>
+      <Icon name={icons.x}/>
+    </button>
+  </header>
+  <div class="pairs">
+    if line.row.kind is :contribution(own) { <ContributionFields id={id} own={own}/> }
+    <TeamField line={line}/>
+    <AllowanceField line={line}/>
+  </div>
+}
+
+fn delete(line: Line) {
+  (id, name) = (line.id, copy line.row.name)
+  inside = report.outline(workspace.budget, id).size
+  workspace.change(it => editing.remove_row(edit it, id))
+
+  also = if inside == 0 { "" } else { " and the {inside.with_noun("row")} in it" }
+  toasts.show("Deleted “{name}”{also}.")
+}
+
+view ContributionFields(id: Id, own: Contribution) {
+  sources = workspace.budget.sources(own.source.sign())
+
+  <label>
+    "Adds as"
+    <select
+      value={sources.find(own.source) else 0}
+      on.change={set_kind(id, :contribution(Contribution { ..own, source: sources[value] }))}
+    >
+      for i, source in sources key i {
+        <option value={i}>
+          {wording.source(workspace.budget, source)}
+          if source is :shared(_, _) { " (shared)" }
+        </option>
+      }
+    </select>
+  </label>
+  if own.source is :shared(_, _) {
+    signed: SignedAmount = own.signed_size()
+    <label>
+      "Signed error, nm"
+      <input value={signed} on.change={set_kind(id, :contribution(own.with_signed_size(value)))}/>
+    </label>
+  } else {
+    <label>
+      "Error, nm"
+      <input
+        inputmode="decimal"
+        value={own.size}
+        on.change={set_kind(id, :contribution(Contribution { ..own, size: value }))}
+      />
+    </label>
+  }
+}
+
+fn set_kind(id: Id, kind: Kind) { workspace.change(it => editing.set_kind(edit it, id, kind)) }
+
+view TeamField(line: Line) {
+  // This is none until something is typed, so that the field follows Undo.
+  var typed: Text? = none
+  live known =
+    report.team_names(workspace.budget).filter(name => text_search.contains(name, @typed else ""))
+  live inherited = line.row.parent.map(parent => report.team_of(workspace.budget, parent)) else ""
+
+  fn assign(team: Str) {
+    id = line.id
+    workspace.change(it => editing.set_team(edit it, id, team))
+    @typed = none
+  }
+
+  <label>
+    "Team"
+    <Combobox
+      maxlength="40"
+      placeholder={if @inherited.is_empty() { "None" } else { copy @inherited }}
+      text={@typed else line.row.team}
+      options={@known}
+      on.input={@typed = value}
+      on.pick={assign(value)}
+      on.change={if @typed is some(team) { assign(team.trim()) }}
+    >
+      view row(name) { {name} }
+    </Combobox>
+  </label>
+}
+
+view AllowanceField(line: Line) {
+  id = line.id
+
+  <div class="with-button">
+    <label>
+      "Allowance, nm"
+      <input
+        inputmode="decimal"
+        placeholder="None"
+        disabled={line.row.allowance is :locked(_)}
+        value={line.row.allowance.amount()}
+        on.change={workspace.change(it => editing.set_allowance(edit it, id, value))}
+      />
+    </label>
+    <LockButton id={id} name={line.row.name} allowance={line.row.allowance}/>
+  </div>
+}
