@@ -1,6 +1,7 @@
 // The words for a budget's figures, wherever they're shown.
 import ./rules/budget { Budget, Kind }
 import ./rules/combining { Source }
+import ./rules/corrections { Target }
 import ./rules/report { Line, Standing }
 import ./rules/room { Room }
 import ./rules/units { Nm }
@@ -36,6 +37,15 @@ pub fn kind(budget: Budget, it: Kind) -> Text {
     :contribution(own) => source(budget, own.source)
     :group => "Group"
     :stage(_) => "Correction"
+  }
+}
+
+pub fn target(budget: Budget, it: Target) -> Text {
+  match it {
+    :fixed => "Fixed errors"
+    :random => "Random errors"
+    :cause(id) => "{budget.causes[id]} errors"
+    :contribution(id) => "“{budget.rows[id].name}”"
   }
 }
 

@@ -1,5 +1,6 @@
 // The figures that the page shows for each row.
 import ./budget { Allowance, Budget, Row }
+import ./corrections { Target }
 import ./room { Room }
 import ./totals
 import ./units { Id, Nm }
@@ -56,6 +57,14 @@ pub fn team_names(budget: Budget) -> List<Text> {
   }
 
   names
+}
+
+// What a stage could aim at: each kind of error, and then each contribution beneath it.
+pub fn targets_for(budget: Budget, stage: Id) -> List<Target> {
+  kinds = budget.sources(:plus).map(corrections.target_for)
+  beneath = outline(budget, stage).filter(id => not budget.rows[id].can_hold_rows())
+
+  kinds + beneath.map(id => Target.contribution(id))
 }
 
 pub fn standing(error: Nm, allowance: Allowance, room: Room) -> Standing {

@@ -9,6 +9,7 @@ import ../rules/report { Line }
 import ../rules/units { Id, SignedAmount }
 import ../wording
 import ../workspace
+import ./correction_editor { CorrectionEditor }
 import ./fields { LockButton, NameField }
 import ./marks { KindIcon }
 
@@ -36,6 +37,7 @@ pub view Inspector(line: Line) {
     <TeamField line={line}/>
     <AllowanceField line={line}/>
   </div>
+  if line.row.can_hold_rows() { <CorrectionEditor id={id} kind={line.row.kind}/> }
 }
 
 fn delete(line: Line) {
