@@ -59,6 +59,11 @@ pub fn team_names(budget: Budget) -> List<Text> {
   names
 }
 
+// The groups that a row could move into.
+pub fn homes_for(budget: Budget, id: Id) -> List<Id> {
+  outline(budget, none).filter(it => budget.rows[it].can_hold_rows() and not budget.is_within(it, id))
+}
+
 // What a stage could aim at: each kind of error, and then each contribution beneath it.
 pub fn targets_for(budget: Budget, stage: Id) -> List<Target> {
   kinds = budget.sources(:plus).map(corrections.target_for)

@@ -1,7 +1,9 @@
 // The budget as a tree, with each row's figures in columns.
 import icons { Icon }
 import extra/tree_view
+import extra/tree_view/movable { Movable }
 import extra/viewers/trees
+import ../moving
 import ../rules/report { Line }
 import ../rules/units { Nm }
 import ../wording
@@ -27,15 +29,18 @@ pub view BudgetTree() {
     <span class="gauge"></span>
     <span class="standing">"Standing"</span>
   </div>
-  <tree_view.Rows tree={@tree} label="Budget rows" class="budget-tree">
-    view row(row) {
-      <tree_view.TreeRow tree={@tree} row={row}>
-        if workspace.lines.first_where(line => "{line.id}" == row.id) is some(line) {
-          <Cells line={line}/>
-        }
-      </tree_view.TreeRow>
+  <Movable tree={@tree} label="Budget rows" class="budget-tree" on.move={drop(value)}>
+    view text(row) {
+      if workspace.lines.first_where(line => "{line.id}" == row.id) is some(line) {
+        <Cells line={line}/>
+      }
     }
-  </tree_view.Rows>
+  </Movable>
+}
+
+fn drop(move: movable.Move) {
+  id = move.id.to_int() else panic("the tree's ids are numbers")
+  moving.move_row(id, move.parent?.to_int(), move.before?.to_int())
 }
 
 fn item_for(line: Line) -> trees.Item {

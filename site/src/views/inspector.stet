@@ -3,6 +3,7 @@ import icons { Icon }
 import text_search
 import widgets/combobox { Combobox }
 import widgets/toasts
+import ../moving
 import ../rules/budget { Contribution, Kind }
 import ../rules/editing
 import ../rules/report { Line }
@@ -36,6 +37,7 @@ pub view Inspector(line: Line) {
     if line.row.kind is :contribution(own) { <ContributionFields id={id} own={own}/> }
     <TeamField line={line}/>
     <AllowanceField line={line}/>
+    <ParentField line={line}/>
   </div>
   if line.row.can_hold_rows() { <CorrectionEditor id={id} kind={line.row.kind}/> }
 }
@@ -112,6 +114,18 @@ view TeamField(line: Line) {
     >
       view row(name) { {name} }
     </Combobox>
+  </label>
+}
+
+view ParentField(line: Line) {
+  <label class="whole">
+    "Inside"
+    <select value={line.row.parent} on.change={moving.move_row(line.id, value, none)}>
+      <option value="">"The whole machine"</option>
+      for id in report.homes_for(workspace.budget, line.id) key id {
+        <option value={id}>{workspace.budget.rows[id].name}</option>
+      }
+    </select>
   </label>
 }
 
