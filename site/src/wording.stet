@@ -68,3 +68,27 @@ pub fn standing(it: Standing) -> Text {
     :beyond_room(_) => "Exceeds room"
   }
 }
+
+pub fn about_room(line: Line) -> Text {
+  match line.room {
+    :spare(more) =>
+      "It can grow by {more} nm, to {line.error + more}, before the machine reaches its limit."
+    :ample =>
+      "It could grow until a contribution reached 10,000 nm, and the machine would still fit."
+    :excess(less) =>
+      "Cutting it by {less} nm, to {line.error - less}, would bring the machine within its limit."
+    :counterweight(more) => "It cancels other errors, so the machine would fit if it grew, to at most {line.error + more} nm."
+    :out_of_reach =>
+      "The machine is over its limit, and no change to this row alone would mend that."
+    :nothing_to_scale => "It hands up no error, so there’s nothing to scale."
+  }
+}
+
+pub fn about_standing(line: Line) -> Text? {
+  match line.standing {
+    :no_allowance => none
+    :within(margin) => "It’s {margin} nm inside its allowance."
+    :over(by) => "It’s {by} nm over its allowance."
+    :beyond_room(by) => "Its allowance is {by} nm more than the machine has room for."
+  }
+}

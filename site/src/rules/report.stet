@@ -61,7 +61,8 @@ pub fn team_names(budget: Budget) -> List<Text> {
 
 // The groups that a row could move into.
 pub fn homes_for(budget: Budget, id: Id) -> List<Id> {
-  outline(budget, none).filter(it => budget.rows[it].can_hold_rows() and not budget.is_within(it, id))
+  outline(budget, none)
+    .filter(it => budget.rows[it].can_hold_rows() and not budget.is_within(it, id))
 }
 
 // What a stage could aim at: each kind of error, and then each contribution beneath it.
@@ -87,3 +88,8 @@ pub fn Standing.needs_attention(self) -> Bool { self is :over(_) | :beyond_room(
 
 // The largest error that the row could have while the machine fits.
 pub fn Line.ceiling(self) -> Nm? { @error + try @room.change() }
+
+// The furthest that a drawing of the row has to reach. It's never zero.
+pub fn Line.extent(self) -> Nm {
+  max(max(@error, @ceiling() else 0), max(@row.allowance.amount() else 0, 0.001))
+}

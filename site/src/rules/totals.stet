@@ -12,6 +12,8 @@ pub data Feed { id: Id, source: Source, size: Amount, remainder: Remainder }
 
 pub fn Feed.term(self) -> Term { @term_at(@size) }
 
+pub fn Feed.is_corrected(self) -> Bool { @remainder < corrections.untouched }
+
 // What would arrive if the contribution had another size.
 pub fn Feed.term_at(self, size: Amount) -> Term {
   // A correction never makes an error larger, or changes its kind or its sign.

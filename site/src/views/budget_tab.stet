@@ -7,6 +7,7 @@ import ../rules/units { Id }
 import ../workspace
 import ./budget_tree { BudgetTree }
 import ./inspector { Inspector }
+import ./overview { Overview }
 
 pub view BudgetTab() {
   <div class="with-panel">
@@ -22,6 +23,8 @@ pub view BudgetTab() {
       <aside class="sheet panel selected" aria-label="Selected row">
         <Inspector key={line.id} line={line}/>
       </aside>
+    } else {
+      <aside class="sheet panel" aria-label="Overview"><Overview/></aside>
     }
   </div>
 }

@@ -86,7 +86,7 @@ view Cells(line: Line) {
 // much in size to share a scale, so each has its own.
 view Gauge(line: Line) {
   allowance = line.row.allowance.amount()
-  span = max(max(line.error, line.ceiling() else 0), max(allowance else 0, 0.001))
+  span = line.extent()
   reach = if line.room is :ample { span } else { line.ceiling() else 0 }
   kept = min(line.error, line.ceiling() else line.error)
 

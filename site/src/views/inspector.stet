@@ -13,6 +13,7 @@ import ../workspace
 import ./correction_editor { CorrectionEditor }
 import ./fields { LockButton, NameField }
 import ./marks { KindIcon }
+import ./room_chart { RoomChart }
 
 pub view Inspector(line: Line) {
   id = line.id
@@ -40,6 +41,7 @@ pub view Inspector(line: Line) {
     <ParentField line={line}/>
   </div>
   if line.row.can_hold_rows() { <CorrectionEditor id={id} kind={line.row.kind}/> }
+  <RoomChart line={line}/>
 }
 
 fn delete(line: Line) {

@@ -1,0 +1,49 @@
+import test_tabs { BrowserTab, css, open_tab }
+import ../pages { open_budget, select }
+import ../rules/builders { allowed, budget_of, fixed, group, heat, minus, plus, random }
+
+with test_tabs
+
+fn said(tab: BrowserTab, selector: Str) -> Text { tab.texts(css(selector)).join(" ") }
+
+fn place(tab: BrowserTab, selector: Str) -> Text {
+  "{tab.attribute(css(selector), "cx") else "?"},{tab.attribute(css(selector), "cy") else "?"}"
+}
+
+test "the overview leads to the rows that need attention, and each says what's wrong" {
+  tab = open_tab("/")
+  expect tab.texts(css(".flagged > :first-child")) == ["Table expansion", "Clamp slip"]
+  tab.click(css(".flagged", showing: "Clamp slip"))
+  expect said(tab, ".about-room")
+    == "It can grow by 0.341 nm, to 0.591, before the machine reaches its limit."
+  expect said(tab, ".about-standing")
+    == "Its allowance is 0.059 nm more than the machine has room for."
+  select(tab, "Lens distortion")
+  expect said(tab, ".about-corrections")
+    == "After the corrections above it, 0.240 nm of it is left."
+  expect said(tab, ".about-standing") == "It’s 0.200 nm inside its allowance."
+}
+
+test "the curve passes through today's error, and meets the limit where the room ends" {
+  // The row runs from 0 to 5 nm across 270 units, and the total from 3 to 5.831 nm up 100.
+  tab = open_budget(budget_of(5, [allowed(:open(2), random(1.25)), random(3)]))
+  select(tab, "Row 1")
+  points = tab.attribute(css("polyline"), "points") else ""
+  expect points.starts_with("46,116 ")
+    and points.contains(" 113.5,107.2 ")
+    and points.ends_with(" 316,16")
+  expect place(tab, "circle.today") == "113.5,107.2" and place(tab, "circle.ceiling") == "262,45.4"
+  expect tab.attribute(css("line.allowance"), "x1") == "154"
+}
+
+test "over the limit, each row says whether it could help" {
+  tab = open_budget(budget_of(3, [plus(heat, 6), minus(heat, 1), fixed(0.5), group()]))
+  expect tab.texts(css(".cells .room")) == ["Cut 2.500", "Must grow", "None", "—"]
+  select(tab, "Row 1")
+  expect said(tab, ".about-room")
+    == "Cutting it by 2.500 nm, to 3.500, would bring the machine within its limit."
+  select(tab, "Row 2")
+  expect said(tab, ".about-room").ends_with("if it grew, to at most 8.500 nm.")
+  select(tab, "Row 4")
+  expect tab.count(css("polyline")) == 0
+}
