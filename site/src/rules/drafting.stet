@@ -3,9 +3,9 @@
 // A locked group is a small budget of its own, so those are shared out first, from the inside out.
 // Each time, the contributions that are still free are scaled together, as far as the limit allows.
 import ./allowances { Outlook, error_with, promised_error }
-import ./budget { Allowance, Budget, Row }
+import ./budget { Allowance, Budget, Contribution, Kind, Row }
 import ./editing { keeps_locks }
-import ./search
+import ./pool { Pool, Stake }
 import ./totals { Feed }
 import ./units { Amount, Id, Nm }
 
@@ -26,20 +26,25 @@ pub fn Policy.available(self, limit: Amount) -> Nm {
   Nm.units(limit.units * (100 - @reserve) / 100)
 }
 
-// The same budget, with a new allowance for every row that isn't locked.
-pub fn draft(budget: Budget, policy: Policy) -> Budget fails Conflict {
+// `revised` is the same budget, with a new allowance for every row that isn't locked. `set_aside`
+// has what's kept for each locked group whose own rows can't take up its whole allowance.
+pub data Draft { revised: Budget, set_aside: Map<Id, Nm> }
+
+pub fn draft(budget: Budget, policy: Policy) -> Draft fails Conflict {
+  claim if succeeds { keeps_locks(budget, result.revised) }
+  claim if succeeds { differs_only_in_allowances(budget, result.revised) }
   claim if succeeds {
-    keeps_locks(budget, result) and differs_only_in_allowances(budget, result)
+    promised_error(result.revised, none, policy.outlook) <= budget.limit
   }
 
-  claim if succeeds { promised_error(result, none, policy.outlook) <= budget.limit }
-
-  revised = with_allowances(budget, propose(budget, policy))
+  var sharing = Sharing { budget, policy }
+  sharing.settle_all()
+  revised = with_allowances(budget, Map.of(budget.order, id => (id, sharing.allowance_for(id))))
   if promised_error(revised, none, policy.outlook) > policy.available(budget.limit) {
     panic("a draft has to fit its limit")
   }
 
-  revised
+  Draft { revised, set_aside: sharing.set_aside }
 }
 
 pub spec fn differs_only_in_allowances(before: Budget, after: Budget) -> Bool {
@@ -62,100 +67,65 @@ fn with_allowances(budget: Budget, proposed: Map<Id, Allowance>) -> Budget {
   revised
 }
 
-fn propose(budget: Budget, policy: Policy) -> Map<Id, Allowance> {
-  sizes = settle_contributions(budget, policy)
-
-  Map.of(budget.order, id => {
-    terms = totals.feeds(budget, id).map(it => it.term_at(sizes[it.id]))
-    error = units.rounded_up(error_with(policy.outlook, terms, budget.causes.keys()))
-    (id, if Amount.of(error) is some(amount) { Allowance.open(amount) } else { Allowance.unset })
-  })
-}
-
-// An allowance for every contribution.
-fn settle_contributions(budget: Budget, policy: Policy) -> Map<Id, Amount> {
-  var settled = Map<Id, Amount>()
-  var locked_groups = List<(Id, Amount)>()
-  for id, row in budget.rows {
-    :locked(amount) = row.allowance else continue
-    if row.can_hold_rows() { locked_groups.push((id, amount)) } else { settled[id] = amount }
-  }
-
-  locked_groups.sort_by(((id, _)) => -budget.groups_above(id).size)
-  for (id, amount) in locked_groups { share_out(budget, policy, id, amount, edit settled) }
-  share_out(budget, policy, none, policy.available(budget.limit), edit settled)
-
-  settled
-}
-
-// A contribution's allowance is either settled already, or scales with its weight.
-type Stake = settled(Amount) | free(weight: Int)
-
-// Settles every contribution in `group` that isn't settled yet.
-fn share_out(
+// A draft that's under way. It has its own copy of the budget, to add stand-in rows to.
+type Sharing {
   budget: Budget,
   policy: Policy,
-  group: Id?,
-  available: Nm,
-  edit settled: Map<Id, Amount>,
-) {
-  feeds = totals.feeds(budget, group)
-  stakes = feeds.map(it => {
-    if settled.get(it.id) is some(amount) {
-      Stake.settled(amount)
-    } else {
-      :free(weight(budget, policy, it))
-    }
-  })
-
-  pool = Pool { feeds, stakes, causes: budget.causes.keys(), outlook: policy.outlook }
-
-  sizes = pool.largest_sizes(units.femtometers(available))
-    else fail Conflict { group, needed: units.rounded_up(pool.error(pool.scaled(0))), available }
-  for i, feed in pool.feeds { settled[feed.id] = sizes[i] }
+  settled: Map<Id, Amount> = Map(),
+  set_aside: Map<Id, Nm> = Map(),
 }
 
-// A weight is never zero, so a row that has no estimate yet isn't shut out.
-fn weight(budget: Budget, policy: Policy, feed: Feed) -> Int {
-  length: Nm = match policy.basis {
+fn Sharing.settle_all(edit self) {
+  var locked_groups = List<(Id, Amount)>()
+  for id, row in @budget.rows {
+    :locked(amount) = row.allowance else continue
+    if row.can_hold_rows() { locked_groups.push((id, amount)) } else { @settled[id] = amount }
+  }
+
+  locked_groups.sort_by(((id, _)) => -@budget.groups_above(id).size)
+  for (id, amount) in locked_groups { @share_out(id, amount) }
+  @share_out(none, @policy.available(@budget.limit))
+}
+
+// Settles every contribution in `group` that isn't settled yet.
+fn Sharing.share_out(edit self, group: Id?, available: Nm) {
+  feeds = totals.feeds(@budget, group)
+  stakes = feeds.map(it => @stake_of(it))
+  pool = Pool { feeds, stakes, causes: @budget.causes.keys(), outlook: @policy.outlook }
+  shares = pool.share(available)
+    else fail Conflict { group, needed: pool.settled_error(), available }
+
+  for i, feed in pool.feeds { @settled[feed.id] = shares.sizes[i] }
+  if group is some(id) and shares.unused > 0 { @set_aside_for(id, shares.unused) }
+}
+
+fn Sharing.stake_of(self, feed: Feed) -> Stake {
+  if @settled.get(feed.id) is some(amount) { return :settled(amount) }
+  weight: Nm = match @policy.basis {
     :errors => feed.size
-    :allowances => budget.rows[feed.id].allowance.amount() else feed.size
+    :allowances => @budget.rows[feed.id].allowance.amount() else feed.size
     :equal => 0
   }
 
-  max(length.units, 1)
+  // A weight is never zero, so rows that have no estimates yet share equally.
+  :free(max(weight.units, 1))
 }
 
-// The contributions that share one limit, each with its stake.
-type Pool { feeds: List<Feed>, stakes: List<Stake>, causes: List<Id>, outlook: Outlook }
-
-fn Pool.largest_sizes(self, limit: Int) -> List<Amount>? {
-  most = units.max_picometers
-  scale = try search.largest_fitting(0, most, 0, limit, it => @error(@scaled(it)))
-
-  // If nothing holds the free rows back, as under a perfect correction, they stay as they are
-  // today.
-  if scale == most and @error(@as_today()) <= limit { @as_today() } else { @scaled(scale) }
+// A locked group may still use all of its allowance, so what its rows leave mustn't go to others.
+// Nobody knows what kind of error that will be, so it's counted as a fixed one beside the group.
+fn Sharing.set_aside_for(edit self, group: Id, size: Amount) {
+  kind = Kind.contribution(Contribution { source: :fixed, size })
+  stand_in = @budget.next_id
+  @budget.next_id += 1
+  @budget.rows[stand_in] = Row { name: "", kind, parent: @budget.rows[group].parent }
+  @settled[stand_in] = size
+  @set_aside[group] = size
 }
 
-// The allowances when the heaviest free contribution gets this many picometers.
-fn Pool.scaled(self, picometers: Int) -> List<Amount> {
-  heaviest = @stakes.map(it => if it is :free(own) { own } else { 1 }).max() else 1
+// A group is allowed what its contributions' allowances come to.
+fn Sharing.allowance_for(self, id: Id) -> Allowance {
+  terms = totals.feeds(@budget, id).map(it => it.term_at(@settled[it.id]))
+  error = units.rounded_up(error_with(@policy.outlook, terms, @budget.causes.keys()))
 
-  @stakes.map(it => match it {
-    :settled(amount) => amount
-    :free(own) => Nm.units(own * picometers / heaviest)
-  })
-}
-
-fn Pool.as_today(self) -> List<Amount> {
-  List.filled_by(@feeds.size, i => if @stakes[i] is :settled(amount) {
-    amount
-  } else {
-    @feeds[i].size
-  })
-}
-
-fn Pool.error(self, sizes: [Amount]) -> Int {
-  error_with(@outlook, List.filled_by(@feeds.size, i => @feeds[i].term_at(sizes[i])), @causes)
+  if Amount.of(error) is some(amount) { :open(amount) } else { :unset }
 }

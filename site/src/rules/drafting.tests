@@ -1,11 +1,10 @@
-import ./budget { Contribution }
 import ./builders {
   Sketch, allowed, budget_of, fixed, group, heat, inside, minus, plus, random, sketched, stage,
 }
 import ./model
 
 fn drafted(it: Budget, policy: Policy = Policy {}) -> List<Allowance> {
-  draft(it, policy).rows.values().map(row => row.allowance)
+  draft(it, policy).revised.rows.values().map(row => row.allowance)
 }
 
 test "free rows grow in proportion until the limit is reached, or shrink to it" {
@@ -38,6 +37,17 @@ test "the inner of two locked groups is settled first" {
     inside(1, fixed(1)),
   ])
   expect drafted(it) == [:locked(5), :locked(1), :open(1), :open(4)]
+}
+
+test "what a locked group's rows can't take up isn't given to others" {
+  it = budget_of(10, [
+    allowed(:locked(3), group()),
+    allowed(:locked(4), group()),
+    inside(2, allowed(:locked(1), fixed(1))),
+    fixed(1),
+  ])
+  expect drafted(it) == [:locked(3), :locked(4), :locked(1), :open(3)]
+  expect draft(it, Policy {}).set_aside.values() == [3, 3]
 }
 
 test "the policy sets the proportions and the reserve" {
@@ -78,6 +88,11 @@ test "rows that nothing holds back stay as they are, and rows with no estimate s
   expect drafted(budget_of(4, [])) == []
 }
 
+test "no allowance grows past the largest size there is" {
+  it = budget_of(50, [stage([(:fixed, 99.9)]), inside(1, fixed(100)), fixed(0.1)])
+  expect drafted(it) == [:open(10), :open(10_000), :open(10)]
+}
+
 test "with nothing locked, there's always a draft" (sketches: List<Sketch>, policy: Policy) {
   var it = sketched(3, sketches)
   for id in copy it.order { editing.set_locked(edit it, id, false) }
@@ -89,7 +104,7 @@ test "if teams deliver their drafts, every group and the machine fit" (
   policy: Policy,
   shortfall: u8,
 ) {
-  revised = draft(sketched(6, sketches), policy) catch _ { return }
+  revised = (draft(sketched(6, sketches), policy) catch _ { return }).revised
 
   // A cautious draft also has to hold when some teams deliver nothing at all.
   built = as_delivered(revised, if policy.outlook is :cautious { shortfall } else { 0 })

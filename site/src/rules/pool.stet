@@ -1,0 +1,52 @@
+// Contributions that share one limit. The free ones are scaled together, around the settled ones.
+import ./allowances { Outlook, error_with }
+import ./search
+import ./totals { Feed }
+import ./units { Amount, Id, Nm }
+
+// A contribution's allowance is either settled already, or scales with its weight.
+pub type Stake = settled(Amount) | free(weight: Int)
+
+// There's a stake for each feed.
+pub data Pool { feeds: List<Feed>, stakes: List<Stake>, causes: List<Id>, outlook: Outlook }
+
+// A size for each feed, and the part of the limit that no free contribution could take up.
+pub data Shares { sizes: List<Amount>, unused: Nm = 0 }
+
+// Gives none if the pool can't be made to fit.
+pub fn Pool.share(self, limit: Nm) -> Shares? {
+  (most, largest) = (units.femtometers(limit), units.max_picometers)
+  scale = try search.largest_fitting(0, largest, 0, most, it => @error(@scaled(it)))
+  if scale < largest { return Shares { sizes: @scaled(scale) } }
+
+  stays = @ignores_scale() and @error(@as_today()) <= most
+  sizes = if stays { @as_today() } else { @scaled(largest) }
+  Shares { sizes, unused: limit - units.rounded_up(@error(sizes)) }
+}
+
+// Whether the free rows have no effect, as under a perfect correction. There's then nothing to work
+// their allowances out from. Each one may be off by a picometer, from rounding.
+fn Pool.ignores_scale(self) -> Bool {
+  @error(@scaled(units.max_picometers)) - @error(@scaled(0)) <= @feeds.size * 1000
+}
+
+// What the settled contributions come to by themselves.
+pub fn Pool.settled_error(self) -> Nm { units.rounded_up(@error(@scaled(0))) }
+
+// The allowances when the heaviest free contribution gets this many picometers.
+fn Pool.scaled(self, picometers: Int) -> List<Amount> {
+  heaviest = @stakes.map(it => if it is :free(weight) { weight } else { 1 }).max() else 1
+
+  @stakes.map(it => match it {
+    :settled(amount) => amount
+    :free(weight) => Nm.units(weight * picometers / heaviest)
+  })
+}
+
+fn Pool.as_today(self) -> List<Amount> {
+  List.filled_by(@feeds.size, i => if @stakes[i] is :settled(it) { it } else { @feeds[i].size })
+}
+
+fn Pool.error(self, sizes: [Amount]) -> Int {
+  error_with(@outlook, List.filled_by(@feeds.size, i => @feeds[i].term_at(sizes[i])), @causes)
+}
