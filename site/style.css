@@ -52,3 +52,6 @@ html, body { background: light-dark(#f4f5fa, #0d0e16) }
   .with-panel { display: flex; flex-direction: column; align-items: stretch }
   .panel { position: static; max-height: none }
 }
+
+.sheet.tabled { --background: var(--card); padding: 0.25rem 1rem 0.5rem }
+.sheet.tabled td { height: auto; padding-block: 0.25rem }

@@ -1,7 +1,10 @@
 import site
 import widgets/shortcuts { Command }
+import widgets/tabs
 import widgets/toasts
+import ./navigation { Tab }
 import ./views/budget_tab { BudgetTab }
+import ./views/draft_tab { DraftTab }
 import ./views/summary { Summary }
 import ./views/top_bar { TopBar }
 import ./workspace
@@ -35,7 +38,21 @@ view Page() {
       </p>
     }
     <Summary/>
-    <BudgetTab/>
+    <tabs.Tabs
+      id="views"
+      aria-label="Views"
+      items={Tab.all}
+      selected={navigation.tab}
+      on.select={navigation.show(value)}
+    >
+      view label(tab) { {tab.label} }
+    </tabs.Tabs>
+    <tabs.Panel id="views">
+      match navigation.tab {
+        :budget => <BudgetTab/>
+        :draft => <DraftTab/>
+      }
+    </tabs.Panel>
     <toasts.ToastList/>
   </main>
 }

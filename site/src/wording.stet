@@ -20,8 +20,8 @@ pub fn directed(from: Source, size: Nm) -> Text {
   }
 }
 
-pub fn error(line: Line) -> Text {
-  if line.row.kind is :contribution(it) { directed(it.source, it.size) } else { "{line.error}" }
+pub fn error(of: Kind, size: Nm) -> Text {
+  if of is :contribution(it) { directed(it.source, size) } else { "{size}" }
 }
 
 pub fn source(budget: Budget, it: Source) -> Text {

@@ -95,7 +95,10 @@ test "no allowance grows past the largest size there is" {
 
 test "with nothing locked, there's always a draft" (sketches: List<Sketch>, policy: Policy) {
   var it = sketched(3, sketches)
-  for id in copy it.order { editing.set_locked(edit it, id, false) }
+  for _, edit row in it.rows {
+    if row.allowance is :locked(amount) { row.allowance = :open(amount) }
+  }
+
   expect drafted(it, policy: policy).all(allowance => allowance is :open(_))
 }
 

@@ -12,6 +12,7 @@ pub table Refusal | message: Str {
   not_a_group     | "Only a group or a correction stage can hold other rows."
   inside_itself   | "A group can't go inside itself."
   locked          | "Unlock that allowance first."
+  nothing_to_lock | "Enter an allowance first, and then lock it."
   cause_in_use    | "Some contributions still come from that cause."
   too_many_rows   | "A budget can have up to 300 rows."
   too_many_causes | "A budget can have up to 12 shared causes."
@@ -107,7 +108,7 @@ pub fn set_locked(edit it: Budget, id: Id, is_locked: Bool) {
   }
 
   edit row = row_at(edit it, id)
-  amount = row.allowance.amount() else return
+  amount = row.allowance.amount() else fail Refusal.nothing_to_lock
   row.allowance = if is_locked { :locked(amount) } else { :open(amount) }
 }
 

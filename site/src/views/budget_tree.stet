@@ -63,7 +63,7 @@ view Cells(line: Line) {
       </small>
     </span>
     <span class="sr-only">"error"</span>
-    <span class="figure error">{wording.error(line)}</span>
+    <span class="figure error">{wording.error(line.row.kind, line.error)}</span>
     <span class="sr-only">"room to grow"</span>
     <span class="figure room">{wording.room(line.room)}</span>
     <span class="sr-only">"allowance"</span>

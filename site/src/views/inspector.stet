@@ -11,7 +11,7 @@ import ../rules/units { Id, SignedAmount }
 import ../wording
 import ../workspace
 import ./correction_editor { CorrectionEditor }
-import ./fields { LockButton, NameField }
+import ./controls { AllowanceInput, LockButton, NameField }
 import ./marks { KindIcon }
 import ./room_chart { RoomChart }
 
@@ -132,19 +132,8 @@ view ParentField(line: Line) {
 }
 
 view AllowanceField(line: Line) {
-  id = line.id
-
   <div class="with-button">
-    <label>
-      "Allowance, nm"
-      <input
-        inputmode="decimal"
-        placeholder="None"
-        disabled={line.row.allowance is :locked(_)}
-        value={line.row.allowance.amount()}
-        on.change={workspace.change(it => editing.set_allowance(edit it, id, value))}
-      />
-    </label>
-    <LockButton id={id} name={line.row.name} allowance={line.row.allowance}/>
+    <label>"Allowance, nm" <AllowanceInput row_id={line.id} allowance={line.row.allowance}/></label>
+    <LockButton id={line.id} name={line.row.name} allowance={line.row.allowance}/>
   </div>
 }

@@ -61,7 +61,8 @@ test "a team can be picked from those that are known, and the field follows Undo
 test "an allowance is entered, locked, unlocked and cleared" {
   tab = open_budget(budget_of(10, [fixed(2)]))
   select(tab, "Row 1")
-  expect tab.is_disabled("Lock the allowance of Row 1")
+  tab.click("Lock the allowance of Row 1")
+  expect tab.is_visible("Enter an allowance first, and then lock it.") and tab.is_disabled("Undo")
   enter(tab, "Allowance, nm", "1.75")
   tab.click("Lock the allowance of Row 1")
   expect tab.is_disabled("Allowance, nm")

@@ -1,4 +1,6 @@
 // What the panel shows while no row is selected: the rows to look at, and how to read the tree.
+import ../navigation
+import ../rules/allowances
 import ../rules/budget { Contribution, Kind }
 import ../rules/combining { Source }
 import ../rules/corrections { Correction }
@@ -9,8 +11,9 @@ const most_flagged = 5
 
 pub view Overview() {
   flagged = workspace.lines.filter(line => line.standing.needs_attention())
+  promised = allowances.promised_error(workspace.budget, none, :signed)
 
-  if not flagged.is_empty() {
+  if not flagged.is_empty() or promised > workspace.budget.limit {
     <section>
       <h2>"Needs attention"</h2>
       for line in flagged[..min(flagged.size, most_flagged)] {
@@ -21,6 +24,12 @@ pub view Overview() {
       }
       if flagged.size > most_flagged {
         <p class="muted">"and {flagged.size - most_flagged} more"</p>
+      }
+      if promised > workspace.budget.limit {
+        <p class="promised">
+          "If every allowance were used, the machine would reach {promised} nm. "
+          <button class="link" on.click={navigation.show(:draft)}>"Draft new ones"</button>
+        </p>
       }
     </section>
   }

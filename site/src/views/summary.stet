@@ -4,7 +4,7 @@ import ../rules/units { Nm }
 import ../wording
 import ../workspace
 import ./error_figure { ErrorFigure }
-import ./fields { NameField }
+import ./controls { NameField }
 import ./marks
 
 pub view Summary() {

@@ -16,6 +16,7 @@ pub view NameField(name: Str, on.rename: Text, ...input) {
   />
 }
 
+// This stays enabled with no allowance, since one may have been typed and not yet entered.
 pub view LockButton(id: Id, name: Str, allowance: Allowance) {
   is_locked = allowance is :locked(_)
 
@@ -24,9 +25,19 @@ pub view LockButton(id: Id, name: Str, allowance: Allowance) {
     aria-label="Lock the allowance of {name}"
     title={if is_locked { "Locked. A draft leaves it as it is." } else { "Lock this allowance" }}
     aria-pressed={is_locked}
-    disabled={allowance is :unset}
     on.click={workspace.change(it => editing.set_locked(edit it, id, not is_locked))}
   >
     <Icon name={if is_locked { icons.lock } else { icons.lock_open }}/>
   </button>
+}
+
+pub view AllowanceInput(row_id: Id, allowance: Allowance, ...input) {
+  <input
+    inputmode="decimal"
+    placeholder="None"
+    disabled={allowance is :locked(_)}
+    value={allowance.amount()}
+    on.change={workspace.change(it => editing.set_allowance(edit it, row_id, value))}
+    ...
+  />
 }

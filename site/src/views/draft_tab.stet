@@ -1,0 +1,118 @@
+// Drafts revised allowances. The draft follows the budget and the policy, so it's never stale.
+import widgets/toasts
+import ../rules/allowances { Outlook, promised_error }
+import ../rules/budget { Budget }
+import ../rules/drafting { Basis, Conflict, Draft, Policy, Reserve }
+import ../workspace
+import ./draft_table { DraftTable }
+
+type Outcome = drafted(Draft) | stuck(Conflict)
+
+var basis = Basis.errors
+var reserve: Reserve = 0
+var counts_on_cancellation = true
+
+live policy = Policy {
+  basis: @basis,
+  reserve: @reserve,
+  outlook: if @counts_on_cancellation { Outlook.signed } else { Outlook.cautious },
+}
+
+table basis_label(it: Basis) -> Str {
+  :errors     => "In proportion to today’s errors"
+  :allowances => "In proportion to today’s allowances"
+  :equal      => "The same for every contribution"
+}
+
+fn attempt(budget: Budget, chosen: Policy) -> Outcome {
+  :drafted(drafting.draft(budget, chosen) catch conflict { return :stuck(conflict) })
+}
+
+pub view DraftTab() {
+  live outcome = attempt(workspace.budget, @policy)
+  live draft: Draft? = if @outcome is :drafted(it) { copy it } else { none }
+
+  <div class="with-panel">
+    <div class="sheet tabled"><DraftTable draft={@draft}/></div>
+    <aside class="sheet panel" aria-label="Draft">
+      <h2>"Share out what isn’t locked"</h2>
+      <PolicyFields/>
+      match @outcome {
+        :drafted(it) => <Result revised={it.revised}/>
+        :stuck(conflict) => <p class="alert danger conflict" role="alert">{explain(conflict)}</p>
+      }
+    </aside>
+  </div>
+}
+
+view PolicyFields() {
+  <select aria-label="Proportions" value={edit @basis}>
+    for choice in Basis.all {
+      <option value={choice.name}>{basis_label(choice)}</option>
+    }
+  </select>
+  <label>
+    <span class="reserve">
+      "Hold back {@reserve}%, leaving {@policy.available(workspace.budget.limit)} nm"
+    </span>
+    <input type="range" aria-label="Reserve" min="0" max="50" value={edit @reserve}/>
+  </label>
+  <label>
+    <input type="checkbox" role="switch" checked={edit @counts_on_cancellation}/>
+    "Count on shared errors canceling"
+  </label>
+}
+
+view Result(revised: Budget) {
+  limit = workspace.budget.limit
+  (today, drafted) =
+    (promised_error(workspace.budget, none, :signed), promised_error(revised, none, :signed))
+  worst = promised_error(revised, none, :cautious)
+
+  <section>
+    <h3>"If every contribution uses its allowance"</h3>
+    <dl>
+      <div><dt>"Today"</dt><dd class="today" class.danger={today > limit}>"{today} nm"</dd></div>
+      <div><dt>"With this draft"</dt><dd class="drafted">"{drafted} nm"</dd></div>
+    </dl>
+    if worst > limit {
+      <p class="alert warning worst">
+        "This relies on errors canceling. If some teams come in under their allowances, "
+        "the machine could reach {worst} nm."
+      </p>
+    } else {
+      <p class="success safe">
+        "The machine fits, however far under its allowance any team comes."
+      </p>
+    }
+    <button class="primary" disabled={revised == workspace.budget} on.click={apply()}>
+      "Apply this draft"
+    </button>
+  </section>
+}
+
+// The draft is made again from the newest budget, in case another tab has just locked something.
+fn apply() {
+  chosen = @policy
+  var is_applied = false
+  workspace.change(it => {
+    :drafted(draft) = attempt(it, chosen) else return
+    it = copy draft.revised
+    is_applied = true
+  })
+
+  if is_applied {
+    toasts.show("The allowances are revised. Locked ones haven’t changed.", kind: :success)
+  }
+}
+
+fn explain(conflict: Conflict) -> Text {
+  need = "come to {conflict.needed} nm"
+  problem = if conflict.group is some(id) {
+    "The locked allowances inside “{workspace.budget.rows[id].name}” {need}, but it’s locked at {conflict.available} nm."
+  } else {
+    "The locked allowances {need}, but there’s only {conflict.available} nm to share."
+  }
+
+  "{problem} Unlock one of them to get a draft."
+}

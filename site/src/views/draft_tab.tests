@@ -1,0 +1,92 @@
+import test_tabs { BrowserTab, css, open_tab }
+import ../pages { enter, open_budget, total }
+import ../rules/builders { allowed, budget_of, fixed, group, heat, inside, minus, plus, random }
+import ../rules/files
+
+with test_tabs
+
+fn open_draft(it: Budget) -> BrowserTab {
+  tab = open_budget(it)
+  tab.click("Draft allowances")
+  tab
+}
+
+fn drafts(tab: BrowserTab) -> List<Text> { tab.texts(css("b.draft")) }
+
+test "a draft is shown, applied around a lock, and undone" {
+  tab = open_draft(budget_of(5, [allowed(:locked(3), random(1)), allowed(:open(12), random(1))]))
+  expect drafts(tab) == ["3.000", "4.000"] and tab.texts(css(".change")) == ["Locked", "−8.000"]
+  expect tab.texts(css("aside dd")) == ["12.370 nm", "5.000 nm"]
+  tab.click("Apply this draft")
+  expect tab.is_disabled("Apply this draft") and total(tab) == "1.415 nm"
+  expect tab.value("Allowance of Row 1") == "3.000" and tab.value("Allowance of Row 2") == "4.000"
+  tab.click("Undo")
+  expect tab.value("Allowance of Row 2") == "12.000"
+}
+
+test "the draft follows the policy, and the locks that are set beside it" {
+  tab = open_draft(budget_of(10, [fixed(3), fixed(1)]))
+  expect drafts(tab) == ["7.500", "2.500"]
+  tab.type("Reserve", "20")
+  expect drafts(tab) == ["6.000", "2.000"] and tab.is_visible("Hold back 20%, leaving 8.000 nm")
+  tab.type("Proportions", "The same for every contribution")
+  expect drafts(tab) == ["4.000", "4.000"]
+  enter(tab, "Allowance of Row 2", "5.001")
+  tab.click("Lock the allowance of Row 2")
+  expect drafts(tab) == ["2.999", "5.001"] and tab.texts(css("b.draft.danger")) == ["2.999"]
+}
+
+test "an allowance that's still being typed is the one that a click locks" {
+  tab = open_draft(budget_of(10, [fixed(3), fixed(1)]))
+  tab.type("Allowance of Row 1", "4.321")
+  tab.point_at("Lock the allowance of Row 1", 12.0, 12.0)
+  tab.pointer_down()
+  tab.pointer_up()
+  expect drafts(tab) == ["4.321", "5.679"]
+}
+
+test "a draft that relies on cancellation says so, and can be made without it" {
+  tab = open_draft(budget_of(6, [plus(heat, 3), minus(heat, 1)]))
+  expect drafts(tab) == ["9.000", "3.000"] and tab.has_text(css(".worst"), "could reach 9.000 nm")
+  tab.click("Count on shared errors canceling")
+  expect drafts(tab) == ["6.000", "2.000"] and tab.count(css(".worst")) == 0
+  expect tab.is_visible("The machine fits, however far under its allowance any team comes.")
+}
+
+test "locks that clash are explained, and leave nothing to apply" {
+  tab = open_draft(budget_of(2.5, [
+    allowed(:locked(1), group()), inside(1, allowed(:locked(3), fixed(1))),
+  ]))
+  expect tab.has_text(
+    css(".conflict"),
+    "inside “Row 1” come to 3.000 nm, but it’s locked at 1.000 nm.",
+  )
+  expect drafts(tab) == ["—", "—"] and not tab.is_visible("Apply this draft")
+  tab.click("Lock the allowance of Row 1")
+  expect tab.has_text(css(".conflict"), "come to 3.000 nm, but there’s only 2.500 nm to share.")
+  tab.click("Lock the allowance of Row 2")
+  expect drafts(tab) == ["2.500", "2.500"] and tab.is_enabled("Apply this draft")
+}
+
+test "an empty group's locked allowance is set aside" {
+  tab = open_draft(budget_of(5, [allowed(:locked(2), group()), fixed(1)]))
+  expect drafts(tab) == ["2.000", "3.000"] and tab.is_visible("2.000 nm unused, and set aside")
+}
+
+test "a lock that another tab has just set is kept, even before this one has heard of it" {
+  tab = open_draft(budget_of(5, [fixed(1), fixed(1)]))
+  newer = budget_of(5, [allowed(:locked(1), fixed(1)), fixed(1)])
+  tab.store(:local, "budget", files.write(newer), is_heard: false)
+  tab.click("Apply this draft")
+  expect tab.value("Allowance of Row 1") == "1.000" and tab.value("Allowance of Row 2") == "4.000"
+}
+
+test "the example's allowances promise too much, until a draft is applied" {
+  tab = open_tab("/")
+  expect tab.has_text(css(".promised"), "the machine would reach 1.749 nm.")
+  tab.click("Draft new ones")
+  tab.click("Apply this draft")
+  tab.click("Budget")
+  expect tab.count(css(".promised")) == 0 and tab.count(css(".flagged")) == 0
+  expect tab.texts(css(".cells .allowance"))[2] == "locked at 0.200"
+}
