@@ -4,6 +4,7 @@ import widgets/tabs
 import widgets/toasts
 import ./navigation { Tab }
 import ./views/budget_tab { BudgetTab }
+import ./views/causes_tab { CausesTab }
 import ./views/draft_tab { DraftTab }
 import ./views/summary { Summary }
 import ./views/top_bar { TopBar }
@@ -50,6 +51,7 @@ view Page() {
     <tabs.Panel id="views">
       match navigation.tab {
         :budget => <BudgetTab/>
+        :causes => <CausesTab/>
         :draft => <DraftTab/>
       }
     </tabs.Panel>

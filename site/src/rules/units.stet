@@ -31,6 +31,10 @@ pub fn rounded_up(error: Int) -> Nm {
   Nm.units(error.ceil_div(femtometers_per_picometer))
 }
 
+// The same for an error that has a sign.
+pub fn rounded_out(error: Int) -> Nm { rounded_up(error.abs()) * error.sign() }
+
+expect rounded_out(-1001) == -0.002
 expect rounded_up(1_414_001) == 1.415 and rounded_up(1_414_000) == 1.414 and rounded_up(0) == 0
 
 // Floats are only used for drawing.

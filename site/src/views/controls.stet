@@ -8,6 +8,7 @@ import ../workspace
 // A name can't be blank, so clearing the field brings back the name that it had.
 pub view NameField(name: Str, on.rename: Text, ...input) {
   <input
+    class="name-field"
     maxlength="60"
     autocomplete="off"
     value={name}

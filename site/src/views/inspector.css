@@ -1,6 +1,4 @@
 header { display: flex; align-items: center; gap: 0.125rem }
-.row-name { flex: 1; min-width: 0; margin-left: 0.25rem; padding-inline: 0.4rem; background: none; box-shadow: none; font-size: 1.05rem; font-weight: 600 }
-.row-name:not(:hover, :focus) { border-color: transparent }
 
 .pairs { display: grid; grid-template-columns: repeat(2, minmax(0, 1fr)); align-items: start; gap: 0.75rem }
 .pairs label { min-width: 0; font-size: 0.8rem }

@@ -22,7 +22,6 @@ pub view Inspector(line: Line) {
     <KindIcon budget={workspace.budget} kind={line.row.kind}/>
     <NameField
       id="row-name"
-      class="row-name"
       aria-label="Name"
       name={line.row.name}
       on.rename={workspace.change(it => editing.rename(edit it, id, value))}

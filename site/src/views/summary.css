@@ -15,8 +15,7 @@
 
 .headline { display: grid; gap: 0.25rem }
 .headline p { margin: 0 }
-.title { width: 100%; margin-left: -0.5rem; padding-inline: 0.5rem; background: none; box-shadow: none; font-size: 1rem; font-weight: 600 }
-.title:not(:hover, :focus) { border-color: transparent }
+.title { margin-left: -0.45rem }
 .total { font-size: 3.25rem; font-variant-numeric: tabular-nums; font-weight: 650; letter-spacing: -0.03em; line-height: 1.05; white-space: nowrap }
 .total small { color: var(--muted-foreground); font-size: 1.1rem; font-weight: 400; letter-spacing: 0 }
 .verdict { color: var(--fits); font-weight: 600 }
