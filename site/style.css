@@ -53,5 +53,7 @@ html, body { background: light-dark(#f4f5fa, #0d0e16) }
   .panel { position: static; max-height: none }
 }
 
-.sheet.tabled { --background: var(--card); padding: 0.25rem 1rem 0.5rem }
+.sheet.tabled { padding: 0.25rem 1rem 0.5rem }
+.sheet.tabled tr { --row-background: var(--card) }
+.sheet.tabled :is(table, th) { background-color: var(--card) }
 .sheet.tabled td { height: auto; padding-block: 0.25rem }

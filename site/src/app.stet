@@ -7,6 +7,7 @@ import ./views/budget_tab { BudgetTab }
 import ./views/causes_tab { CausesTab }
 import ./views/draft_tab { DraftTab }
 import ./views/summary { Summary }
+import ./views/teams_tab { TeamsTab }
 import ./views/top_bar { TopBar }
 import ./workspace
 
@@ -52,6 +53,7 @@ view Page() {
       match navigation.tab {
         :budget => <BudgetTab/>
         :causes => <CausesTab/>
+        :teams => <TeamsTab/>
         :draft => <DraftTab/>
       }
     </tabs.Panel>

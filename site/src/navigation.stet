@@ -5,6 +5,7 @@ import ./workspace
 pub table Tab | label: Str {
   budget      | "Budget"
   causes      | "Shared causes"
+  teams       | "Teams"
   draft       | "Draft allowances"
 }
 

@@ -1,0 +1,30 @@
+import test_tabs { css, open_tab }
+import ../pages { open_budget }
+import ../rules/builders { budget_of, fixed }
+
+with test_tabs
+
+test "each team's contributions are combined, from whichever groups they're in" {
+  tab = open_tab("/")
+  tab.click("Teams")
+  expect tab.texts(css(".team")) == ["Stages", "Optics", "Metrology", "Thermal", "Handling"]
+
+  // Stages has 0.18 + √(0.42² + 0.25² + 0.13²), and Thermal has 0.46 − 0.31 + 0.2.
+  expect tab.texts(css("td .figure")).chunks(3).map(cells => cells.join(" "))
+    == ["5 0.686 1.005", "2 0.480 0.540", "2 0.360 0.400", "3 0.350 0.270", "2 0.330 0.390"]
+  expect tab.attribute(css(".use.over .bar"), "style") == "width: 34%;"
+  expect tab.attribute(css(".use.over .tick"), "style") == "left: 26%;"
+  expect tab.texts(css(".attention button")) == ["Clamp slip", "Table expansion"]
+  tab.click("Clamp slip")
+  expect tab.value("Name") == "Clamp slip"
+}
+
+test "rows without a team are listed together, and an empty budget has no teams" {
+  tab = open_budget(budget_of(5, [fixed(1), fixed(2)]))
+  tab.click("Teams")
+  expect tab.texts(css(".team")) == ["No team"]
+    and tab.texts(css("td .figure")) == ["2", "3.000", "3.000"]
+  tab.click("New")
+  tab.click("Empty budget")
+  expect tab.is_visible("There are no rows, so there are no teams.")
+}
