@@ -7,6 +7,7 @@ import widgets/toasts
 import ../rules/budget { Budget }
 import ../rules/example
 import ../rules/files
+import ../spreadsheet
 import ../workspace
 
 pub view TopBar() {
@@ -48,6 +49,9 @@ pub view TopBar() {
         view label() { "Download" <Icon name={icons.chevron_down}/> }
         <MenuItem on.click={download(files.write(workspace.budget), "json")}>
           "Budget file (JSON)"
+        </MenuItem>
+        <MenuItem on.click={download(spreadsheet.write(workspace.budget), "csv")}>
+          "Spreadsheet (CSV)"
         </MenuItem>
       </Menu>
     </div>
