@@ -66,6 +66,7 @@ pub fn standing(it: Standing) -> Text {
     :within(_) => "Within"
     :over(by) => "Over by {by}"
     :beyond_room(_) => "Exceeds room"
+    :no_room(_) => "Within, no room"
   }
 }
 
@@ -87,7 +88,7 @@ pub fn about_room(line: Line) -> Text {
 pub fn about_standing(line: Line) -> Text? {
   match line.standing {
     :no_allowance => none
-    :within(margin) => "It’s {margin} nm inside its allowance."
+    :within(margin) | :no_room(margin) => "It’s {margin} nm inside its allowance."
     :over(by) => "It’s {by} nm over its allowance."
     :beyond_room(by) => "Its allowance is {by} nm more than the machine has room for."
   }

@@ -12,6 +12,8 @@ pub type Standing =
   | over(by: Nm)
   // The row keeps its allowance, but using all of that would take the machine past its limit.
   | beyond_room(by: Nm)
+  // The row keeps its allowance, but the machine is over its limit whatever this row does.
+  | no_room(margin: Nm)
 
 pub data Line { key id: Id, row: Row, team: Text, error: Nm, room: Room, standing: Standing }
 
@@ -81,7 +83,7 @@ pub fn standing(error: Nm, allowance: Allowance, room: Room) -> Standing {
   if margin < 0 { return :over(-margin) }
   if room.change() is some(change) and margin > change { return :beyond_room(margin - change) }
 
-  :within(margin)
+  if room is :out_of_reach { :no_room(margin) } else { :within(margin) }
 }
 
 pub fn Standing.needs_attention(self) -> Bool { self is :over(_) | :beyond_room(_) }

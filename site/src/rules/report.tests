@@ -20,3 +20,8 @@ test "an allowance is compared with the error first, and then with the room" {
   expect lines(it).map(line => line.standing)
     == [:no_allowance, :over(0.25), :within(0), :within(2), :beyond_room(0.5)]
 }
+
+test "no allowance is passed as sound while the machine is over its limit" {
+  it = budget_of(4, [allowed(:open(6), fixed(5)), allowed(:open(0.75), fixed(0.5))])
+  expect lines(it).map(line => line.standing) == [:beyond_room(2.5), :no_room(0.25)]
+}

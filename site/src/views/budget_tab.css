@@ -5,10 +5,13 @@
 /* On a narrow screen the selected row's panel rises over the tree, so both stay in view. */
 @media screen and (width < 60rem) {
   .selected {
-    position: sticky;
-    top: auto;
-    bottom: 0;
-    max-height: 55dvh;
+    position: fixed;
+    inset: auto 0 0;
+    z-index: 5;
+    max-height: 52dvh;
+    border-radius: 0.75rem 0.75rem 0 0;
     box-shadow: 0 -0.5rem 1.5rem #0003;
   }
+
+  .with-panel:has(.selected) { padding-bottom: 52dvh }
 }

@@ -32,7 +32,7 @@
 .allowance :global(svg) { color: var(--muted-foreground); font-size: 0.75rem }
 .allowance.over { color: var(--over) }
 .allowance.beyond { color: var(--caution) }
-.standing { flex: 0 0 7rem; font-weight: 400 }
+.standing { flex: 0 0 7.2rem; font-weight: 400 }
 
 .gauge { position: relative; flex: 0 0 7.5rem; height: 0.5rem; margin-inline: 0.5rem }
 .gauge > span { position: absolute; inset-block: 0; left: 0; border-radius: 2px; transition: width 0.25s, left 0.25s }
@@ -41,11 +41,15 @@
 .cut { background: repeating-linear-gradient(135deg, var(--over) 0 2px, transparent 2px 4px) }
 .gauge > .tick { inset-block: -0.25rem; width: 2px; background: var(--foreground) }
 
-@container (width < 50rem) { .gauge { display: none } }
+@container (width < 52rem) { .gauge { flex-basis: 4.5rem; margin-inline: 0 } }
+
+@container (width < 44rem) { .detail { display: none } }
 
 @container (width < 38rem) {
-  .standing, .detail { display: none }
+  .standing { display: none }
   .headings, .cells { gap: 0.25rem; font-size: 0.8rem }
   .figure { flex-basis: 3.9rem }
   .headings .figure { text-align: end; white-space: normal }
 }
+
+@container (width < 30rem) { .gauge { display: none } }

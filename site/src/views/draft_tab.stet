@@ -68,6 +68,9 @@ view Result(revised: Budget) {
   (today, drafted) =
     (promised_error(workspace.budget, none, :signed), promised_error(revised, none, :signed))
   worst = promised_error(revised, none, :cautious)
+  squeezed = workspace.lines.count(line => {
+    revised.rows.get(line.id)?.allowance.amount() is some(amount) and amount < line.error
+  })
 
   <section>
     <h3>"If every contribution uses its allowance"</h3>
@@ -75,6 +78,11 @@ view Result(revised: Budget) {
       <div><dt>"Today"</dt><dd class="today" class.danger={today > limit}>"{today} nm"</dd></div>
       <div><dt>"With this draft"</dt><dd class="drafted">"{drafted} nm"</dd></div>
     </dl>
+    if squeezed > 0 {
+      <p class="squeezed">
+        "{squeezed.with_noun("row")} would have to shrink to meet the draft, as marked in red."
+      </p>
+    }
     if worst > limit {
       <p class="alert warning worst">
         "This relies on errors canceling. If some teams come in under their allowances, "

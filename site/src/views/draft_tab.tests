@@ -34,6 +34,7 @@ test "the draft follows the policy, and the locks that are set beside it" {
   enter(tab, "Allowance of Row 2", "5.001")
   tab.click("Lock the allowance of Row 2")
   expect drafts(tab) == ["2.999", "5.001"] and tab.texts(css("b.draft.danger")) == ["2.999"]
+  expect tab.is_visible("1 row would have to shrink to meet the draft, as marked in red.")
 }
 
 test "an allowance that's still being typed is the one that a click locks" {

@@ -10,7 +10,10 @@ import ./marks { KindIcon, StandingMark }
 const most_flagged = 5
 
 pub view Overview() {
-  flagged = workspace.lines.filter(line => line.standing.needs_attention())
+  // Rows that are over their allowances come first.
+  flagged = workspace.lines
+    .filter(line => line.standing.needs_attention())
+    .sorted_by(line => line.standing is not :over(_))
   promised = allowances.promised_error(workspace.budget, none, :signed)
 
   if not flagged.is_empty() or promised > workspace.budget.limit {
@@ -51,7 +54,9 @@ pub view Overview() {
     <p>
       <b>"Room to grow"</b>
       " is how much one row could add, by itself, before the machine reaches its limit. "
-      "The solid bar is its error, the pale bar its room, and the tick its allowance."
+      <span class="wide-only">
+        "The solid bar is its error, the pale bar its room, and the tick its allowance."
+      </span>
     </p>
     <p class="muted">"Select a row to edit it, or drag it to another group."</p>
   </section>
