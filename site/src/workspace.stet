@@ -7,6 +7,7 @@ import ./rules/editing { Refusal }
 import ./rules/example
 import ./rules/files
 import ./rules/report
+import ./rules/soundness
 import ./rules/units { Id }
 
 var history = undo.History<Budget>.new(max_steps: 200)
@@ -39,6 +40,9 @@ pub fn change(make_change: fn(edit Budget) fails Refusal) {
   }
 
   if changed == @budget { return }
+
+  // A budget that isn't sound would be refused when it was next read from storage.
+  if soundness.fault(changed) is some(problem) { return toasts.show(problem, kind: :error) }
 
   @history.record(@budget)
   @saved.set(changed)

@@ -1,9 +1,12 @@
-// A budget that comes from a file or from storage may have been written by hand, so it's checked.
+// What every budget has to keep to. One from a file or from storage may have been written by hand.
 import ./budget { Budget, Row }
 import ./editing
 import ./units { Id }
 
 const max_id = 1_000_000_000
+
+// The work for each figure grows with the depth, and far deeper nesting would hang the page.
+const max_nesting = 12
 
 // Says what's wrong with a budget, or gives none if it's sound.
 pub fn fault(it: Budget) -> Text? {
@@ -25,6 +28,7 @@ fn row_fault(it: Budget, id: Id, row: Row) -> Str? {
   groups = it.groups_above(id)
   if row.parent is not none and groups.is_empty() { return "is in a group that doesn't exist" }
   if groups.has(id) { return "is inside itself" }
+  if groups.size > max_nesting { return "can't be more than 12 groups deep" }
   if row.kind.cause() is some(cause) and not it.causes.has(cause) {
     return "comes from a cause that doesn't exist"
   }

@@ -37,5 +37,5 @@ pub fn rounded_out(error: Int) -> Nm { rounded_up(error.abs()) * error.sign() }
 expect rounded_out(-1001) == -0.002
 expect rounded_up(1_414_001) == 1.415 and rounded_up(1_414_000) == 1.414 and rounded_up(0) == 0
 
-// Floats are only used for drawing.
+// This is for drawing, and no figure is worked out from it.
 pub fn as_float(length: Nm) -> F64 { F64(length.units) / 1000.0 }

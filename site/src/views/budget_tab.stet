@@ -70,8 +70,9 @@ fn add(name: Str, kind: Kind) {
   row = Row { name, kind, parent: destination() }
   var added: Id? = none
   workspace.change(it => added = editing.add_row(edit it, row))
-  if added is none { return }
+  id = added else return
+  if not workspace.budget.rows.has(id) { return }
 
-  workspace.select(added)
+  workspace.select(id)
   Window.focus("row-name")
 }

@@ -20,6 +20,16 @@ test "a budget is built from nothing" {
   expect total(tab) == "7.000 nm"
 }
 
+test "groups nest twelve deep and no further, so what's saved can always be read" {
+  tab = open_budget(budget_of(10, [group()] + List.filled_by(12, i => inside(i + 1, group()))))
+  select(tab, "Row 13")
+  tab.click("Add contribution")
+  expect tab.is_visible("“New contribution” can't be more than 12 groups deep.")
+  expect tab.value("Name") == "Row 13"
+  tab.reload()
+  expect names(tab).size == 13
+}
+
 test "only a shared error takes a sign" {
   tab = open_budget(budget_of(10, [plus(heat, 4), random(3)]))
   select(tab, "Row 2")
