@@ -57,3 +57,6 @@ html, body { background: light-dark(#f4f5fa, #0d0e16) }
 .sheet.tabled tr { --row-background: var(--card) }
 .sheet.tabled :is(table, th) { background-color: var(--card) }
 .sheet.tabled td { height: auto; padding-block: 0.25rem }
+
+/* On the left, a notice doesn't cover the panel that's being worked in. */
+.toasts { --toasts-inset: auto auto 1rem 1rem }

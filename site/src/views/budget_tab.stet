@@ -6,6 +6,7 @@ import ../rules/editing
 import ../rules/units { Id }
 import ../workspace
 import ./budget_tree { BudgetTree }
+import ./controls
 import ./inspector { Inspector }
 import ./overview { Overview }
 
@@ -74,5 +75,5 @@ fn add(name: Str, kind: Kind) {
   if not workspace.budget.rows.has(id) { return }
 
   workspace.select(id)
-  Window.focus("row-name")
+  controls.start_naming("row-name")
 }

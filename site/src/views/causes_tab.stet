@@ -31,7 +31,7 @@ pub view CausesTab() {
 fn add_cause() {
   var added: Id? = none
   workspace.change(it => added = editing.add_cause(edit it, "Cause {it.causes.size + 1}"))
-  if added is some(id) { Window.focus("cause-{id}") }
+  if added is some(id) { controls.start_naming("cause-{id}") }
 }
 
 view CauseCard(balance: Balance, span: (Int, Int)) {

@@ -1,4 +1,5 @@
 // Fields that several parts of the page use.
+import browser
 import icons { Icon }
 import ../rules/budget { Allowance }
 import ../rules/editing
@@ -15,6 +16,16 @@ pub view NameField(name: Str, on.rename: Text, ...input) {
     on.change={if not value.is_blank() { on.rename(value.trim()) }}
     ...
   />
+}
+
+// Selects a new thing's stand-in name, so that typing replaces it.
+pub action start_naming(field_id: Text) {
+  restart if running
+
+  await next_draw()
+  field = document.get_element_by_id(field_id)?.as<HTMLInputElement>() else return
+  field.focus()
+  field.select()
 }
 
 // This stays enabled with no allowance, since one may have been typed and not yet entered.

@@ -9,7 +9,7 @@ test "a budget is built from nothing" {
   expect total(tab) == "0.000 nm"
   tab.click("Add group")
   expect tab.is_focused("Name")
-  enter(tab, "Name", "Stage")
+  for key in ["S", "t", "a", "g", "e", "enter"] { tab.press(key) }
   tab.click("Add contribution")
   enter(tab, "Error, nm", "3")
   expect tab.is_visible("Adds to Stage")
