@@ -44,8 +44,6 @@ pub proof fn cautious_is_a_ceiling(delivered: [Term], allowed: [Term], causes: [
   prove every cause in causes {
     0 <= pushes(delivered, cause, :plus) <= pushes(allowed, cause, :plus)
       and 0 <= pushes(delivered, cause, :minus) <= pushes(allowed, cause, :minus)
-  } by {
-    pushes_are_under(delivered, allowed, cause)
   }
 
   squares_are_under(combining.tally(delivered, causes).nets, cautious_tally(allowed, causes).nets)
@@ -67,16 +65,6 @@ proof fn sums_are_under(delivered: [Term], allowed: [Term]) {
 
   spec last = delivered.size - 1
   if last >= 0 { sums_are_under(delivered[..last], allowed[..last]) }
-}
-
-proof fn pushes_are_under(delivered: [Term], allowed: [Term], cause: Id) {
-  require is_under(delivered, allowed)
-
-  claim 0 <= pushes(delivered, cause, :plus) <= pushes(allowed, cause, :plus)
-  claim 0 <= pushes(delivered, cause, :minus) <= pushes(allowed, cause, :minus)
-
-  spec last = delivered.size - 1
-  if last >= 0 { pushes_are_under(delivered[..last], allowed[..last], cause) }
 }
 
 proof fn squares_are_under(nets: [Int], bounds: [Int]) {

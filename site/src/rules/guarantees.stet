@@ -29,7 +29,6 @@ pub proof fn moving_keeps_the_total(before: Budget, after: Budget, id: Id) {
   }
 
   same_feeds(before, after, before.rows.keys())
-  prove feeds(after, none) == feeds(before, none)
 }
 
 // Plain groups make no corrections, so any two places that have only those above them will do.
@@ -51,7 +50,6 @@ pub proof fn correction_stays_beneath(before: Budget, after: Budget, stage: Id, 
   if before.rows.get(id) is some(row) {
     same_climb(before.rows, after.rows, row.parent, before.rows.size)
     spec groups = before.groups_from(row.parent)
-    prove after.groups_from(row.parent) == groups
     same_corrections(before, after, groups)
     if top is some(last) and groups.find(last) is some(at) {
       same_corrections(before, after, groups[..at + 1])
@@ -59,6 +57,8 @@ pub proof fn correction_stays_beneath(before: Budget, after: Budget, stage: Id, 
   }
 }
 
+// The rest of this file is the lemmas behind those. First, a move leaves each contribution as it
+// was.
 proof fn move_keeps_feed(before: Budget, after: Budget, id: Id, other: Id) {
   require differs_only_at(before, after, id)
   require not before.rows[id].can_hold_rows()
@@ -76,6 +76,7 @@ proof fn move_keeps_feed(before: Budget, after: Budget, id: Id, other: Id) {
   same_corrections(before, after, before.groups_from(parent))
 }
 
+// A group's parent, or none if `id` isn't a group. That's all that a climb reads.
 spec fn group_link(rows: Map<Id, Row>, id: Id) -> Id?? {
   if rows.get(id) is some(row) and row.can_hold_rows() { some(row.parent) } else { none }
 }
@@ -86,7 +87,6 @@ proof fn same_climb(before: Map<Id, Row>, after: Map<Id, Row>, start: Id?, steps
   claim climb(after, start, steps) == climb(before, start, steps)
 
   if steps > 0 and start is some(id) and before.get(id) is some(row) {
-    prove group_link(after, id) == group_link(before, id)
     same_climb(before, after, row.parent, steps - 1)
   }
 }
