@@ -40,6 +40,7 @@ pub fn remove_row(edit it: Budget, id: Id) {
 // Puts a row in `parent`, ahead of the row `before`, or else last.
 pub fn move_row(edit it: Budget, id: Id, parent: Id?, before: Id?) {
   claim if fails { identical(it, old it) } else { it.rows[id].parent == parent }
+  claim identical(it, Budget { ..old it, rows: it.rows, order: it.order })
   claim if succeeds { differs_only_at(old it, it, id) }
   claim if succeeds { identical(it.rows[id], Row { ..(old it).rows[id], parent }) }
 

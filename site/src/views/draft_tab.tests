@@ -49,7 +49,10 @@ test "an allowance that's still being typed is the one that a click locks" {
 test "a draft that relies on cancellation says so, and can be made without it" {
   tab = open_draft(budget_of(6, [plus(heat, 3), minus(heat, 1)]))
   expect drafts(tab) == ["9.000", "3.000"] and tab.has_text(css(".worst"), "could reach 9.000 nm")
+  expect tab.texts(css("aside dd")) == ["2.000 nm", "6.000 nm"]
+  expect tab.texts(css("tbody td:nth-child(3)")) == ["+3.000", "−1.000"]
   tab.click("Count on shared errors canceling")
+  expect tab.texts(css("aside dd")) == ["2.000 nm", "4.000 nm"]
   expect drafts(tab) == ["6.000", "2.000"] and tab.count(css(".worst")) == 0
   expect tab.is_visible("The machine fits, however far under its allowance any team comes.")
 }

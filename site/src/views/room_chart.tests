@@ -39,6 +39,8 @@ test "the curve passes through today's error, and meets the limit where the room
 test "over the limit, each row says whether it could help" {
   tab = open_budget(budget_of(3, [plus(heat, 6), minus(heat, 1), fixed(0.5), group()]))
   expect tab.texts(css(".cells .room")) == ["Cut 2.500", "Must grow", "None", "—"]
+  expect tab.attribute(css(".cut"), "style") == "width: 100%;"
+  expect tab.attribute(css("[data-row='1'] .used"), "style") == "width: 58%;"
   select(tab, "Row 1")
   expect said(tab, ".about-room")
     == "Cutting it by 2.500 nm, to 3.500, would bring the machine within its limit."

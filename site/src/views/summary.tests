@@ -35,6 +35,7 @@ test "the figure is to scale" {
   expect ends(tab, ".independent") == "44 176 274 176"
   expect ends(tab, "line.fixed") == "274 176 366 176"
   expect ends(tab, "line.limit") == "596 104 596 188"
+  expect tab.attribute(css(".gap"), "x") == "366" and tab.attribute(css(".gap"), "width") == "230"
   expect ends(tab, "g:first-of-type > .leg") == "44 176 191 66"
   expect ends(tab, "g:last-of-type > .leg") == "191 66 274 176"
 }
