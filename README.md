@@ -90,6 +90,10 @@ These hold for every budget, for calculations that finish. The rules are in site
 ## Stet's parts
 
 The page uses the starter's look, tree_view, data_table, undo, tabs, menus, combobox, toasts,
-shortcuts, uploads and icons. The budget's columns are in a tree_view and not a data_table, which
-can't nest or drag rows, and sortable was left for the same lack of nesting. There's no dialog to
-confirm a deletion, since Undo reverses it. The drawings are by hand, as there's no part for charts.
+tooltips, shortcuts, uploads and icons. These were left:
+
+- data_table and sortable for the budget itself, since neither nests rows. It's a tree_view.
+- dialog, since Undo reverses a deletion and nothing needs confirming.
+- panes, since the side panel has one good width, and the whole page scrolls.
+
+The drawings are by hand, as there's no part for charts.

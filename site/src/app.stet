@@ -2,6 +2,7 @@ import site
 import widgets/shortcuts { Command }
 import widgets/tabs
 import widgets/toasts
+import widgets/tooltips
 import ./navigation { Tab }
 import ./views/budget_tab { BudgetTab }
 import ./views/causes_tab { CausesTab }
@@ -58,5 +59,6 @@ view Page() {
       }
     </tabs.Panel>
     <toasts.ToastList/>
+    <tooltips.Tooltips/>
   </main>
 }

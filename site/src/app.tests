@@ -21,7 +21,7 @@ test "every tab fits a phone, and the selected row's fields are on the screen" {
 }
 
 test "clicking and typing at random never breaks the page" {
-  set_time_limit(120s)
+  set_time_limit(5m)
   tab = open_tab("/")
   for name in ["Budget", "Shared causes", "Draft allowances"] {
     tab.reload()

@@ -48,7 +48,7 @@ view CauseCard(balance: Balance, span: (Int, Int)) {
       <button
         class="ghost icon"
         aria-label="Delete {balance.name}"
-        title="Delete cause"
+        data-tip="Delete cause"
         on.click={workspace.change(it => editing.remove_cause(edit it, id))}
       >
         <Icon name={icons.trash_2}/>

@@ -35,7 +35,7 @@ pub view LockButton(id: Id, name: Str, allowance: Allowance) {
   <button
     class="ghost icon"
     aria-label="Lock the allowance of {name}"
-    title={if is_locked { "Locked. A draft leaves it as it is." } else { "Lock this allowance" }}
+    data-tip={if is_locked { "Locked. A draft leaves it as it is." } else { "Lock this allowance" }}
     aria-pressed={is_locked}
     on.click={workspace.change(it => editing.set_locked(edit it, id, not is_locked))}
   >

@@ -97,7 +97,7 @@ view Cell(revision: Revision, field: Str) {
       <b
         class="draft"
         class.danger={is_short}
-        title={if is_short { "Less than today’s error" } else { none }}
+        data-tip={if is_short { "Less than today’s error" } else { none }}
       >
         if revision.draft is some(amount) { "{amount}" } else { "—" }
       </b>

@@ -26,10 +26,20 @@ pub view Inspector(line: Line) {
       name={line.row.name}
       on.rename={workspace.change(it => editing.rename(edit it, id, value))}
     />
-    <button class="ghost icon" aria-label="Delete row" title="Delete row" on.click={delete(line)}>
+    <button
+      class="ghost icon"
+      aria-label="Delete row"
+      data-tip="Delete row"
+      on.click={delete(line)}
+    >
       <Icon name={icons.trash_2}/>
     </button>
-    <button class="ghost icon" aria-label="Close" title="Close" on.click={workspace.select(none)}>
+    <button
+      class="ghost icon"
+      aria-label="Close"
+      data-tip="Close"
+      on.click={workspace.select(none)}
+    >
       <Icon name={icons.x}/>
     </button>
   </header>

@@ -17,7 +17,7 @@ pub view TopBar() {
       <button
         class="ghost icon"
         aria-label="Undo"
-        title="Undo"
+        data-tip="Undo"
         disabled={not workspace.can_undo}
         on.click={workspace.undo_change()}
       >
@@ -26,7 +26,7 @@ pub view TopBar() {
       <button
         class="ghost icon"
         aria-label="Redo"
-        title="Redo"
+        data-tip="Redo"
         disabled={not workspace.can_redo}
         on.click={workspace.redo_change()}
       >
