@@ -16,7 +16,7 @@
 .cells { position: relative; min-height: 1.6rem }
 .name { display: flex; flex: 1; align-items: center; gap: 0.5rem; min-width: 0 }
 .title, .detail { overflow: hidden; text-overflow: ellipsis; white-space: nowrap }
-.detail { flex-shrink: 100; color: var(--muted-foreground); font-size: 0.75rem; font-weight: 400 }
+.detail { flex: 1 1 0; color: var(--muted-foreground); font-size: 0.75rem; font-weight: 400 }
 .holder { font-weight: 600 }
 
 .figure {
@@ -32,7 +32,7 @@
 .allowance :global(svg) { color: var(--muted-foreground); font-size: 0.75rem }
 .allowance.over { color: var(--over) }
 .allowance.beyond { color: var(--caution) }
-.standing { flex: 0 0 7.2rem; font-weight: 400 }
+.standing { display: flex; flex: 0 0 7.2rem; font-weight: 400 }
 
 .gauge { position: relative; flex: 0 0 7.5rem; height: 0.5rem; margin-inline: 0.5rem }
 .gauge > span { position: absolute; inset-block: 0; left: 0; border-radius: 2px; transition: width 0.25s, left 0.25s }
@@ -41,7 +41,7 @@
 .cut { background: repeating-linear-gradient(135deg, var(--over) 0 2px, transparent 2px 4px) }
 .gauge > .tick { inset-block: -0.25rem; width: 2px; background: var(--foreground) }
 
-@container (width < 52rem) { .gauge { flex-basis: 4.5rem; margin-inline: 0 } }
+@container (width < 57rem) { .gauge { flex-basis: 4.5rem; margin-inline: 0 } }
 
 @container (width < 44rem) { .detail { display: none } }
 
