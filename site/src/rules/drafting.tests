@@ -1,11 +1,22 @@
 import ./builders {
   Sketch, allowed, budget_of, fixed, group, heat, inside, minus, plus, random, sketched, stage,
 }
+import ./editing
 import ./model
 
 fn drafted(it: Budget, policy: Policy = Policy {}) -> List<Allowance> {
   draft(it, policy).revised.rows.values().map(row => row.allowance)
 }
+
+fn applied(it: Budget, policy: Policy = Policy {}) -> Budget { draft(it, policy).revised }
+
+fn locking(take it: Budget, ids: [Id]) -> Budget {
+  for id in ids { editing.set_locked(edit it, id, true) }
+
+  it
+}
+
+fn figures(it: Budget) -> List<Amount?> { it.rows.values().map(row => row.allowance.amount()) }
 
 test "free rows grow in proportion until the limit is reached, or shrink to it" {
   expect drafted(budget_of(12, [fixed(1), random(3), random(4)])) == [:open(2), :open(6), :open(8)]
@@ -91,6 +102,14 @@ test "rows that nothing holds back stay as they are, and rows with no estimate s
 test "no allowance grows past the largest size there is" {
   it = budget_of(50, [stage([(:fixed, 99.9)]), inside(1, fixed(100)), fixed(0.1)])
   expect drafted(it) == [:open(10), :open(10_000), :open(10)]
+}
+
+test "the last picometer of a locked group isn't promised twice" {
+  it = applied(budget_of(2, [
+    allowed(:locked(1.001), group()), inside(1, fixed(1)), inside(1, fixed(1)), fixed(1),
+  ]))
+  expect figures(applied(locking(it, [2, 3, 4]))) == figures(it)
+  expect figures(it) == [1.001, 0.501, 0.5, 0.999]
 }
 
 test "with nothing locked, there's always a draft" (sketches: List<Sketch>, policy: Policy) {
