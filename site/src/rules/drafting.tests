@@ -151,3 +151,24 @@ fn as_delivered(take it: Budget, absent: u8) -> Budget {
 
   it
 }
+
+test "all of a group's lock goes to its rows or is set aside, and the whole still fits" (
+  sketches: List<Sketch>,
+  policy: Policy,
+) {
+  made = draft(sketched(6, sketches), policy) catch _ { return }
+  expect_fits(made, policy)
+}
+
+fn expect_fits(made: Draft, policy: Policy) {
+  var it = copy made.revised
+  for id, unused in made.set_aside {
+    it.rows[-id] = Row { ..fixed(unused), parent: it.rows[id].parent }
+  }
+
+  expect promised_error(it, none, policy.outlook) <= policy.available(it.limit)
+  for id, row in it.rows {
+    :locked(lock) = row.allowance else continue
+    expect promised_error(it, id, policy.outlook) + (made.set_aside.get(id) else 0) == lock
+  }
+}
