@@ -104,6 +104,12 @@ test "no allowance grows past the largest size there is" {
   expect drafted(it) == [:open(10), :open(10_000), :open(10)]
 }
 
+test "what rounding leaves over goes to the first rows, a picometer each" {
+  rows = List.filled(3, fixed(1))
+  expect drafted(budget_of(1, rows)) == [:open(0.334), :open(0.333), :open(0.333)]
+  expect drafted(budget_of(2, rows)) == [:open(0.667), :open(0.667), :open(0.666)]
+}
+
 test "the last picometer of a locked group isn't promised twice" {
   it = applied(budget_of(2, [
     allowed(:locked(1.001), group()), inside(1, fixed(1)), inside(1, fixed(1)), fixed(1),

@@ -17,11 +17,24 @@ pub data Shares { sizes: List<Amount>, unused: Nm = 0 }
 pub fn Pool.share(self, limit: Nm) -> Shares? {
   (most, largest) = (units.femtometers(limit), units.max_picometers)
   scale = try search.largest_fitting(0, largest, 0, most, it => @error(@scaled(it)))
-  if scale < largest { return Shares { sizes: @scaled(scale) } }
+  if scale < largest { return Shares { sizes: @topped_up(scale, limit) } }
 
   stays = @ignores_scale() and @error(@as_today()) <= most
   sizes = if stays { @as_today() } else { @scaled(largest) }
   Shares { sizes, unused: limit - units.rounded_up(@error(sizes)) }
+}
+
+// Rounding every row down can leave some of the limit over, so the first rows are rounded up instead.
+// None of them adds more than a picometer, so the most that fit come to exactly the limit.
+fn Pool.topped_up(self, scale: Int, limit: Nm) -> List<Amount> {
+  (down, up) = (@scaled(scale), @scaled(scale + 1))
+  if units.rounded_up(@error(down)) == limit { return down }
+
+  most = units.femtometers(limit)
+  count = search.largest_fitting(0, down.size, 0, most, it => @error(up[..it] + down[it..]))
+    else panic("the rows fit when they're all rounded down")
+
+  up[..count] + down[count..]
 }
 
 // Whether the free rows have no effect, as under a perfect correction. There's then nothing to work
