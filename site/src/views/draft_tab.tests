@@ -1,7 +1,10 @@
 import test_tabs { BrowserTab, css, open_tab }
 import ../pages { enter, open_budget, total }
+import ../rules/budget { Row }
 import ../rules/builders { allowed, budget_of, fixed, group, heat, inside, minus, plus, random }
+import ../rules/example
 import ../rules/files
+import ../rules/units { Amount }
 
 with test_tabs
 
@@ -12,6 +15,8 @@ fn open_draft(it: Budget) -> BrowserTab {
 }
 
 fn drafts(tab: BrowserTab) -> List<Text> { tab.texts(css("b.draft")) }
+
+fn lock(tab: BrowserTab, name: Str) { tab.click("Lock the allowance of {name}") }
 
 test "a draft is shown, applied around a lock, and undone" {
   tab = open_draft(budget_of(5, [allowed(:locked(3), random(1)), allowed(:open(12), random(1))]))
@@ -75,6 +80,9 @@ test "locks that clash are explained, and leave nothing to apply" {
 test "an empty group's locked allowance is set aside" {
   tab = open_draft(budget_of(5, [allowed(:locked(2), group()), fixed(1)]))
   expect drafts(tab) == ["2.000", "3.000"] and tab.is_visible("2.000 nm unused, and set aside")
+  tab.click("Apply this draft")
+  lock(tab, "Row 2")
+  expect drafts(tab) == ["2.000", "3.000"] and tab.is_visible("2.000 nm unused, and set aside")
 }
 
 test "a lock that another tab has just set is kept, even before this one has heard of it" {
@@ -93,4 +101,74 @@ test "the example's allowances promise too much, until a draft is applied" {
   tab.click("Budget")
   expect tab.count(css(".promised")) == 0 and tab.count(css(".flagged")) == 0
   expect tab.texts(css(".cells .allowance"))[2] == "locked at 0.200"
+}
+
+test "the example's draft stays as it was applied while every row is locked in turn" {
+  set_time_limit(120s)
+  tab = open_tab("/")
+  tab.resize(1400, 1400)
+  tab.click("Draft allowances")
+  tab.click("Apply this draft")
+  agreed = drafts(tab)
+  for name in ["Wafer stage", "Reticle stage", "Lens model", "Wafer alignment"] { lock(tab, name) }
+  expect drafts(tab) == agreed and tab.texts(css(".drafted")) == ["1.600 nm"]
+  for _, row in example.scanner().rows {
+    if not row.can_hold_rows() and row.allowance is :open(_) { lock(tab, row.name) }
+  }
+
+  expect tab.texts(css(".change")) == List.filled(19, "Locked")
+  expect drafts(tab) == agreed and tab.texts(css(".drafted")) == ["1.600 nm"]
+}
+
+// The rows are Stage, Table, Mirror, Lens, Barrel and Noise.
+fn stage_and_lens(limit: Amount) -> Budget {
+  budget_of(limit, [
+    Row { ..group(), name: "Stage" },
+    inside(1, allowed(:locked(3), plus(heat, 3))),
+    inside(1, minus(heat, 1)),
+    Row { ..group(), name: "Lens" },
+    inside(4, allowed(:locked(2), minus(heat, 2))),
+    inside(4, random(4)),
+  ])
+}
+
+test "locking one group takes nothing from another team" {
+  agreed: List<Text> = ["2.000", "3.000", "1.000", "4.473", "2.000", "4.000"]
+  tab = open_draft(stage_and_lens(4))
+  expect drafts(tab) == agreed and tab.texts(css(".drafted")) == ["4.000 nm"]
+  tab.click("Apply this draft")
+  for name in ["Stage", "Lens"] {
+    lock(tab, name)
+    expect drafts(tab) == agreed and tab.is_disabled("Apply this draft")
+  }
+}
+
+test "nor does it in a draft that doesn't count on cancellation, even after a reload" {
+  agreed: List<Text> = ["3.000", "3.000", "1.000", "4.473", "2.000", "4.000"]
+  tab = open_draft(stage_and_lens(5))
+  tab.click("Count on shared errors canceling")
+  tab.click("Apply this draft")
+  expect drafts(tab) == agreed
+  for name in ["Stage", "Lens"] {
+    lock(tab, name)
+    expect drafts(tab) == agreed
+  }
+
+  tab.reload()
+  tab.click("Draft allowances")
+  tab.click("Count on shared errors canceling")
+  expect drafts(tab) == agreed
+}
+
+test "locked groups that promise too much clash, even if their rows' allowances fit" {
+  tab = open_draft(budget_of(6, [
+    allowed(:locked(3), group()),
+    inside(1, allowed(:open(1), fixed(1))),
+    allowed(:locked(4), group()),
+    inside(3, allowed(:open(1), fixed(1))),
+  ]))
+  expect tab.has_text(
+    css(".conflict"),
+    "The locked allowances come to 7.000 nm, but there’s only 6.000 nm to share.",
+  )
 }
