@@ -2,6 +2,7 @@ import ./builders {
   Sketch, allowed, budget_of, fixed, group, heat, inside, minus, plus, random, sketched, stage,
 }
 import ./editing
+import ./files
 import ./model
 
 fn drafted(it: Budget, policy: Policy = Policy {}) -> List<Allowance> {
@@ -178,3 +179,37 @@ fn expect_fits(made: Draft, policy: Policy) {
     expect promised_error(it, id, policy.outlook) + (made.set_aside.get(id) else 0) == lock
   }
 }
+
+test "an applied draft stays as it is, whichever rows are then locked, in any order" (
+  sketches: List<Sketch>,
+  policy: Policy,
+  is_round: Bool,
+  picks: List<u8>,
+) {
+  before = if is_round { in_round_numbers(sketched(6, sketches)) } else { sketched(6, sketches) }
+  made = draft(before, policy) catch _ { return }
+  var it = files.read(files.write(made.revised))
+  expect draft(it, policy) == made
+  for pick in picks + List.filled(it.rows.size, u8(0)) {
+    open = it.order.filter(id => it.rows[id].allowance is :open(_))
+    if open.is_empty() { break }
+    editing.set_locked(edit it, open[pick % open.size], true)
+    expect draft(it, policy) == Draft { revised: it, set_aside: made.set_aside }
+  }
+}
+
+// With only a few lengths, errors often cancel exactly, or meet a lock in more than one way.
+fn in_round_numbers(take it: Budget) -> Budget {
+  for _, edit row in it.rows {
+    if edit row.kind is :contribution(own) { own.size = round_length(own.size) }
+    row.allowance = match row.allowance {
+      :unset => :unset
+      :open(amount) => :open(round_length(amount))
+      :locked(amount) => :locked(round_length(amount))
+    }
+  }
+
+  it
+}
+
+fn round_length(length: Amount) -> Amount { Nm.units(length.units % 4 * 1000) }
