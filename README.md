@@ -44,9 +44,15 @@ locked group is shared out first among its own rows. Whatever they can't take up
 fixed error beside the group. An open group gets what its rows come to. If the locks clash, there's no
 draft, and the page says where.
 
+**Where a locked group's rows could meet its lock in more than one way,** they keep the allowances
+that they have if those are one of the ways, and otherwise they get the largest. A way is any set of
+allowances in the chosen proportions that comes to exactly the lock. The whole machine meets its limit
+by the same rule.
+
 **Rounding** can move a drafted contribution a picometer off its proportion. They're rounded down, and
 then the oldest are rounded up instead, until the rows come to exactly their lock or limit. So three
-equal rows share 1.000 as 0.334, 0.333 and 0.333.
+equal rows share 1.000 as 0.334, 0.333 and 0.333. Allowances that are that close to their proportions
+count as being in them.
 
 Lengths go from 0 to 10,000 nm, to the picometer, and a finer entry is refused rather than rounded.
 Errors are rounded up, and room down. A budget holds 300 rows, nested 12 deep, and 12 causes.

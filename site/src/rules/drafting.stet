@@ -1,7 +1,8 @@
 // Drafts revised allowances around the locked ones.
 //
 // A locked group is a small budget of its own, so those are shared out first, from the inside out.
-// Each time, the contributions that are still free are scaled together, as far as the limit allows.
+// Each time, the contributions that are still free are scaled together, as far as the limit allows,
+// unless the allowances that they have are already a way to meet it.
 import ./allowances { Outlook, error_with, promised_error }
 import ./budget { Allowance, Budget, Contribution, Kind, Row }
 import ./editing { keeps_locks }
@@ -101,14 +102,15 @@ fn Sharing.share_out(edit self, group: Id?, available: Nm) {
 
 fn Sharing.stake_of(self, feed: Feed) -> Stake {
   if @settled.get(feed.id) is some(amount) { return :settled(amount) }
+  allowance = @budget.rows[feed.id].allowance.amount()
   weight: Nm = match @policy.basis {
     :errors => feed.size
-    :allowances => @budget.rows[feed.id].allowance.amount() else feed.size
+    :allowances => allowance else feed.size
     :equal => 0
   }
 
   // A weight is never zero, so rows that have no estimates yet share equally.
-  :free(max(weight.units, 1))
+  :free(max(weight.units, 1), allowance)
 }
 
 // A locked group may still use all of its allowance, so what its rows leave mustn't go to others.

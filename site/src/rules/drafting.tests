@@ -81,6 +81,43 @@ test "a free row may have to cancel a locked one" {
   expect drafted(it, policy: Policy { outlook: :cautious }) fails Conflict { group: none, .. }
 }
 
+test "rows keep allowances that meet their group's lock, and otherwise get the largest that do" {
+  for (today, expected) in [(1, 1), (5, 5), (2, 5), (0, 5)] {
+    it = budget_of(9, [
+      allowed(:locked(2), group()),
+      inside(1, allowed(:locked(3), plus(heat, 3))),
+      inside(1, allowed(:open(Nm.units(today * 1000)), minus(heat, 1))),
+    ])
+    expect drafted(it)[2] == :open(Nm.units(expected * 1000))
+  }
+}
+
+test "allowances that meet a lock in other proportions are drafted again" {
+  it = budget_of(9, [
+    allowed(:locked(4), group()),
+    inside(1, allowed(:open(2.998), fixed(3))),
+    inside(1, allowed(:open(1.002), fixed(1))),
+  ])
+  expect figures(applied(it)) == [4, 3, 1]
+  expect figures(applied(it, policy: Policy { basis: :equal })) == [4, 2, 2]
+  expect applied(it, policy: Policy { basis: :allowances }) == it
+}
+
+test "an applied draft follows a change of one picometer, and other groups keep their figures" {
+  var it = locking(
+    applied(budget_of(4, [
+      group(),
+      inside(1, allowed(:locked(3), plus(heat, 3))),
+      inside(1, minus(heat, 1)),
+      fixed(2),
+    ])),
+    [1],
+  )
+  expect figures(it) == [2, 3, 1, 2]
+  it.limit = 4.001
+  expect figures(applied(it)) == [2, 3, 1, 2.001]
+}
+
 test "locks that don't fit are reported where they clash" {
   expect drafted(budget_of(2, [allowed(:locked(3), fixed(1)), fixed(1)])) fails Conflict {
     group: none,

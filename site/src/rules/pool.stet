@@ -5,7 +5,7 @@ import ./totals { Feed }
 import ./units { Amount, Id, Nm }
 
 // A contribution's allowance is either settled already, or scales with its weight.
-pub type Stake = settled(Amount) | free(weight: Int)
+pub type Stake = settled(Amount) | free(weight: Int, allowance: Amount?)
 
 // There's a stake for each feed.
 pub data Pool { feeds: List<Feed>, stakes: List<Stake>, causes: List<Id>, outlook: Outlook }
@@ -15,6 +15,8 @@ pub data Shares { sizes: List<Amount>, unused: Nm = 0 }
 
 // Gives none if the pool can't be made to fit.
 pub fn Pool.share(self, limit: Nm) -> Shares? {
+  if @already_shared(limit) is some(sizes) { return Shares { sizes } }
+
   (most, largest) = (units.femtometers(limit), units.max_picometers)
   scale = try search.largest_fitting(0, largest, 0, most, it => @error(@scaled(it)))
   if scale < largest { return Shares { sizes: @topped_up(scale, limit) } }
@@ -22,6 +24,29 @@ pub fn Pool.share(self, limit: Nm) -> Shares? {
   stays = @ignores_scale() and @error(@as_today()) <= most
   sizes = if stays { @as_today() } else { @scaled(largest) }
   Shares { sizes, unused: limit - units.rounded_up(@error(sizes)) }
+}
+
+// The allowances that the rows have now, if they come to the limit and the free ones are each within
+// a picometer of their proportion. Settling some of those rows leaves both of these true.
+fn Pool.already_shared(self, limit: Nm) -> List<Amount>? {
+  var sizes = List<Amount>(), free = List<(Int, Int)>()
+  for stake in @stakes {
+    match stake {
+      :settled(amount) => sizes.push(amount)
+      :free(weight, allowance) => {
+        amount = try allowance
+        sizes.push(amount)
+        free.push((weight, amount.units))
+      }
+    }
+  }
+
+  if units.rounded_up(@error(sizes)) != limit { return none }
+  is_in_proportion = free.all(((weight, size)) => {
+    free.all(((other_weight, other_size)) => (size - 1) * other_weight <= (other_size + 1) * weight)
+  })
+
+  if is_in_proportion { sizes } else { none }
 }
 
 // Rounding every row down can leave some of the limit over, so the first rows are rounded up instead.
@@ -48,11 +73,11 @@ pub fn Pool.settled_error(self) -> Nm { units.rounded_up(@error(@scaled(0))) }
 
 // The allowances when the heaviest free contribution gets this many picometers.
 fn Pool.scaled(self, picometers: Int) -> List<Amount> {
-  heaviest = @stakes.map(it => if it is :free(weight) { weight } else { 1 }).max() else 1
+  heaviest = @stakes.map(it => if it is :free(weight, _) { weight } else { 1 }).max() else 1
 
   @stakes.map(it => match it {
     :settled(amount) => amount
-    :free(weight) => Nm.units(weight * picometers / heaviest)
+    :free(weight, _) => Nm.units(weight * picometers / heaviest)
   })
 }
 
