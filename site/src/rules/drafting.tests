@@ -142,6 +142,36 @@ test "no allowance grows past the largest size there is" {
   expect drafted(it) == [:open(10), :open(10_000), :open(10)]
 }
 
+test "rows that cancel exactly stay as they were drafted when one of them is locked" {
+  equal = Policy { basis: :equal }
+  pair = [allowed(:locked(2.5), group()), inside(1, plus(heat, 3)), inside(1, minus(heat, 1))]
+  it = applied(budget_of(5, pair + [minus(heat, 1)]), policy: equal)
+  expect figures(it) == [2.5, 3, 1, 6.5]
+  expect figures(applied(locking(it, [2, 4]), policy: equal)) == figures(it)
+}
+
+test "rows whose allowances canceled exactly stay as drafted, though their errors don't cancel" {
+  by_allowances = Policy { basis: :allowances }
+  rows = [allowed(:open(2), plus(heat, 3)), allowed(:open(2), minus(heat, 1))]
+  it = applied(budget_of(4, rows), policy: by_allowances)
+  expect figures(it) == [3, 1]
+  expect figures(applied(locking(it, [1]), policy: by_allowances)) == [3, 1]
+}
+
+test "rows under a perfect correction stay as drafted when their group is locked" {
+  equal = Policy { basis: :equal }
+  rows = [stage([(:fixed, 100)]), inside(1, group()), inside(2, fixed(3)), inside(2, fixed(1))]
+  it = applied(budget_of(1, rows), policy: equal)
+  expect figures(applied(locking(it, [2]), policy: equal)) == [0, 4, 3, 1]
+}
+
+test "other rows stay as drafted when one that reached the largest size is locked" {
+  it = applied(budget_of(50, [stage([(:fixed, 99.9)]), inside(1, fixed(100)), fixed(0.1)]))
+  for id in [1, 2] {
+    expect figures(applied(locking(it, [id]))) == [10, 10_000, 10]
+  }
+}
+
 test "what rounding leaves over goes to the first rows, a picometer each" {
   rows = List.filled(3, fixed(1))
   expect drafted(budget_of(1, rows)) == [:open(0.334), :open(0.333), :open(0.333)]
