@@ -52,7 +52,13 @@ by the same rule.
 **Rounding** can move a drafted contribution a picometer off its proportion. They're rounded down, and
 then the oldest are rounded up instead, until the rows come to exactly their lock or limit. So three
 equal rows share 1.000 as 0.334, 0.333 and 0.333. Allowances that are that close to their proportions
-count as being in them.
+count as being in them. Under a strong correction, or in a small part of a root sum, a picometer of the
+total can be many picometers of a row's own allowance.
+
+**Once a draft is applied, locking its figures moves nothing,** not even by rounding, so long as the
+numbers and the draft's settings are the same. A draft can stop short of a lock or the limit, if its
+free rows cancel exactly, are corrected away or reach 10,000 nm. The budget then also saves the
+allowances that the draft replaced, and the draft stands for as long as those still lead to it.
 
 Lengths go from 0 to 10,000 nm, to the picometer, and a finer entry is refused rather than rounded.
 Errors are rounded up, and room down. A budget holds 300 rows, nested 12 deep, and 12 causes.
@@ -79,21 +85,23 @@ These hold for every budget, for calculations that finish. The rules are in site
   from the tree is only tested.
 - Changing a stage's correction leaves every contribution outside it as it was, and no correction
   enlarges an error or flips its sign. That the right share comes off the rows beneath is only tested.
-- A draft changes nothing but allowances, and never a locked one. Entering an allowance never changes
-  a locked one, and locking or unlocking changes no amount. That the other edits leave them alone
-  isn't proved.
+- A draft changes nothing but allowances and the record of those that it replaced, and never a locked
+  one. Entering an allowance never changes a locked one, and locking or unlocking changes no amount.
+  That the other edits leave them alone isn't proved.
 - For a list of errors, the figure that doesn't count on cancellation is never exceeded by smaller
   errors of the same kinds and signs.
 
 ## What's checked as it runs
 
-- A draft is added up again before it's shown, and isn't shown if it's over the limit.
+- A draft is added up again before it's shown, and isn't shown if it's over the limit less the reserve.
 - A file, saved data and each change are checked for loops and missing rows or causes.
 
 ## What's only tested
 
 - Each row's error and room, against a plain model in floats, on generated budgets.
 - That a draft uses up the limit, keeps its proportions, and fits inside each locked group.
+- That an applied draft keeps every figure, and never clashes, as its rows are locked in any order.
+  That's tried on generated budgets and settings.
 - Everything on the screen. Page tests read back the figures and drawings, and try mistyped entries,
   canceled drags, damaged files, two tabs, a phone's width and the largest budget.
 

@@ -29,6 +29,9 @@ pub data Budget {
   // The order in which rows are listed. No figure depends on it.
   order: List<Id> = [],
   next_id: Id = 1,
+  // The allowances that the last applied draft replaced. They're only kept if that draft stopped
+  // short of a lock or the limit, since it can't then be recognized by its figures.
+  drafted_from: Map<Id, Allowance>? = none,
 }
 
 pub Budget is Json

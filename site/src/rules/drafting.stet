@@ -35,21 +35,49 @@ pub fn draft(budget: Budget, policy: Policy) -> Draft fails Conflict {
   claim if succeeds { keeps_locks(budget, result.revised) }
   claim if succeeds { differs_only_in_allowances(budget, result.revised) }
   claim if succeeds {
-    promised_error(result.revised, none, policy.outlook) <= budget.limit
+    promised_error(result.revised, none, policy.outlook) <= policy.available(budget.limit)
   }
 
+  made = applied_draft(budget, policy) else new_draft(budget, policy)
+  if promised_error(made.revised, none, policy.outlook) > policy.available(budget.limit) {
+    panic("a draft has to fit its limit")
+  }
+
+  made
+}
+
+fn new_draft(budget: Budget, policy: Policy) -> Draft fails Conflict {
   var sharing = Sharing { budget, policy }
   sharing.settle_all()
-  revised = with_allowances(budget, Map.of(budget.order, id => (id, sharing.allowance_for(id))))
-  if promised_error(revised, none, policy.outlook) > policy.available(budget.limit) {
-    panic("a draft has to fit its limit")
+  var revised = with_allowances(budget, Map.of(budget.order, id => (id, sharing.allowance_for(id))))
+  revised.drafted_from = if sharing.stops_short {
+    Map.of(budget.order, id => (id, budget.rows[id].allowance))
+  } else {
+    none
   }
 
   Draft { revised, set_aside: sharing.set_aside }
 }
 
+// Makes the last applied draft again, from the allowances that it replaced. It still stands if that
+// gives the allowances that the budget has now, apart from some more of them being locked.
+fn applied_draft(budget: Budget, policy: Policy) -> Draft? {
+  replaced = try budget.drafted_from
+  var before = copy budget
+  for id, edit row in before.rows { row.allowance = try replaced.get(id) }
+  again = new_draft(before, policy) catch _ { return none }
+  for id, row in again.revised.rows {
+    now = budget.rows[id].allowance
+    if now != row.allowance and not (now is :locked(amount) and row.allowance == :open(amount)) {
+      return none
+    }
+  }
+
+  Draft { revised: budget, set_aside: again.set_aside }
+}
+
 pub spec fn differs_only_in_allowances(before: Budget, after: Budget) -> Bool {
-  identical(after, Budget { ..before, rows: after.rows })
+  identical(after, Budget { ..before, rows: after.rows, drafted_from: after.drafted_from })
     and after.rows.keys() == before.rows.keys()
     and every id, row in before.rows {
       identical(after.rows[id], Row { ..row, allowance: after.rows[id].allowance })
@@ -74,6 +102,7 @@ type Sharing {
   policy: Policy,
   settled: Map<Id, Amount> = Map(),
   set_aside: Map<Id, Nm> = Map(),
+  stops_short: Bool = false,
 }
 
 fn Sharing.settle_all(edit self) {
@@ -97,6 +126,7 @@ fn Sharing.share_out(edit self, group: Id?, available: Nm) {
     else fail Conflict { group, needed: pool.settled_error(), available }
 
   for i, feed in pool.feeds { @settled[feed.id] = shares.sizes[i] }
+  if shares.stops_short { @stops_short = true }
   if group is some(id) and shares.unused > 0 { @set_aside_for(id, shares.unused) }
 }
 

@@ -172,6 +172,30 @@ test "other rows stay as drafted when one that reached the largest size is locke
   }
 }
 
+test "a draft that stopped short is made afresh once a number, a setting or an old lock changes" {
+  it = locking(
+    applied(budget_of(50, [
+      stage([(:fixed, 99.9)]),
+      inside(1, fixed(100)),
+      fixed(0.1),
+      allowed(:locked(5), fixed(0.1)),
+    ])),
+    [2],
+  )
+  expect figures(applied(it)) == [10, 10_000, 10, 5]
+  expect figures(applied(Budget { ..it, limit: 20 })) == [10, 10_000, 5, 5]
+  expect figures(applied(it, policy: Policy { basis: :equal })) == [10, 10_000, 35, 5]
+
+  var entered = copy it, unlocked = copy it, added = copy it
+  editing.set_allowance(edit entered, 3, 11)
+  expect figures(applied(entered)) == [10, 10_000, 35, 5]
+  editing.set_locked(edit unlocked, 4, false)
+  expect figures(applied(unlocked)) == [10, 10_000, 20, 20]
+  _ = editing.add_row(edit added, fixed(0.4))
+  expect figures(applied(added)) == [10, 10_000, 7, 5, 28]
+  expect applied(added).drafted_from is none
+}
+
 test "what rounding leaves over goes to the first rows, a picometer each" {
   rows = List.filled(3, fixed(1))
   expect drafted(budget_of(1, rows)) == [:open(0.334), :open(0.333), :open(0.333)]

@@ -10,8 +10,9 @@ pub type Stake = settled(Amount) | free(weight: Int, allowance: Amount?)
 // There's a stake for each feed.
 pub data Pool { feeds: List<Feed>, stakes: List<Stake>, causes: List<Id>, outlook: Outlook }
 
-// A size for each feed, and the part of the limit that no free contribution could take up.
-pub data Shares { sizes: List<Amount>, unused: Nm = 0 }
+// A size for each feed, and the part of the limit that no free contribution could take up. It
+// `stops_short` if there are free contributions, and the limit isn't what decided their sizes.
+pub data Shares { sizes: List<Amount>, unused: Nm = 0, stops_short: Bool = false }
 
 // Gives none if the pool can't be made to fit.
 pub fn Pool.share(self, limit: Nm) -> Shares? {
@@ -23,7 +24,8 @@ pub fn Pool.share(self, limit: Nm) -> Shares? {
 
   stays = @ignores_scale() and @error(@as_today()) <= most
   sizes = if stays { @as_today() } else { @scaled(largest) }
-  Shares { sizes, unused: limit - units.rounded_up(@error(sizes)) }
+  unused = limit - units.rounded_up(@error(sizes))
+  Shares { sizes, unused, stops_short: @stakes.any(it => it is :free(_, _)) }
 }
 
 // The allowances that the rows have now, if they come to the limit and the free ones are each within

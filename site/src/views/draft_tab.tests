@@ -172,3 +172,12 @@ test "locked groups that promise too much clash, even if their rows' allowances 
     "The locked allowances come to 7.000 nm, but there’s only 6.000 nm to share.",
   )
 }
+
+test "a draft that stops short of its limit still stands after a lock and a reload" {
+  tab = open_draft(budget_of(4, [plus(heat, 1), minus(heat, 1)]))
+  tab.click("Apply this draft")
+  lock(tab, "Row 1")
+  tab.reload()
+  tab.click("Draft allowances")
+  expect drafts(tab) == ["1.000", "1.000"] and tab.is_disabled("Apply this draft")
+}
