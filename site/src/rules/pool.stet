@@ -28,8 +28,8 @@ pub fn Pool.share(self, limit: Nm) -> Shares? {
   Shares { sizes, unused, stops_short: @stakes.any(it => it is :free(_, _)) }
 }
 
-// The allowances that the rows have now, if they come to the limit and the free ones are each within
-// a picometer of their proportion. Settling some of those rows leaves both of these true.
+// The allowances that the rows have now, if they come to the limit and the free ones are each
+// within a picometer of their proportion. Settling some of those rows leaves both of these true.
 fn Pool.already_shared(self, limit: Nm) -> List<Amount>? {
   var sizes = List<Amount>(), free = List<(Int, Int)>()
   for stake in @stakes {
@@ -51,8 +51,8 @@ fn Pool.already_shared(self, limit: Nm) -> List<Amount>? {
   if is_in_proportion { sizes } else { none }
 }
 
-// Rounding every row down can leave some of the limit over, so the first rows are rounded up instead.
-// None of them adds more than a picometer, so the most that fit come to exactly the limit.
+// Rounding every row down can leave some of the limit over, so the first rows are rounded up
+// instead. None of them adds more than a picometer, so the most that fit come to exactly the limit.
 fn Pool.topped_up(self, scale: Int, limit: Nm) -> List<Amount> {
   (down, up) = (@scaled(scale), @scaled(scale + 1))
   if units.rounded_up(@error(down)) == limit { return down }
