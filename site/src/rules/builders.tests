@@ -51,12 +51,16 @@ fn row_of(kind: Kind) -> Row { Row { name: "", kind } }
 
 type Thousandths = Int where 0 <= it <= 5000
 
+// `contribution` picks any one in the budget, whether or not it's beneath the stage.
+type Aim = fixed | random | cause(is_heat: Bool) | contribution(u8)
+
 type Shape =
   | fixed
   | random
   | shared(is_heat: Bool, is_plus: Bool)
   | group
   | stage(Share, Share, Share)
+  | aimed_stage(List<(Aim, Share)>)
 
 // What a generated budget is made from. `place` picks one of the groups that come before the row.
 pub type Sketch {
@@ -77,7 +81,25 @@ pub fn sketched(limit: Amount, sketches: [Sketch]) -> Budget {
     rows.push(row)
   }
 
-  budget_of(limit, rows)
+  var made = budget_of(limit, rows)
+  contributions = made.order.filter(id => not made.rows[id].can_hold_rows())
+  for id, edit row in made.rows {
+    :aimed_stage(aims) = sketches[id - 1].shape else continue
+    shares = aims.filter_map(((aim, share)) => (try target_of(aim, contributions), share))
+    row.kind = stage(shares).kind
+  }
+
+  made
+}
+
+fn target_of(aim: Aim, contributions: [Id]) -> Target? {
+  match aim {
+    :fixed => Target.fixed
+    :random => Target.random
+    :cause(is_heat) => Target.cause(if is_heat { heat } else { pressure })
+    :contribution(_) if contributions.is_empty() => none
+    :contribution(pick) => Target.contribution(contributions[pick % contributions.size])
+  }
 }
 
 fn shaped(sketch: Sketch) -> Row {
@@ -91,6 +113,7 @@ fn shaped(sketch: Sketch) -> Row {
     }
     :group => group()
     :stage(a, b, c) => stage([(:fixed, a), (:random, b), (:cause(heat), c)])
+    :aimed_stage(_) => stage([])
   }
 }
 

@@ -1,7 +1,9 @@
-// A slow, plain model of a budget. Unlike the real code, it goes down the tree and uses floats.
+// A slow, plain model of a budget. Unlike the real code, it goes down the tree and uses floats. It
+// calls none of that code, so that a slip there can't change both.
 import ./budget { Budget }
 import ./builders { Sketch, sketched }
 import ./combining { Source }
+import ./corrections { Correction }
 import ./editing
 import ./totals
 import ./units { Id, Nm }
@@ -21,11 +23,23 @@ pub fn parts_of(it: Budget, top: Id?) -> List<Part> {
   match it.rows[id].kind {
     :contribution(own) => [Part { id, source: own.source, nm: as_float(own.size) }]
     :group => parts
-    :stage(correction) => parts.map(part => {
-      removed = F64(correction.share_of(part.id, part.source).units) / 1000.0
-      Part { ..part, nm: part.nm * (1.0 - removed) }
-    })
+    :stage(correction) => parts.map(part => corrected(part, correction))
   }
+}
+
+fn corrected(part: Part, correction: Correction) -> Part {
+  var by_kind = 0.0, by_name: F64? = none
+  for target, share in correction.shares {
+    removed = F64(share.units) / 1000.0
+    match target {
+      :fixed => if part.source is :fixed { by_kind = removed }
+      :random => if part.source is :random { by_kind = removed }
+      :cause(id) => if part.source is :shared(cause, _) and cause == id { by_kind = removed }
+      :contribution(id) => if id == part.id { by_name = removed }
+    }
+  }
+
+  Part { ..part, nm: part.nm * (1.0 - (by_name else by_kind)) }
 }
 
 pub fn combined(parts: [Part]) -> F64 {

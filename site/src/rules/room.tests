@@ -77,12 +77,10 @@ test "in the model, a row that uses its room takes the machine to its limit" (
 }
 
 fn model_after(it: Budget, id: Id, scale: F64) -> F64 {
+  growing = model.parts_of(it, id).map(part => part.id)
+
   model.combined(model.parts_of(it, none).map(part => {
-    if it.is_within(part.id, id) {
-      model.Part { ..part, nm: part.nm * max(scale, 0.0) }
-    } else {
-      part
-    }
+    if growing.has(part.id) { model.Part { ..part, nm: part.nm * max(scale, 0.0) } } else { part }
   }))
 }
 

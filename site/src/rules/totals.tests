@@ -45,6 +45,12 @@ test "a share for one contribution replaces the share for its kind" {
   expect overall_error(budget_of(10, [correcting, inside(1, fixed(10)), inside(1, fixed(4))])) == 3
 }
 
+test "a share of nothing for one contribution spares it the share for its kind" {
+  sparing = stage([(:cause(heat), 50), (:contribution(2), 0)])
+  it = budget_of(10, [sparing, inside(1, plus(heat, 10)), inside(1, minus(heat, 4))])
+  expect overall_error(it) == 8
+}
+
 test "a stage that names a contribution outside it leaves that alone" {
   expect overall_error(budget_of(10, [stage([(:contribution(2), 90)]), fixed(10)])) == 10
 }
