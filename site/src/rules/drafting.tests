@@ -142,6 +142,18 @@ test "no allowance grows past the largest size there is" {
   expect drafted(it) == [:open(10), :open(10_000), :open(10)]
 }
 
+test "a group whose rows are drafted more than the largest size between them gets no allowance" {
+  rows = [
+    group(),
+    inside(1, plus(heat, 0)),
+    inside(1, plus(heat, 0)),
+    minus(heat, 0),
+    minus(heat, 4),
+  ]
+  expect figures(applied(budget_of(3, rows), policy: Policy { basis: :equal }))
+    == [none, 10_000, 10_000, 10_000, 10_000]
+}
+
 test "rows that cancel exactly stay as they were drafted when one of them is locked" {
   equal = Policy { basis: :equal }
   pair = [allowed(:locked(2.5), group()), inside(1, plus(heat, 3)), inside(1, minus(heat, 1))]
@@ -216,7 +228,10 @@ test "with nothing locked, there's always a draft" (sketches: List<Sketch>, poli
     if row.allowance is :locked(amount) { row.allowance = :open(amount) }
   }
 
-  expect drafted(it, policy: policy).all(allowance => allowance is :open(_))
+  revised = applied(it, policy: policy)
+  for id, row in revised.rows {
+    expect (row.allowance is :open(_)) == (promised_error(revised, id, policy.outlook) <= 10_000)
+  }
 }
 
 test "if teams deliver their drafts, every group and the machine fit" (
@@ -230,7 +245,10 @@ test "if teams deliver their drafts, every group and the machine fit" (
   built = as_delivered(revised, if policy.outlook is :cautious { shortfall } else { 0 })
   expect model.combined(model.parts_of(built, none)) < model.as_float(policy.available(6)) + 0.0001
   for id, row in built.rows {
-    expect totals.error_of(built, id) <= (row.allowance.amount() else panic("every row has one"))
+    expect match row.allowance.amount() {
+      some(amount) => totals.error_of(built, id) <= amount
+      none => promised_error(revised, id, policy.outlook) > 10_000
+    }
   }
 }
 
