@@ -21,9 +21,13 @@ pub fn promised_term(budget: Budget, feed: Feed) -> Term {
 }
 
 pub fn error_with(outlook: Outlook, terms: [Term], causes: [Id]) -> Int {
+  tally_with(outlook, terms, causes).error()
+}
+
+pub fn tally_with(outlook: Outlook, terms: [Term], causes: [Id]) -> Tally {
   match outlook {
-    :signed => combining.tally(terms, causes).error()
-    :cautious => cautious_tally(terms, causes).error()
+    :signed => combining.tally(terms, causes)
+    :cautious => cautious_tally(terms, causes)
   }
 }
 

@@ -72,8 +72,18 @@ pub fn Tally.plus(self, other: Tally) -> Tally {
 pub fn Tally.error(self) -> Int {
   claim is_root(result - @fixed, @random_squared + @nets.sum(net => net * net))
 
-  @fixed + root(@random_squared + @nets.sum(net => square(net)))
+  @fixed + root(@squares())
 }
+
+// Puts errors in order, even those that are rounded up to the same femtometer.
+pub fn Tally.rank(self) -> (Int, i128) {
+  squares = @squares()
+  independent = root(squares)
+
+  (@fixed + independent, squares - square(independent))
+}
+
+fn Tally.squares(self) -> i128 { @random_squared + @nets.sum(net => square(net)) }
 
 fn square(n: Int) -> i128 { i128(n) * n }
 

@@ -81,6 +81,11 @@ test "a free row may have to cancel a locked one" {
   expect drafted(it, policy: Policy { outlook: :cautious }) fails Conflict { group: none, .. }
 }
 
+test "locks don't clash if a free row can cancel exactly what's over" {
+  locks = [allowed(:locked(5), random(5)), allowed(:locked(1), plus(heat, 1))]
+  expect figures(applied(budget_of(5, locks + [minus(heat, 3)]))) == [5, 1, 1]
+}
+
 test "rows keep allowances that meet their group's lock, and otherwise get the largest that do" {
   for (today, expected) in [(1, 1), (5, 5), (2, 5), (0, 5)] {
     it = budget_of(9, [

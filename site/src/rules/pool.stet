@@ -1,5 +1,6 @@
 // Contributions that share one limit. The free ones are scaled together, around the settled ones.
-import ./allowances { Outlook, error_with }
+import ./allowances { Outlook, tally_with }
+import ./combining { Tally }
 import ./search
 import ./totals { Feed }
 import ./units { Amount, Id, Nm }
@@ -19,7 +20,7 @@ pub fn Pool.share(self, limit: Nm) -> Shares? {
   if @already_shared(limit) is some(sizes) { return Shares { sizes } }
 
   (most, largest) = (units.femtometers(limit), units.max_picometers)
-  scale = try search.largest_fitting(0, largest, 0, most, it => @error(@scaled(it)))
+  scale = try search.largest_fitting(0, largest, 0, most, it => @tally(@scaled(it)))
   if scale < largest { return Shares { sizes: @topped_up(scale, limit) } }
 
   stays = @ignores_scale() and @error(@as_today()) <= most
@@ -58,7 +59,7 @@ fn Pool.topped_up(self, scale: Int, limit: Nm) -> List<Amount> {
   if units.rounded_up(@error(down)) == limit { return down }
 
   most = units.femtometers(limit)
-  count = search.largest_fitting(0, down.size, 0, most, it => @error(up[..it] + down[it..]))
+  count = search.largest_fitting(0, down.size, 0, most, it => @tally(up[..it] + down[it..]))
     else panic("the rows fit when they're all rounded down")
 
   up[..count] + down[count..]
@@ -87,6 +88,8 @@ fn Pool.as_today(self) -> List<Amount> {
   List.filled_by(@feeds.size, i => if @stakes[i] is :settled(it) { it } else { @feeds[i].size })
 }
 
-fn Pool.error(self, sizes: [Amount]) -> Int {
-  error_with(@outlook, List.filled_by(@feeds.size, i => @feeds[i].term_at(sizes[i])), @causes)
+fn Pool.error(self, sizes: [Amount]) -> Int { @tally(sizes).error() }
+
+fn Pool.tally(self, sizes: [Amount]) -> Tally {
+  tally_with(@outlook, List.filled_by(@feeds.size, i => @feeds[i].term_at(sizes[i])), @causes)
 }

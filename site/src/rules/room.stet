@@ -49,14 +49,16 @@ pub fn growth_of(budget: Budget, all: [Feed], id: Id) -> Growth? {
 }
 
 // The machine's error in femtometers, if the row's error changed by this many picometers.
-pub fn Growth.error_after(self, change: Int) -> Int {
+pub fn Growth.error_after(self, change: Int) -> Int { @tally_after(change).error() }
+
+fn Growth.tally_after(self, change: Int) -> Tally {
   grown = max(@own + change * 1000, 0)
   terms = @inside.map(it => {
     arriving = i128(units.femtometers(it.size)) * it.remainder
     Term { source: it.source, size: Int(arriving * grown / @basis / corrections.untouched) }
   })
 
-  @others.plus(combining.tally(terms, @causes)).error()
+  @others.plus(combining.tally(terms, @causes))
 }
 
 // The change in picometers that takes the row to nothing.
@@ -76,7 +78,7 @@ pub fn Growth.room(self, limit: Nm) -> Room {
     @greatest_change(),
     0,
     most,
-    it => @error_after(it),
+    it => @tally_after(it),
   ) else return :out_of_reach
 
   if change < 0 { return :excess(Nm.units(-change)) }

@@ -3,7 +3,7 @@ import ./builders {
   Sketch, budget_of, fixed, group, heat, inside, minus, plus, random, sketched, stage,
 }
 import ./model
-import ./units { Amount }
+import ./units { Amount, Share }
 
 fn room_in(it: Budget, id: Id) -> Room { room_of(it, totals.feeds(it, none), id) }
 
@@ -45,14 +45,40 @@ test "over the limit, a row has to shrink, or has to grow, or can't help" {
   expect room_in(it, 3) == :out_of_reach
 }
 
+test "a row can help even if only an exact cancellation fits" {
+  it = budget_of(5, [random(3), random(4), plus(heat, 1), group(), inside(4, minus(heat, 3))])
+  expect [3, 4, 5].map(id => room_in(it, id)) == [:counterweight(2), :excess(2), :excess(2)]
+}
+
+// The stages leave as little as a hundred-thousandth, so that many sizes arrive as the same error.
+test "if a size would cancel another error exactly, the room reaches that size" (
+  floor: Amount,
+  needed: Amount,
+  today: Amount,
+) {
+  shares: List<(Share, Share)> = [(0, 0), (50, 0), (99.9, 0), (99.9, 99)]
+  for (outer, inner) in shares {
+    stages = [stage([(:cause(heat), outer)]), inside(1, stage([(:cause(heat), inner)]))]
+    pair = [inside(2, plus(heat, needed)), inside(2, minus(heat, today))]
+    room = room_in(budget_of(floor, stages[..] + pair + [random(floor)]), 4)
+    expect room is :ample or (room.change() is some(change) and today + change >= needed)
+  }
+}
+
 test "a contribution can use all of its room, and not a picometer more" (sketches: List<Sketch>) {
   before = sketched(4, sketches)
   for id, row in before.rows {
     :contribution(own) = row.kind else continue
     change = room_in(before, id).change() else continue
     expect totals.overall_error(resized(before, id, own, own.size + change)) <= 4
-    expect totals.overall_error(resized(before, id, own, own.size + change + 0.001)) > 4
+    next = Amount.of(own.size + change + 0.001) else continue
+    expect totals.overall_error(resized(before, id, own, next)) > 4
   }
+}
+
+test "a row that has to grow may have room up to the largest size there is" {
+  it = budget_of(4, [stage([(:cause(heat), 99.9)]), inside(1, minus(heat, 0)), plus(heat, 7)])
+  expect room_in(it, 2) == :counterweight(10_000)
 }
 
 fn resized(take it: Budget, id: Id, own: Contribution, size: Amount) -> Budget {
@@ -72,8 +98,13 @@ test "in the model, a row that uses its room takes the machine to its limit" (
     if own < 0.1 { continue }
 
     expect model_after(it, id, (own + model.as_float(change)) / own) < 4.001
-    expect model_after(it, id, (own + model.as_float(change) + 0.002) / own) > 3.999
+    beyond = (own + model.as_float(change) + 0.002) / own
+    expect model_after(it, id, beyond) > 3.999 or outgrows_the_largest_size(it, id, beyond)
   }
+}
+
+fn outgrows_the_largest_size(it: Budget, id: Id, scale: F64) -> Bool {
+  model.parts_of(it, id).any(part => model.parts_of(it, part.id)[0].nm * scale > 10_000.0)
 }
 
 fn model_after(it: Budget, id: Id, scale: F64) -> F64 {

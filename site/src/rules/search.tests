@@ -1,0 +1,7 @@
+fn only_fixed(fixed: Int) -> Tally { Tally { fixed, random_squared: 0, nets: [] } }
+
+test "a narrow range is found wherever it is" (bottom: u16, width: u8) {
+  found = largest_fitting(0, 100_000, 0, width, x => only_fixed((x - bottom).abs()))
+  expect found == Int(bottom) + width
+  expect largest_fitting(0, 100_000, 0, width, x => only_fixed((x - bottom).abs() + 256)) is none
+}
