@@ -1,6 +1,7 @@
 // What a budget comes to if the teams use their allowances.
 import ./budget { Budget }
 import ./combining { Tally, Term, pushes, total_push }
+import ./meaning
 import ./totals { Feed }
 import ./units { Id, Nm }
 
@@ -11,7 +12,11 @@ pub type Outlook = signed | cautious
 
 // The error that a row would hand upward. A contribution with no allowance counts as it is today.
 pub fn promised_error(budget: Budget, top: Id?, outlook: Outlook) -> Nm {
+  spec promised = meaning.promised_terms(budget, top)
+  claim result.units == meaning.combined(outlook, promised, budget.causes.keys()).ceil_div(1000)
+
   terms = totals.feeds(budget, top).map(it => promised_term(budget, it))
+  prove terms == promised
 
   units.rounded_up(error_with(outlook, terms, budget.causes.keys()))
 }
@@ -21,10 +26,17 @@ pub fn promised_term(budget: Budget, feed: Feed) -> Term {
 }
 
 pub fn error_with(outlook: Outlook, terms: [Term], causes: [Id]) -> Int {
-  tally_with(outlook, terms, causes).error()
+  claim result == meaning.combined(outlook, terms, causes)
+
+  tally = tally_with(outlook, terms, causes)
+  proof meaning.tally_gives_error(tally, outlook, terms, causes)
+
+  tally.error()
 }
 
 pub fn tally_with(outlook: Outlook, terms: [Term], causes: [Id]) -> Tally {
+  claim meaning.is_tally(result, outlook, terms, causes)
+
   match outlook {
     :signed => combining.tally(terms, causes)
     :cautious => cautious_tally(terms, causes)
@@ -42,7 +54,7 @@ pub fn cautious_tally(terms: [Term], causes: [Id]) -> Tally {
 pub proof fn cautious_is_a_ceiling(delivered: [Term], allowed: [Term], causes: [Id]) {
   require is_under(delivered, allowed)
 
-  claim error_with(:signed, delivered, causes) <= error_with(:cautious, allowed, causes)
+  claim meaning.combined(:signed, delivered, causes) <= meaning.combined(:cautious, allowed, causes)
 
   sums_are_under(delivered, allowed)
   prove every cause in causes {
@@ -50,7 +62,13 @@ pub proof fn cautious_is_a_ceiling(delivered: [Term], allowed: [Term], causes: [
       and 0 <= pushes(delivered, cause, :minus) <= pushes(allowed, cause, :minus)
   }
 
-  squares_are_under(combining.tally(delivered, causes).nets, cautious_tally(allowed, causes).nets)
+  prove every cause in causes {
+    meaning.net(:signed, delivered, cause) * meaning.net(:signed, delivered, cause)
+      <= meaning.net(:cautious, allowed, cause) * meaning.net(:cautious, allowed, cause)
+  }
+
+  prove meaning.net_squares(:signed, delivered, causes)
+    <= meaning.net_squares(:cautious, allowed, causes)
 }
 
 pub spec fn is_under(delivered: [Term], allowed: [Term]) -> Bool {
@@ -69,13 +87,4 @@ proof fn sums_are_under(delivered: [Term], allowed: [Term]) {
 
   spec last = delivered.size - 1
   if last >= 0 { sums_are_under(delivered[..last], allowed[..last]) }
-}
-
-proof fn squares_are_under(nets: [Int], bounds: [Int]) {
-  require nets.size == bounds.size and every i, net in nets { -bounds[i] <= net <= bounds[i] }
-
-  claim nets.sum(net => net * net) <= bounds.sum(net => net * net)
-
-  spec last = nets.size - 1
-  if last >= 0 { squares_are_under(nets[..last], bounds[..last]) }
 }

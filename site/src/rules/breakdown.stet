@@ -5,6 +5,7 @@
 // It lies along the axis, and the fixed errors carry straight on from its end.
 import ./budget { Budget }
 import ./combining { Source }
+import ./meaning
 import ./totals
 import ./units { Nm }
 
@@ -15,7 +16,11 @@ pub data Breakdown { legs: List<Leg>, independent: Nm, fixed: Nm, total: Nm }
 
 // The legs come longest first, which keeps the fan narrow.
 pub fn of(budget: Budget) -> Breakdown {
+  claim result.total.units == meaning.error(budget, none).ceil_div(1000)
+  claim result.independent + result.fixed == result.total
+
   tally = totals.tally(budget, none)
+  proof meaning.tally_gives_error(tally, :signed, meaning.terms(budget, none), budget.causes.keys())
   var legs: List<Leg> = [
     Leg { source: :random, length: units.rounded_up(combining.root(tally.random_squared)) },
   ]

@@ -2,6 +2,7 @@
 import json { Json }
 import ./combining { Sign, Source }
 import ./corrections { Correction, Target }
+import ./meaning
 import ./units { Amount, Id, SignedAmount }
 
 pub data Contribution { source: Source, size: Amount }
@@ -80,6 +81,7 @@ pub fn Budget.groups_above(self, id: Id) -> List<Id> { @groups_from(@rows.get(id
 pub fn climb(rows: Map<Id, Row>, start: Id?, steps: Size) -> List<Id> {
   claim never panics except ["deep recursion"]
   claim terminates
+  claim result == meaning.chain(rows, start, steps)
   claim result.size <= steps
   claim result.is_empty() or start == result[0]
   claim every i in 1..result.size { rows.get(result[i - 1])?.parent == result[i] }
@@ -102,6 +104,8 @@ pub fn Budget.is_within(self, id: Id, top: Id?) -> Bool {
 
 // The corrections that these groups make. A plain group makes none.
 pub fn Budget.corrections_in(self, groups: [Id]) -> List<Correction> {
+  claim identical(result, meaning.stages_in(@rows, groups))
+
   groups.filter_map(id => correction_of(@rows, id))
 }
 

@@ -1,5 +1,6 @@
 // What a correction stage takes out of the errors that pass through it.
 import ./combining { Source }
+import ./meaning
 import ./units { Id, Share }
 
 // The errors that a stage aims at: all of one kind, all from one cause, or one contribution.
@@ -19,11 +20,14 @@ pub table target_for(source: Source) -> Target {
 
 // A share that names the contribution takes the place of the share for its kind.
 pub fn Correction.share_of(self, id: Id, source: Source) -> Share {
+  claim result.units == meaning.share_removed(self, id, source)
+
   @shares.get(:contribution(id)) else @shares.get(target_for(source)) else 0
 }
 
 // Each stage removes its share of whatever the stages before it left.
 pub fn remainder_after(stages: [Correction], id: Id, source: Source) -> Remainder {
+  claim result == meaning.remainder(stages, id, source)
   claim if every stage in stages { stage.share_of(id, source) == 0 } { result == untouched }
   claim if stages is [stage] {
     result == untouched - stage.share_of(id, source).units * 1_000_000

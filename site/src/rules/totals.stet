@@ -5,6 +5,7 @@
 import ./budget { Budget, Row }
 import ./combining { Source, Tally, Term }
 import ./corrections { Remainder }
+import ./meaning
 import ./units { Amount, Id, Nm }
 
 // A contribution as it's seen from somewhere above it, with the part that the stages between leave.
@@ -16,6 +17,8 @@ pub fn Feed.is_corrected(self) -> Bool { @remainder < corrections.untouched }
 
 // What would arrive if the contribution had another size.
 pub fn Feed.term_at(self, size: Amount) -> Term {
+  claim result == meaning.term(self, size)
+
   // A correction never makes an error larger, or changes its kind or its sign.
   claim result.source == @source and result.size <= size.units * 1000
   claim if @remainder == corrections.untouched { result.size == size.units * 1000 }
@@ -26,10 +29,14 @@ pub fn Feed.term_at(self, size: Amount) -> Term {
 // The contributions that make up a row's error, after its own correction and those inside it.
 // A `top` of none is the whole machine.
 pub fn feeds(budget: Budget, top: Id?) -> List<Feed> {
+  claim result == meaning.feeds(budget, top)
+
   budget.rows.keys().filter_map(id => feed(budget, id, top))
 }
 
 pub fn feed(budget: Budget, id: Id, top: Id?) -> Feed? {
+  claim result == meaning.feed(budget, id, top)
+
   row = try budget.rows.get(id)
   :contribution(it) = row.kind else return none
   stages = budget.corrections_in(try groups_passed(budget, id, row, top))
@@ -48,10 +55,22 @@ fn groups_passed(budget: Budget, id: Id, row: Row, top: Id?) -> List<Id>? {
 }
 
 pub fn tally(budget: Budget, top: Id?) -> Tally {
-  combining.tally(feeds(budget, top).map(it => it.term()), budget.causes.keys())
+  claim meaning.is_tally(result, :signed, meaning.terms(budget, top), budget.causes.keys())
+
+  terms = feeds(budget, top).map(it => it.term())
+  prove terms == meaning.terms(budget, top)
+
+  combining.tally(terms, budget.causes.keys())
 }
 
 // The error that a row hands upward.
-pub fn error_of(budget: Budget, top: Id?) -> Nm { units.rounded_up(tally(budget, top).error()) }
+pub fn error_of(budget: Budget, top: Id?) -> Nm {
+  claim result.units == meaning.error(budget, top).ceil_div(1000)
+
+  sums = tally(budget, top)
+  proof meaning.tally_gives_error(sums, :signed, meaning.terms(budget, top), budget.causes.keys())
+
+  units.rounded_up(sums.error())
+}
 
 pub fn overall_error(budget: Budget) -> Nm { error_of(budget, none) }

@@ -1,0 +1,153 @@
+// What each figure means, for claims to refer to. None of this runs, and it calls none of the code
+// that it judges, so that a slip there can't change both.
+import ./allowances { Outlook }
+import ./budget { Budget, Row }
+import ./combining { Source, Tally, Term, is_root, pushes }
+import ./corrections { Correction }
+import ./totals { Feed }
+import ./units { Amount, Id }
+
+// `start`, its parent, and so on outward, for at most this many steps.
+pub spec fn chain(rows: Map<Id, Row>, start: Id?, steps: Int) -> [Id] {
+  if steps > 0 and start is some(id) and rows.get(id) is some(row) and is_holder(row) {
+    [id] + chain(rows, row.parent, steps - 1)
+  } else {
+    []
+  }
+}
+
+pub spec fn is_holder(row: Row) -> Bool { row.kind is :group | :stage(_) }
+
+pub spec fn groups_above(budget: Budget, id: Id) -> [Id] {
+  chain(budget.rows, budget.rows.get(id)?.parent, budget.rows.size)
+}
+
+// The groups that a row's error passes through on its way out of `top`, or none if it isn't in
+// there. A `top` of none is the whole machine.
+pub spec fn groups_passed(budget: Budget, id: Id, top: Id?) -> [Id]? {
+  groups = groups_above(budget, id)
+  outermost = top else return groups
+  if outermost == id { return groups[..0] }
+
+  groups[..(try groups.find(outermost)) + 1]
+}
+
+pub spec fn stages_in(rows: Map<Id, Row>, groups: [Id]) -> [Correction] {
+  groups.filter_map(id => stage_at(rows, id))
+}
+
+pub spec fn stage_at(rows: Map<Id, Row>, id: Id) -> Correction? {
+  if rows.get(id) is some(row) and row.kind is :stage(correction) { correction } else { none }
+}
+
+// The thousandths that a stage removes from a contribution.
+pub spec fn share_removed(stage: Correction, id: Id, source: Source) -> Int {
+  claim 0 <= result <= 1000
+
+  if stage.shares.get(:contribution(id)) is some(named) { return named.units }
+  for_its_kind = match source {
+    :fixed => stage.shares.get(:fixed)
+    :random => stage.shares.get(:random)
+    :shared(cause, _) => stage.shares.get(:cause(cause))
+  }
+
+  if for_its_kind is some(share) { share.units } else { 0 }
+}
+
+// The billionths of a contribution that are left after these stages, from the innermost on.
+pub spec fn remainder(stages: [Correction], id: Id, source: Source) -> Int {
+  claim 0 <= result <= 1_000_000_000
+
+  outermost = stages.last() else return 1_000_000_000
+  left = remainder(stages[..stages.size - 1], id, source)
+
+  left * (1000 - share_removed(outermost, id, source)) / 1000
+}
+
+// A row as it arrives at `top`, if it's a contribution in there.
+pub spec fn feed(budget: Budget, id: Id, top: Id?) -> Feed? {
+  :contribution(own) = (try budget.rows.get(id)).kind else return none
+  stages = stages_in(budget.rows, try groups_passed(budget, id, top))
+
+  Feed { id, source: own.source, size: own.size, remainder: remainder(stages, id, own.source) }
+}
+
+// Each contribution in `top`, once.
+pub spec fn feeds(budget: Budget, top: Id?) -> [Feed] {
+  budget.rows.keys().filter_map(id => feed(budget, id, top))
+}
+
+// What arrives from a contribution of this size, in whole femtometers.
+pub spec fn term(from: Feed, size: Amount) -> Term {
+  Term { source: from.source, size: size.units * from.remainder / 1_000_000 }
+}
+
+pub spec fn fixed_sum(terms: [Term]) -> Int {
+  terms.sum(it => if it.source is :fixed { it.size } else { 0 })
+}
+
+pub spec fn random_squares(terms: [Term]) -> Int {
+  terms.sum(it => if it.source is :random { it.size * it.size } else { 0 })
+}
+
+pub spec fn net(outlook: Outlook, terms: [Term], cause: Id) -> Int {
+  (up, down) = (pushes(terms, cause, :plus), pushes(terms, cause, :minus))
+
+  if outlook is :signed { up - down } else { max(up, down) }
+}
+
+pub spec fn net_squares(outlook: Outlook, terms: [Term], causes: [Id]) -> Int {
+  causes.sum(cause => net(outlook, terms, cause) * net(outlook, terms, cause))
+}
+
+pub spec fn is_tally(it: Tally, outlook: Outlook, terms: [Term], causes: [Id]) -> Bool {
+  it.fixed == fixed_sum(terms)
+    and it.random_squared == random_squares(terms)
+    and it.nets == causes.map(cause => net(outlook, terms, cause))
+}
+
+// The brief's formula, in femtometers.
+pub spec fn combined(outlook: Outlook, terms: [Term], causes: [Id]) -> Int {
+  fixed_sum(terms) + root(random_squares(terms) + net_squares(outlook, terms, causes))
+}
+
+// The square root, rounded up.
+pub spec fn root(n: Int) -> Int {
+  opaque
+
+  claim is_root(result, n)
+
+  if n <= 0 { return 0 }
+  below = root(n - 1)
+
+  if below * below >= n { below } else { below + 1 }
+}
+
+pub spec fn terms(budget: Budget, top: Id?) -> [Term] {
+  feeds(budget, top).map(it => term(it, it.size))
+}
+
+// The same if each contribution used its allowance. One that has none counts as it is today.
+pub spec fn promised_terms(budget: Budget, top: Id?) -> [Term] {
+  feeds(budget, top).map(it => term(it, allowed(budget, it.id) else it.size))
+}
+
+pub spec fn allowed(budget: Budget, id: Id) -> Amount? {
+  match (try budget.rows.get(id)).allowance {
+    :unset => none
+    :open(amount) | :locked(amount) => amount
+  }
+}
+
+// The femtometers that a row hands upward. For a `top` of none, that's the overall error.
+pub spec fn error(budget: Budget, top: Id?) -> Int {
+  combined(:signed, terms(budget, top), budget.causes.keys())
+}
+
+pub proof fn tally_gives_error(it: Tally, outlook: Outlook, terms: [Term], causes: [Id]) {
+  require is_tally(it, outlook, terms, causes)
+
+  claim it.error() == combined(outlook, terms, causes)
+
+  prove it.nets.sum(net => net * net) == net_squares(outlook, terms, causes)
+}
