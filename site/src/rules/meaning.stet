@@ -22,6 +22,30 @@ pub spec fn groups_above(budget: Budget, id: Id) -> [Id] {
   chain(budget.rows, budget.rows.get(id)?.parent, budget.rows.size)
 }
 
+// Whether a row could have this parent. With none, it's at the top.
+pub spec fn is_place(rows: Map<Id, Row>, parent: Id?) -> Bool {
+  if parent is some(id) { rows.get(id) is some(row) and is_holder(row) }
+}
+
+// Whether these groups lead from `start` all the way to the top.
+pub spec fn is_path(rows: Map<Id, Row>, start: Id?, groups: [Id]) -> Bool {
+  id = start else return groups.is_empty()
+
+  row = rows.get(id) else return false
+
+  groups.size > 0 and groups[0] == id and is_holder(row) and is_path(rows, row.parent, groups[1..])
+}
+
+// No row is lost or in a loop, and `groups_above` has every group that a row is in.
+pub spec fn is_tree(budget: Budget) -> Bool {
+  every id, row in budget.rows { is_path(budget.rows, row.parent, groups_above(budget, id)) }
+}
+
+// The next row to be added won't take the place of one that's there.
+pub spec fn is_numbered(budget: Budget) -> Bool {
+  every id, _ in budget.rows { id < budget.next_id }
+}
+
 // The groups that a row's error passes through on its way out of `top`, or none if it isn't in
 // there. A `top` of none is the whole machine.
 pub spec fn groups_passed(budget: Budget, id: Id, top: Id?) -> [Id]? {

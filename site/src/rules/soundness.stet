@@ -1,6 +1,8 @@
 // What every budget has to keep to. One from a file or from storage may have been written by hand.
 import ./budget { Budget, Row }
 import ./editing
+import ./meaning
+import ./paths
 import ./units { Id }
 
 const max_id = 1_000_000_000
@@ -10,6 +12,9 @@ const max_nesting = 12
 
 // Says what's wrong with a budget, or gives none if it's sound.
 pub fn fault(it: Budget) -> Text? {
+  claim if result is none { meaning.is_tree(it) and meaning.is_numbered(it) }
+  claim if result is none { is_permutation(it.order, it.rows.keys()) }
+
   if it.rows.size > editing.max_rows { return editing.Refusal.too_many_rows.message }
   if it.causes.size > editing.max_causes { return editing.Refusal.too_many_causes.message }
   if it.order.sorted() != it.rows.keys().sorted() { return "Its order doesn't list each row once." }
@@ -21,6 +26,7 @@ pub fn fault(it: Budget) -> Text? {
     if row_fault(it, id, row) is some(problem) { return "“{row.name}” {problem}." }
   }
 
+  proof paths.well_placed_rows_make_a_tree(it)
   none
 }
 

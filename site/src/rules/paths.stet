@@ -1,0 +1,115 @@
+// Lemmas about the way from a row up to the top of the tree.
+import ./budget { Budget, Row }
+import ./meaning { chain, groups_above, is_path, is_place, is_tree }
+import ./units { Id }
+
+// A path never repeats a group, so counting the steps doesn't cut it short.
+pub proof fn path_is_whole_chain(rows: Map<Id, Row>, start: Id?, groups: [Id]) {
+  require is_path(rows, start, groups)
+
+  claim chain(rows, start, rows.size) == groups
+
+  prove every i in 0..groups.size { rows.has(groups[i]) } by {
+    rest_is_path(rows, start, groups, i)
+  }
+
+  prove every j in 0..groups.size {
+    every i in 0..j { groups[i] != groups[j] }
+  } by {
+    never_repeats(rows, start, groups, i, j)
+  }
+
+  pigeonhole(groups, id => id, rows.keys())
+  path_is_chain(rows, start, groups, rows.size)
+}
+
+pub proof fn only_one_path(rows: Map<Id, Row>, start: Id?, one: [Id], other: [Id]) {
+  require is_path(rows, start, one) and is_path(rows, start, other)
+
+  claim one == other
+
+  path_is_chain(rows, start, one, one.size + other.size)
+  path_is_chain(rows, start, other, one.size + other.size)
+}
+
+pub proof fn rest_is_path(rows: Map<Id, Row>, start: Id?, groups: [Id], at: Int) {
+  require is_path(rows, start, groups) and 0 <= at < groups.size
+
+  claim rows.get(groups[at]) is some(row) and is_path(rows, row.parent, groups[at + 1..])
+
+  if at > 0 {
+    rest_is_path(rows, rows[groups[0]].parent, groups[1..], at - 1)
+  }
+}
+
+proof fn path_is_chain(rows: Map<Id, Row>, start: Id?, groups: [Id], steps: Int) {
+  require is_path(rows, start, groups) and steps >= groups.size
+
+  claim chain(rows, start, steps) == groups
+
+  if start is some(id) { path_is_chain(rows, rows[id].parent, groups[1..], steps - 1) }
+}
+
+proof fn never_repeats(rows: Map<Id, Row>, start: Id?, groups: [Id], i: Int, j: Int) {
+  require is_path(rows, start, groups) and 0 <= i < j < groups.size
+
+  claim groups[i] != groups[j]
+
+  rest_is_path(rows, start, groups, i)
+  rest_is_path(rows, start, groups, j)
+  if groups[i] == groups[j] {
+    only_one_path(rows, rows[groups[i]].parent, groups[i + 1..], groups[j + 1..])
+  }
+}
+
+// What `soundness.fault` looks for in each row is enough to make a tree.
+pub proof fn well_placed_rows_make_a_tree(budget: Budget) {
+  require all_well_placed(budget.rows)
+
+  claim is_tree(budget)
+
+  prove every id, row in budget.rows {
+    is_path(budget.rows, row.parent, groups_above(budget, id))
+  } by {
+    chain_is_distinct(budget.rows, row.parent, budget.rows.size)
+    pigeonhole([id] + groups_above(budget, id), it => it, budget.rows.keys())
+    short_chain_is_path(budget.rows, row.parent, budget.rows.size)
+  }
+}
+
+pub spec fn all_well_placed(rows: Map<Id, Row>) -> Bool {
+  every id, row in rows {
+    is_place(rows, row.parent) and not chain(rows, row.parent, rows.size).has(id)
+  }
+}
+
+proof fn chain_is_distinct(rows: Map<Id, Row>, start: Id?, steps: Int) {
+  require all_well_placed(rows) and steps <= rows.size
+
+  claim chain(rows, start, steps).all_distinct(id => id)
+  claim every id in chain(rows, start, steps) { rows.has(id) }
+
+  if steps > 0 and start is some(id) and rows.get(id) is some(row) {
+    chain_is_distinct(rows, row.parent, steps - 1)
+    longer_chain_has_more(rows, row.parent, steps - 1, rows.size, id)
+  }
+}
+
+proof fn longer_chain_has_more(rows: Map<Id, Row>, start: Id?, few: Int, many: Int, group: Id) {
+  require few <= many
+
+  claim if chain(rows, start, few).has(group) { chain(rows, start, many).has(group) }
+
+  if few > 0 and start is some(id) and rows.get(id) is some(row) {
+    longer_chain_has_more(rows, row.parent, few - 1, many - 1, group)
+  }
+}
+
+proof fn short_chain_is_path(rows: Map<Id, Row>, start: Id?, steps: Int) {
+  require all_well_placed(rows) and is_place(rows, start)
+  require chain(rows, start, steps).size < steps
+
+  claim is_path(rows, start, chain(rows, start, steps))
+
+  if start is some(id) { short_chain_is_path(rows, rows[id].parent, steps - 1) }
+}
