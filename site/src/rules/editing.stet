@@ -1,6 +1,8 @@
 // The changes that someone can make to a budget. One that's refused leaves the budget as it was.
 import ./budget { Budget, Kind, Row }
 import ./corrections { Target }
+import ./meaning { has_only_plain_groups_above, is_place, is_tree, stages_above }
+import ./moves
 import ./units { Amount, Id, Share }
 
 // More than this would make the page slow to respond.
@@ -43,6 +45,22 @@ pub fn move_row(edit it: Budget, id: Id, parent: Id?, before: Id?) {
   claim identical(it, Budget { ..old it, rows: it.rows, order: it.order })
   claim if succeeds { differs_only_at(old it, it, id) }
   claim if succeeds { identical(it.rows[id], Row { ..(old it).rows[id], parent }) }
+  claim if is_tree(old it) { is_tree(it) }
+  claim succeeds
+    == ((old it).rows.has(id)
+      and is_place((old it).rows, parent)
+      and not (parent is some(group) and meaning.is_within(old it, group, id)))
+
+  // A row or a whole group that stays under the same corrections leaves the overall error alone.
+  claim if is_tree(old it) and identical(stages_above(it, id), stages_above(old it, id)) {
+    meaning.error(it, none) == meaning.error(old it, none)
+  }
+
+  claim if is_tree(old it) and has_only_plain_groups_above(old it, id) {
+    if has_only_plain_groups_above(it, id) {
+      meaning.error(it, none) == meaning.error(old it, none)
+    }
+  }
 
   if not it.rows.has(id) { fail Refusal.gone }
   check_parent(it, parent)
@@ -51,6 +69,7 @@ pub fn move_row(edit it: Budget, id: Id, parent: Id?, before: Id?) {
   it.rows[id].parent = parent
   it.order.retain(other => other != id)
   it.order.insert(it.order.find_where(other => before == other) else it.order.size, id)
+  proof if is_tree(old it) { moves.keeps_tree_and_total(old it, it, id) }
 }
 
 // The two budgets have the same causes and the same rows, apart from what's in the row `id`.

@@ -22,6 +22,10 @@ pub spec fn groups_above(budget: Budget, id: Id) -> [Id] {
   chain(budget.rows, budget.rows.get(id)?.parent, budget.rows.size)
 }
 
+pub spec fn is_within(budget: Budget, id: Id, group: Id) -> Bool {
+  id == group or groups_above(budget, id).has(group)
+}
+
 // Whether a row could have this parent. With none, it's at the top.
 pub spec fn is_place(rows: Map<Id, Row>, parent: Id?) -> Bool {
   if parent is some(id) { rows.get(id) is some(row) and is_holder(row) }
@@ -54,6 +58,14 @@ pub spec fn groups_passed(budget: Budget, id: Id, top: Id?) -> [Id]? {
   if outermost == id { return groups[..0] }
 
   groups[..(try groups.find(outermost)) + 1]
+}
+
+pub spec fn stages_above(budget: Budget, id: Id) -> [Correction] {
+  stages_in(budget.rows, groups_above(budget, id))
+}
+
+pub spec fn has_only_plain_groups_above(budget: Budget, id: Id) -> Bool {
+  every group in groups_above(budget, id) { budget.rows.get(group)?.kind == :group }
 }
 
 pub spec fn stages_in(rows: Map<Id, Row>, groups: [Id]) -> [Correction] {

@@ -1,6 +1,8 @@
 // Lemmas about the way from a row up to the top of the tree.
 import ./budget { Budget, Row }
-import ./meaning { chain, groups_above, is_path, is_place, is_tree }
+import ./meaning {
+  chain, feed, groups_above, is_holder, is_path, is_place, is_tree, stage_at, stages_in,
+}
 import ./units { Id }
 
 // A path never repeats a group, so counting the steps doesn't cut it short.
@@ -21,6 +23,16 @@ pub proof fn path_is_whole_chain(rows: Map<Id, Row>, start: Id?, groups: [Id]) {
 
   pigeonhole(groups, id => id, rows.keys())
   path_is_chain(rows, start, groups, rows.size)
+}
+
+pub proof fn place_has_path(budget: Budget, place: Id?) {
+  require is_tree(budget) and is_place(budget.rows, place)
+
+  claim is_path(budget.rows, place, chain(budget.rows, place, budget.rows.size))
+
+  if place is some(id) {
+    path_is_whole_chain(budget.rows, place, [id] + groups_above(budget, id))
+  }
 }
 
 pub proof fn only_one_path(rows: Map<Id, Row>, start: Id?, one: [Id], other: [Id]) {
@@ -112,4 +124,46 @@ proof fn short_chain_is_path(rows: Map<Id, Row>, start: Id?, steps: Int) {
   claim is_path(rows, start, chain(rows, start, steps))
 
   if start is some(id) { short_chain_is_path(rows, rows[id].parent, steps - 1) }
+}
+
+// A group's parent, or none if `id` isn't a group. That's all that a chain reads.
+pub spec fn group_link(rows: Map<Id, Row>, id: Id) -> Id?? {
+  if rows.get(id) is some(row) and is_holder(row) { some(row.parent) } else { none }
+}
+
+pub proof fn same_chain(before: Map<Id, Row>, after: Map<Id, Row>, start: Id?, steps: Int) {
+  require every id: Id { group_link(after, id) == group_link(before, id) }
+
+  claim chain(after, start, steps) == chain(before, start, steps)
+
+  if steps > 0 and start is some(id) and before.get(id) is some(row) {
+    same_chain(before, after, row.parent, steps - 1)
+  }
+}
+
+pub proof fn same_stages(before: Map<Id, Row>, after: Map<Id, Row>, groups: [Id]) {
+  require every id in groups { identical(stage_at(after, id), stage_at(before, id)) }
+
+  claim identical(stages_in(after, groups), stages_in(before, groups))
+
+  if groups.size > 0 { same_stages(before, after, groups[..groups.size - 1]) }
+}
+
+pub proof fn stages_split(rows: Map<Id, Row>, groups: [Id]) {
+  require groups.size > 0
+
+  claim identical(
+    stages_in(rows, groups),
+    stages_in(rows, groups[..1]) + stages_in(rows, groups[1..]),
+  )
+
+  if groups.size > 1 { stages_split(rows, groups[..groups.size - 1]) }
+}
+
+pub proof fn same_feeds(before: Budget, after: Budget, ids: [Id], top: Id?) {
+  require every id in ids { feed(after, id, top) == feed(before, id, top) }
+
+  claim ids.filter_map(id => feed(after, id, top)) == ids.filter_map(id => feed(before, id, top))
+
+  if ids.size > 0 { same_feeds(before, after, ids[..ids.size - 1], top) }
 }
