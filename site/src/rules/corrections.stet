@@ -33,6 +33,14 @@ pub fn remainder_after(stages: [Correction], id: Id, source: Source) -> Remainde
     result == untouched - stage.share_of(id, source).units * 1_000_000
   }
 
+  // Up to three stages, nothing is lost to rounding.
+  claim if stages is [first, second, third] {
+    result
+      == (1000 - meaning.share_removed(first, id, source))
+        * (1000 - meaning.share_removed(second, id, source))
+        * (1000 - meaning.share_removed(third, id, source))
+  }
+
   var remainder: Remainder = untouched
   for stage in stages {
     remainder = remainder * (1000 - stage.share_of(id, source).units) / 1000

@@ -1,6 +1,7 @@
 // The changes that someone can make to a budget. One that's refused leaves the budget as it was.
 import ./budget { Budget, Kind, Row }
 import ./corrections { Target }
+import ./guarantees
 import ./meaning { has_only_plain_groups_above, is_place, is_tree, stages_above }
 import ./moves
 import ./units { Amount, Id, Share }
@@ -88,21 +89,43 @@ pub fn set_team(edit it: Budget, id: Id, team: Str) { row_at(edit it, id).team =
 
 // A contribution stays a contribution, and a group may become a stage or go back.
 pub fn set_kind(edit it: Budget, id: Id, kind: Kind) {
+  claim if succeeds { identical(it.rows[id].kind, kind) }
+  claim changes_only_beneath(old it, it, id)
+
   check_cause(it, kind)
   edit row = row_at(edit it, id)
   if row.can_hold_rows() == (kind is :contribution(_)) { fail Refusal.not_a_group }
 
   row.kind = kind
+  proof guarantees.change_stays_beneath(old it, it, id)
 }
 
 // Sets the share that a stage removes from a target. With none, it stops aiming at that target.
 pub fn set_share(edit it: Budget, id: Id, target: Target, share: Share?) {
+  claim if succeeds {
+    meaning.stage_at(it.rows, id) is some(now) and now.shares.get(target) == share
+  }
+
+  claim changes_only_beneath(old it, it, id)
+
   if not it.knows(target) { fail Refusal.gone }
   :stage(correction) = edit row_at(edit it, id).kind else fail Refusal.not_a_group
 
   match share {
     some(percent) => correction.shares[target] = percent
     none => correction.shares.retain((other, _) => other != target)
+  }
+
+  proof guarantees.change_stays_beneath(old it, it, id)
+}
+
+// Wherever it's added up, each contribution outside the row `id` arrives just as it did.
+pub spec fn changes_only_beneath(before: Budget, after: Budget, id: Id) -> Bool {
+  every other: Id {
+    every top: Id? {
+      meaning.is_within(before, other, id)
+        or meaning.feed(after, other, top) == meaning.feed(before, other, top)
+    }
   }
 }
 

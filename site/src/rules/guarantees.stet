@@ -1,16 +1,32 @@
-// The brief's rule about corrections, which compares a budget before and after a change.
+// The lemmas behind the rule that a correction affects only what's beneath it.
 import ./budget { Budget }
-import ./editing { differs_only_at }
-import ./meaning { feed, groups_above, is_holder }
+import ./editing { changes_only_beneath, differs_only_at }
+import ./meaning { feed, is_holder, is_within }
 import ./paths
 import ./units { Id }
 
-// Whatever is done to a stage's correction, a contribution that isn't beneath it arrives unchanged.
-pub proof fn correction_stays_beneath(before: Budget, after: Budget, stage: Id, id: Id, top: Id?) {
-  require differs_only_at(before, after, stage)
-  require is_holder(before.rows[stage]) and is_holder(after.rows[stage])
-  require after.rows[stage].parent == before.rows[stage].parent
-  require not groups_above(before, id).has(stage)
+pub proof fn change_stays_beneath(before: Budget, after: Budget, changed: Id) {
+  require stays_in_place(before, after, changed)
+
+  claim changes_only_beneath(before, after, changed)
+
+  prove every id: Id {
+    every top: Id? {
+      is_within(before, id, changed) or feed(after, id, top) == feed(before, id, top)
+    }
+  } by {
+    same_feed_outside(before, after, changed, id, top)
+  }
+}
+
+pub spec fn stays_in_place(before: Budget, after: Budget, id: Id) -> Bool {
+  differs_only_at(before, after, id)
+    and is_holder(after.rows[id]) == is_holder(before.rows[id])
+    and after.rows[id].parent == before.rows[id].parent
+}
+
+proof fn same_feed_outside(before: Budget, after: Budget, changed: Id, id: Id, top: Id?) {
+  require stays_in_place(before, after, changed) and not is_within(before, id, changed)
 
   claim feed(after, id, top) == feed(before, id, top)
 
