@@ -6,6 +6,7 @@ import ./rules/budget { Budget }
 import ./rules/editing { Refusal }
 import ./rules/example
 import ./rules/files
+import ./rules/meaning
 import ./rules/report
 import ./rules/soundness
 import ./rules/units { Id }
@@ -30,8 +31,35 @@ pub live can_redo = @history.can_redo()
 
 pub fn select(id: Id?) { @selected_id = id }
 
-// Makes a change as one step of Undo, or else tells the person why it was refused.
+// Makes a change as one step of Undo, or else tells the person why it was refused. Every change
+// that the page passes here has to be proved to leave the locks alone.
 pub fn change(make_change: fn(edit Budget) fails Refusal) {
+  attempt(it => keeping_locks(edit it, make_change))
+}
+
+fn keeping_locks(edit it: Budget, make_change: fn(edit Budget) fails Refusal) {
+  claim if succeeds and meaning.is_numbered(old it) {
+    every id, row in old it.rows {
+      if row.allowance is :locked(_) and it.rows.get(id) is some(now) {
+        now.allowance == row.allowance
+      }
+    }
+  }
+
+  make_change(edit it)
+}
+
+// Apart from Undo and Redo, only these two can take a lock off.
+pub fn set_locked(id: Id, is_locked: Bool) {
+  attempt(it => editing.set_locked(edit it, id, is_locked))
+}
+
+pub fn open(other: Budget) {
+  attempt(it => it = copy other)
+  select(none)
+}
+
+fn attempt(make_change: fn(edit Budget) fails Refusal) {
   @saved.read_again()
   var changed = copy @budget
   make_change(edit changed) catch refusal {
@@ -46,11 +74,6 @@ pub fn change(make_change: fn(edit Budget) fails Refusal) {
 
   @history.record(@budget)
   @saved.set(changed)
-}
-
-pub fn open(other: Budget) {
-  change(it => it = copy other)
-  select(none)
 }
 
 pub fn undo_change() {

@@ -22,6 +22,8 @@ pub table Refusal | message: Str {
 }
 
 pub fn add_row(edit it: Budget, row: Row) -> Id {
+  claim if meaning.is_numbered(old it) { keeps_allowances(old it, it) }
+
   if it.rows.size >= max_rows { fail Refusal.too_many_rows }
   check_parent(it, row.parent)
   check_cause(it, row.kind)
@@ -34,6 +36,14 @@ pub fn add_row(edit it: Budget, row: Row) -> Id {
 
 // Removes a row with everything in it, and any share of a correction that named one of those.
 pub fn remove_row(edit it: Budget, id: Id) {
+  claim every other, row in old it.rows {
+    if it.rows.get(other) is some(now) {
+      now.allowance == row.allowance
+    } else {
+      meaning.is_within(old it, other, id)
+    }
+  }
+
   doomed = it.order.filter(other => it.is_within(other, id))
   it.rows.retain((other, _) => not doomed.has(other))
   it.order.retain(other => not doomed.has(other))
@@ -46,6 +56,7 @@ pub fn move_row(edit it: Budget, id: Id, parent: Id?, before: Id?) {
   claim identical(it, Budget { ..old it, rows: it.rows, order: it.order })
   claim if succeeds { differs_only_at(old it, it, id) }
   claim if succeeds { identical(it.rows[id], Row { ..(old it).rows[id], parent }) }
+  claim keeps_allowances(old it, it)
   claim if is_tree(old it) { is_tree(it) }
   claim succeeds
     == ((old it).rows.has(id)
@@ -83,14 +94,23 @@ pub spec fn differs_only_at(before: Budget, after: Budget, id: Id) -> Bool {
     }
 }
 
-pub fn rename(edit it: Budget, id: Id, name: Str) { row_at(edit it, id).name = name }
+pub fn rename(edit it: Budget, id: Id, name: Str) {
+  claim keeps_allowances(old it, it)
 
-pub fn set_team(edit it: Budget, id: Id, team: Str) { row_at(edit it, id).team = team }
+  row_at(edit it, id).name = name
+}
+
+pub fn set_team(edit it: Budget, id: Id, team: Str) {
+  claim keeps_allowances(old it, it)
+
+  row_at(edit it, id).team = team
+}
 
 // A contribution stays a contribution, and a group may become a stage or go back.
 pub fn set_kind(edit it: Budget, id: Id, kind: Kind) {
   claim if succeeds { identical(it.rows[id].kind, kind) }
   claim changes_only_beneath(old it, it, id)
+  claim keeps_allowances(old it, it)
 
   check_cause(it, kind)
   edit row = row_at(edit it, id)
@@ -107,6 +127,7 @@ pub fn set_share(edit it: Budget, id: Id, target: Target, share: Share?) {
   }
 
   claim changes_only_beneath(old it, it, id)
+  claim keeps_allowances(old it, it)
 
   if not it.knows(target) { fail Refusal.gone }
   :stage(correction) = edit row_at(edit it, id).kind else fail Refusal.not_a_group
@@ -130,7 +151,9 @@ pub spec fn changes_only_beneath(before: Budget, after: Budget, id: Id) -> Bool 
 }
 
 pub fn set_allowance(edit it: Budget, id: Id, amount: Amount?) {
-  claim keeps_locks(old it, it)
+  claim keeps_locks(old it, it) and keeps_other_allowances(old it, it, id)
+  claim succeeds == ((old it).rows.get(id) is some(was) and was.allowance is not :locked(_))
+  claim if succeeds { meaning.allowed(it, id) == amount }
 
   edit row = row_at(edit it, id)
   if row.allowance is :locked(_) { fail Refusal.locked }
@@ -145,10 +168,24 @@ pub spec fn keeps_locks(before: Budget, after: Budget) -> Bool {
   }
 }
 
+// No row is lost, and each has the allowance that it had, locked or not.
+pub spec fn keeps_allowances(before: Budget, after: Budget) -> Bool {
+  every id, row in before.rows { after.rows.get(id)?.allowance == row.allowance }
+}
+
+pub spec fn keeps_other_allowances(before: Budget, after: Budget, id: Id) -> Bool {
+  every other, row in before.rows {
+    other == id or after.rows.get(other)?.allowance == row.allowance
+  }
+}
+
 pub fn set_locked(edit it: Budget, id: Id, is_locked: Bool) {
   claim every other, row in old it.rows {
     it.rows.get(other) is some(now) and now.allowance.amount() == row.allowance.amount()
   }
+
+  claim keeps_other_allowances(old it, it, id)
+  claim if succeeds { (it.rows[id].allowance is :locked(_)) == is_locked }
 
   edit row = row_at(edit it, id)
   amount = row.allowance.amount() else fail Refusal.nothing_to_lock
@@ -156,6 +193,8 @@ pub fn set_locked(edit it: Budget, id: Id, is_locked: Bool) {
 }
 
 pub fn add_cause(edit it: Budget, name: Str) -> Id {
+  claim keeps_allowances(old it, it)
+
   if it.causes.size >= max_causes { fail Refusal.too_many_causes }
 
   id = new_id(edit it)
@@ -164,12 +203,16 @@ pub fn add_cause(edit it: Budget, name: Str) -> Id {
 }
 
 pub fn rename_cause(edit it: Budget, id: Id, name: Str) {
+  claim keeps_allowances(old it, it)
+
   if not it.causes.has(id) { fail Refusal.gone }
 
   it.causes[id] = name
 }
 
 pub fn remove_cause(edit it: Budget, id: Id) {
+  claim keeps_allowances(old it, it)
+
   if it.rows.any((_, row) => row.kind.cause() == id) { fail Refusal.cause_in_use }
 
   it.causes.retain((other, _) => other != id)

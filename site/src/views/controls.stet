@@ -37,7 +37,7 @@ pub view LockButton(id: Id, name: Str, allowance: Allowance) {
     aria-label="Lock the allowance of {name}"
     data-tip={if is_locked { "Locked. A draft leaves it as it is." } else { "Lock this allowance" }}
     aria-pressed={is_locked}
-    on.click={workspace.change(it => editing.set_locked(edit it, id, not is_locked))}
+    on.click={workspace.set_locked(id, not is_locked)}
   >
     <Icon name={if is_locked { icons.lock } else { icons.lock_open }}/>
   </button>
