@@ -35,6 +35,10 @@ pub fn draft(budget: Budget, policy: Policy) -> Draft fails Conflict {
   claim if succeeds { keeps_locks(budget, result.revised) }
   claim if succeeds { differs_only_in_allowances(budget, result.revised) }
   claim if succeeds {
+    identical(result.revised, budget) or records_truly(budget, result.revised)
+  }
+
+  claim if succeeds {
     promised_error(result.revised, none, policy.outlook) <= policy.available(budget.limit)
   }
 
@@ -49,9 +53,10 @@ pub fn draft(budget: Budget, policy: Policy) -> Draft fails Conflict {
 fn new_draft(budget: Budget, policy: Policy) -> Draft fails Conflict {
   var sharing = Sharing { budget, policy }
   sharing.settle_all()
-  var revised = with_allowances(budget, Map.of(budget.order, id => (id, sharing.allowance_for(id))))
+  ids = budget.rows.keys()
+  var revised = with_allowances(budget, Map.of(ids, id => (id, sharing.allowance_for(id))))
   revised.drafted_from = if sharing.stops_short {
-    Map.of(budget.order, id => (id, budget.rows[id].allowance))
+    Map.of(ids, id => (id, budget.rows[id].allowance))
   } else {
     none
   }
@@ -82,6 +87,13 @@ pub spec fn differs_only_in_allowances(before: Budget, after: Budget) -> Bool {
     and every id, row in before.rows {
       identical(after.rows[id], Row { ..row, allowance: after.rows[id].allowance })
     }
+}
+
+// If there's a record of the allowances that were replaced, it has just those.
+pub spec fn records_truly(before: Budget, after: Budget) -> Bool {
+  if after.drafted_from is some(replaced) {
+    every id: Id { replaced.get(id) == before.rows.get(id)?.allowance }
+  }
 }
 
 // Whatever is proposed for a locked row is ignored.

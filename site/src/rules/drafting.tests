@@ -213,6 +213,40 @@ test "a draft that stopped short is made afresh once a number, a setting or an o
   expect applied(added).drafted_from is none
 }
 
+test "a draft that stopped short outlasts a move or a deletion only if it would be made again" {
+  it = locking(
+    applied(budget_of(50, [
+      stage([(:fixed, 99.9)]),
+      inside(1, fixed(100)),
+      fixed(0.1),
+      fixed(0.2),
+      group(),
+    ])),
+    [2],
+  )
+  expect figures(it) == [10, 10_000, 10, 20, 0]
+
+  var regrouped = copy it, corrected = copy it, without_row = copy it, without_stage = copy it
+  editing.move_row(edit regrouped, 3, none, 1)
+  expect applied(regrouped) == regrouped
+  editing.move_row(edit corrected, 4, 1, none)
+  expect figures(applied(corrected)) == [10.08, 10_000, 39.92, 79.841, 0]
+  editing.remove_row(edit without_row, 4)
+  expect applied(without_row) == without_row and without_row.drafted_from?.keys() == [1, 2, 3, 5]
+  editing.remove_row(edit without_stage, 1)
+  expect figures(applied(without_stage)) == [16.667, 33.333, 0]
+  expect applied(without_stage).drafted_from is none
+}
+
+test "a record that was written by hand is ignored, unless it leads to the figures there are" {
+  it = budget_of(4, [allowed(:open(9), fixed(3)), allowed(:locked(1), fixed(1))])
+  records: List<List<Allowance>> = [[], [:open(9), :open(1)], [:locked(9), :locked(1)]]
+  for record in records {
+    drafted_from = Map.of(it.order[..record.size], id => (id, record[id - 1]))
+    expect draft(Budget { ..it, drafted_from }, Policy {}) == draft(it, Policy {})
+  }
+}
+
 test "what rounding leaves over goes to the first rows, a picometer each" {
   rows = List.filled(3, fixed(1))
   expect drafted(budget_of(1, rows)) == [:open(0.334), :open(0.333), :open(0.333)]

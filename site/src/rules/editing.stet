@@ -34,7 +34,7 @@ pub fn add_row(edit it: Budget, row: Row) -> Id {
   id
 }
 
-// Removes a row with everything in it, and any share of a correction that named one of those.
+// Removes a row with everything in it, and whatever a correction or the last draft says of those.
 pub fn remove_row(edit it: Budget, id: Id) {
   claim every other, row in old it.rows {
     if it.rows.get(other) is some(now) {
@@ -47,6 +47,7 @@ pub fn remove_row(edit it: Budget, id: Id) {
   doomed = it.order.filter(other => it.is_within(other, id))
   it.rows.retain((other, _) => not doomed.has(other))
   it.order.retain(other => not doomed.has(other))
+  if edit it.drafted_from is some(replaced) { replaced.retain((other, _) => not doomed.has(other)) }
   forget_targets(edit it, doomed.map(other => Target.contribution(other)))
 }
 

@@ -14,12 +14,23 @@ const max_nesting = 12
 pub fn fault(it: Budget) -> Text? {
   claim if result is none { meaning.is_tree(it) and meaning.is_numbered(it) }
   claim if result is none { is_permutation(it.order, it.rows.keys()) }
+  claim if result is none and it.drafted_from is some(replaced) {
+    every id, _ in replaced { id < it.next_id }
+  }
 
   if it.rows.size > editing.max_rows { return editing.Refusal.too_many_rows.message }
   if it.causes.size > editing.max_causes { return editing.Refusal.too_many_causes.message }
   if it.order.sorted() != it.rows.keys().sorted() { return "Its order doesn't list each row once." }
   if not 0 <= it.next_id <= max_id or (it.order + it.causes.keys()).any(id => id >= it.next_id) {
     return "Its rows and causes are numbered wrongly."
+  }
+
+  // An earlier version left deleted rows in this record. That's harmless, as no number is used
+  // twice.
+  if it.drafted_from is some(replaced) {
+    if replaced.size > editing.max_rows or replaced.any((id, _) => id >= it.next_id) {
+      return "Its last draft names rows that it never had."
+    }
   }
 
   for id, row in it.rows {

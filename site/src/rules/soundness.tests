@@ -1,3 +1,4 @@
+import ./budget { Allowance }
 import ./builders { budget_of, fixed, group, inside, plus, stage }
 
 test "each kind of damage is named" {
@@ -13,5 +14,15 @@ test "each kind of damage is named" {
     == "Its order doesn't list each row once."
   expect fault(Budget { ..budget_of(1, [fixed(1)]), next_id: 1 })
     == "Its rows and causes are numbered wrongly."
+  expect fault(Budget { ..budget_of(1, [fixed(1)]), drafted_from: record_of([1, 1000]) })
+    == "Its last draft names rows that it never had."
+  expect fault(Budget { ..budget_of(1, []), drafted_from: record_of(List.filled_by(301, i => i)) })
+    == "Its last draft names rows that it never had."
   expect fault(budget_of(1, List.filled(301, fixed(1)))) == "A budget can have up to 300 rows."
 }
+
+test "a budget still opens if its last draft names a row that was deleted" {
+  expect fault(Budget { ..budget_of(1, [fixed(1)]), drafted_from: record_of([1, 2]) }) is none
+}
+
+fn record_of(ids: [Id]) -> Map<Id, Allowance> { Map.of(ids, id => (id, Allowance.open(1))) }
