@@ -1,13 +1,8 @@
 // Drafts revised allowances around the locked ones.
-//
-// A locked group is a small budget of its own, so those are shared out first, from the inside out.
-// Each time, the contributions that are still free are scaled together, as far as the limit allows,
-// unless the allowances that they have are already a way to meet it.
-import ./allowances { Outlook, error_with, promised_error }
-import ./budget { Allowance, Budget, Contribution, Kind, Row }
+import ./allowances { Outlook, promised_error }
+import ./budget { Allowance, Budget, Row }
 import ./editing { keeps_locks }
-import ./pool { Pool, Stake }
-import ./totals { Feed }
+import ./sharing
 import ./units { Amount, Id, Nm }
 
 // What the free allowances are made proportional to.
@@ -29,7 +24,7 @@ pub fn Policy.available(self, limit: Amount) -> Nm {
 
 // `revised` is the same budget, with a new allowance for every row that isn't locked. `set_aside`
 // has what's kept for each locked group whose own rows can't take up its whole allowance.
-pub data Draft { revised: Budget, set_aside: Map<Id, Nm> }
+pub data Draft { revised: Budget, set_aside: Map<Id, Amount> }
 
 pub fn draft(budget: Budget, policy: Policy) -> Draft fails Conflict {
   claim if succeeds { keeps_locks(budget, result.revised) }
@@ -51,17 +46,16 @@ pub fn draft(budget: Budget, policy: Policy) -> Draft fails Conflict {
 }
 
 fn new_draft(budget: Budget, policy: Policy) -> Draft fails Conflict {
-  var sharing = Sharing { budget, policy }
-  sharing.settle_all()
+  shared = sharing.share_all(budget, policy)
   ids = budget.rows.keys()
-  var revised = with_allowances(budget, Map.of(ids, id => (id, sharing.allowance_for(id))))
-  revised.drafted_from = if sharing.stops_short {
+  var revised = with_allowances(budget, Map.of(ids, id => (id, shared.allowance_for(id))))
+  revised.drafted_from = if shared.stops_short {
     Map.of(ids, id => (id, budget.rows[id].allowance))
   } else {
     none
   }
 
-  Draft { revised, set_aside: sharing.set_aside }
+  Draft { revised, set_aside: shared.set_aside }
 }
 
 // Makes the last applied draft again, from the allowances that it replaced. It still stands if that
@@ -106,70 +100,4 @@ fn with_allowances(budget: Budget, proposed: Map<Id, Allowance>) -> Budget {
   }
 
   revised
-}
-
-// A draft that's under way. It has its own copy of the budget, to add stand-in rows to.
-type Sharing {
-  budget: Budget,
-  policy: Policy,
-  settled: Map<Id, Amount> = Map(),
-  set_aside: Map<Id, Nm> = Map(),
-  stops_short: Bool = false,
-}
-
-fn Sharing.settle_all(edit self) {
-  var locked_groups = List<(Id, Amount)>()
-  for id, row in @budget.rows {
-    :locked(amount) = row.allowance else continue
-    if row.can_hold_rows() { locked_groups.push((id, amount)) } else { @settled[id] = amount }
-  }
-
-  locked_groups.sort_by(((id, _)) => -@budget.groups_above(id).size)
-  for (id, amount) in locked_groups { @share_out(id, amount) }
-  @share_out(none, @policy.available(@budget.limit))
-}
-
-// Settles every contribution in `group` that isn't settled yet.
-fn Sharing.share_out(edit self, group: Id?, available: Nm) {
-  feeds = totals.feeds(@budget, group)
-  stakes = feeds.map(it => @stake_of(it))
-  pool = Pool { feeds, stakes, causes: @budget.causes.keys(), outlook: @policy.outlook }
-  shares = pool.share(available)
-    else fail Conflict { group, needed: pool.settled_error(), available }
-
-  for i, feed in pool.feeds { @settled[feed.id] = shares.sizes[i] }
-  if shares.stops_short { @stops_short = true }
-  if group is some(id) and shares.unused > 0 { @set_aside_for(id, shares.unused) }
-}
-
-fn Sharing.stake_of(self, feed: Feed) -> Stake {
-  if @settled.get(feed.id) is some(amount) { return :settled(amount) }
-  allowance = @budget.rows[feed.id].allowance.amount()
-  weight: Nm = match @policy.basis {
-    :errors => feed.size
-    :allowances => allowance else feed.size
-    :equal => 0
-  }
-
-  // A weight is never zero, so rows that have no estimates yet share equally.
-  :free(max(weight.units, 1), allowance)
-}
-
-// A locked group may still use all of its allowance, so what its rows leave mustn't go to others.
-// Nobody knows what kind of error that will be, so it's counted as a fixed one beside the group.
-fn Sharing.set_aside_for(edit self, group: Id, size: Amount) {
-  kind = Kind.contribution(Contribution { source: :fixed, size })
-  stand_in = @budget.next_id
-  @budget.next_id += 1
-  @budget.rows[stand_in] = Row { name: "", kind, parent: @budget.rows[group].parent }
-  @settled[stand_in] = size
-  @set_aside[group] = size
-}
-
-// A group is allowed what its contributions' allowances come to.
-fn Sharing.allowance_for(self, id: Id) -> Allowance {
-  terms = totals.feeds(@budget, id).map(it => it.term_at(@settled[it.id]))
-  error = units.rounded_up(error_with(@policy.outlook, terms, @budget.causes.keys()))
-
-  if Amount.of(error) is some(amount) { :open(amount) } else { :unset }
 }

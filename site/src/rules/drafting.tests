@@ -1,9 +1,11 @@
+import ./budget { Row }
 import ./builders {
   Sketch, allowed, budget_of, fixed, group, heat, inside, minus, plus, random, sketched, stage,
 }
 import ./editing
 import ./files
 import ./model
+import ./totals
 
 fn drafted(it: Budget, policy: Policy = Policy {}) -> List<Allowance> {
   draft(it, policy).revised.rows.values().map(row => row.allowance)
@@ -301,7 +303,7 @@ fn as_delivered(take it: Budget, absent: u8) -> Budget {
       row.allowance.amount() else own.size
     }
 
-    row.kind = :contribution(Contribution { source: own.source, size })
+    row.kind = :contribution(budget.Contribution { source: own.source, size })
   }
 
   it

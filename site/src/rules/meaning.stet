@@ -168,6 +168,14 @@ pub spec fn promised_terms(budget: Budget, top: Id?) -> [Term] {
   feeds(budget, top).map(it => term(it, allowed(budget, it.id) else it.size))
 }
 
+// What's set aside for a group counts as a fixed error beside that group.
+pub spec fn feed_beside(budget: Budget, group: Id, size: Amount, top: Id?) -> Feed? {
+  if top == group { return none }
+  stages = stages_in(budget.rows, try groups_passed(budget, group, top))
+
+  Feed { id: group, source: :fixed, size, remainder: remainder(stages, group, :fixed) }
+}
+
 pub spec fn allowed(budget: Budget, id: Id) -> Amount? {
   match (try budget.rows.get(id)).allowance {
     :unset => none

@@ -2,7 +2,7 @@
 //
 // Groups never add up their own subtotals. Every figure is worked out afresh from the contributions
 // beneath it, so how they're grouped can't matter, and a cause's errors meet wherever they are.
-import ./budget { Budget, Row }
+import ./budget { Budget }
 import ./combining { Source, Tally, Term }
 import ./corrections { Remainder }
 import ./meaning
@@ -39,16 +39,27 @@ pub fn feed(budget: Budget, id: Id, top: Id?) -> Feed? {
 
   row = try budget.rows.get(id)
   :contribution(it) = row.kind else return none
-  stages = budget.corrections_in(try groups_passed(budget, id, row, top))
+  stages = budget.corrections_in(try groups_passed(budget, id, top))
   remainder = corrections.remainder_after(stages, id, it.source)
 
   Feed { id, source: it.source, size: it.size, remainder }
 }
 
+// A fixed error of this size, if it stood beside `group` in the tree.
+pub fn feed_beside(budget: Budget, group: Id, size: Amount, top: Id?) -> Feed? {
+  claim result == meaning.feed_beside(budget, group, size, top)
+
+  if top == group { return none }
+  stages = budget.corrections_in(try groups_passed(budget, group, top))
+  remainder = corrections.remainder_after(stages, group, :fixed)
+
+  Feed { id: group, source: :fixed, size, remainder }
+}
+
 // The groups that a row's error passes through on its way out of `top`, if it's in there.
-fn groups_passed(budget: Budget, id: Id, row: Row, top: Id?) -> List<Id>? {
+fn groups_passed(budget: Budget, id: Id, top: Id?) -> List<Id>? {
   if top == id { return List<Id>() }
-  groups = budget.groups_from(row.parent)
+  groups = budget.groups_above(id)
   last = top else return groups
 
   groups[..(try groups.find(last)) + 1]
