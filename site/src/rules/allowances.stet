@@ -28,14 +28,14 @@ pub fn promised_term(budget: Budget, feed: Feed) -> Term {
 pub fn error_with(outlook: Outlook, terms: [Term], causes: [Id]) -> Int {
   claim result == meaning.combined(outlook, terms, causes)
 
-  tally = tally_with(outlook, terms, causes)
-  proof meaning.tally_gives_error(tally, outlook, terms, causes)
-
-  tally.error()
+  tally_with(outlook, terms, causes).error()
 }
 
 pub fn tally_with(outlook: Outlook, terms: [Term], causes: [Id]) -> Tally {
   claim meaning.is_tally(result, outlook, terms, causes)
+  claim result.error() == meaning.combined(outlook, terms, causes) by {
+    meaning.tally_gives_error(result, outlook, terms, causes)
+  }
 
   match outlook {
     :signed => combining.tally(terms, causes)

@@ -1,6 +1,7 @@
 // Contributions that share one limit. The free ones are scaled together, around the settled ones.
 import ./allowances { Outlook, tally_with }
-import ./combining { Tally }
+import ./combining { Tally, Term }
+import ./meaning
 import ./search
 import ./totals { Feed }
 import ./units { Amount, Id, Nm }
@@ -10,6 +11,7 @@ pub type Stake = settled(Amount) | free(weight: Int, allowance: Amount?)
 
 // There's a stake for each feed.
 pub data Pool { feeds: List<Feed>, stakes: List<Stake>, causes: List<Id>, outlook: Outlook }
+  where stakes.size == feeds.size
 
 // A size for each feed, and the part of the limit that no free contribution could take up. It
 // `stops_short` if there are free contributions, and the limit isn't what decided their sizes.
@@ -17,6 +19,12 @@ pub data Shares { sizes: List<Amount>, unused: Nm = 0, stops_short: Bool = false
 
 // Gives none if the pool can't be made to fit.
 pub fn Pool.share(self, limit: Nm) -> Shares? {
+  claim if result is some(shares) {
+    @keeps_settled(shares.sizes)
+      and shares.unused >= 0
+      and @error_at(shares.sizes) + shares.unused.units * 1000 <= limit.units * 1000
+  }
+
   if @already_shared(limit) is some(sizes) { return Shares { sizes } }
 
   (most, largest) = (units.femtometers(limit), units.max_picometers)
@@ -29,9 +37,32 @@ pub fn Pool.share(self, limit: Nm) -> Shares? {
   Shares { sizes, unused, stops_short: @stakes.any(it => it is :free(_, _)) }
 }
 
+// There's a size for each feed, and each one that was settled is as it was.
+pub spec fn Pool.keeps_settled(self, sizes: [Amount]) -> Bool {
+  sizes.size == @stakes.size and every i, stake in @stakes {
+    if stake is :settled(amount) { sizes[i] == amount }
+  }
+}
+
+pub spec fn Pool.terms_at(self, sizes: [Amount]) -> [Term] {
+  require sizes.size == @feeds.size
+
+  range_list(0, sizes.size).map(i => meaning.term(@feeds[i], sizes[i]))
+}
+
+pub spec fn Pool.error_at(self, sizes: [Amount]) -> Int {
+  require sizes.size == @feeds.size
+
+  meaning.combined(@outlook, @terms_at(sizes), @causes)
+}
+
 // The allowances that the rows have now, if they come to the limit and the free ones are each
 // within a picometer of their proportion. Settling some of those rows leaves both of these true.
 fn Pool.already_shared(self, limit: Nm) -> List<Amount>? {
+  claim if result is some(sizes) {
+    @keeps_settled(sizes) and @error_at(sizes) <= limit.units * 1000
+  }
+
   var sizes = List<Amount>(), free = List<(Int, Int)>()
   for stake in @stakes {
     match stake {
@@ -55,6 +86,8 @@ fn Pool.already_shared(self, limit: Nm) -> List<Amount>? {
 // Rounding every row down can leave some of the limit over, so the first rows are rounded up
 // instead. None of them adds more than a picometer, so the most that fit come to exactly the limit.
 fn Pool.topped_up(self, scale: Int, limit: Nm) -> List<Amount> {
+  claim @keeps_settled(result) and @error_at(result) <= limit.units * 1000
+
   (down, up) = (@scaled(scale), @scaled(scale + 1))
   if units.rounded_up(@error(down)) == limit { return down }
 
@@ -76,6 +109,8 @@ pub fn Pool.settled_error(self) -> Nm { units.rounded_up(@error(@scaled(0))) }
 
 // The allowances when the heaviest free contribution gets this many picometers.
 fn Pool.scaled(self, picometers: Int) -> List<Amount> {
+  claim @keeps_settled(result)
+
   heaviest = @stakes.map(it => if it is :free(weight, _) { weight } else { 1 }).max() else 1
 
   @stakes.map(it => match it {
@@ -85,11 +120,22 @@ fn Pool.scaled(self, picometers: Int) -> List<Amount> {
 }
 
 fn Pool.as_today(self) -> List<Amount> {
+  claim @keeps_settled(result)
+
   List.filled_by(@feeds.size, i => if @stakes[i] is :settled(it) { it } else { @feeds[i].size })
 }
 
-fn Pool.error(self, sizes: [Amount]) -> Int { @tally(sizes).error() }
+fn Pool.error(self, sizes: [Amount]) -> Int {
+  claim if sizes.size == @feeds.size { result == @error_at(sizes) }
+
+  @tally(sizes).error()
+}
 
 fn Pool.tally(self, sizes: [Amount]) -> Tally {
-  tally_with(@outlook, List.filled_by(@feeds.size, i => @feeds[i].term_at(sizes[i])), @causes)
+  claim if sizes.size == @feeds.size { result.error() == @error_at(sizes) }
+
+  terms = List.filled_by(@feeds.size, i => @feeds[i].term_at(sizes[i]))
+  prove if sizes.size == @feeds.size { terms == @terms_at(sizes) }
+
+  tally_with(@outlook, terms, @causes)
 }
