@@ -1,9 +1,14 @@
 // Drafts revised allowances around the locked ones.
 import ./allowances { Outlook, promised_error }
 import ./budget { Allowance, Budget, Row }
+import ./combining { Term }
 import ./editing { keeps_locks }
-import ./sharing
+import ./meaning { allowance_of, committed, is_holder, is_tree }
+import ./paths { same_shape }
+import ./sharing { Sharing }
 import ./units { Amount, Id, Nm }
+
+part proofs/drafting
 
 // What the free allowances are made proportional to.
 pub type Basis = errors | allowances | equal
@@ -27,25 +32,48 @@ pub fn Policy.available(self, limit: Amount) -> Nm {
 pub data Draft { revised: Budget, set_aside: Map<Id, Amount> }
 
 pub fn draft(budget: Budget, policy: Policy) -> Draft fails Conflict {
+  claim if fails clash { clash.needed > clash.available }
   claim if succeeds { keeps_locks(budget, result.revised) }
   claim if succeeds { differs_only_in_allowances(budget, result.revised) }
   claim if succeeds {
     identical(result.revised, budget) or records_truly(budget, result.revised)
   }
 
+  claim if succeeds { result.fits_machine(policy) }
+  claim if succeeds and is_tree(budget) { result.fits_groups(policy.outlook) }
   claim if succeeds {
     promised_error(result.revised, none, policy.outlook) <= policy.available(budget.limit)
+  } by {
+    set_aside_only_adds(result, policy.outlook)
   }
 
-  made = applied_draft(budget, policy) else new_draft(budget, policy)
-  if promised_error(made.revised, none, policy.outlook) > policy.available(budget.limit) {
-    panic("a draft has to fit its limit")
-  }
+  applied_draft(budget, policy) else new_draft(budget, policy)
+}
 
-  made
+// If every contribution used its allowance, and all that's set aside were used too, the machine
+// would be within its limit less the reserve.
+pub spec fn Draft.fits_machine(self, policy: Policy) -> Bool {
+  committed(@revised, @set_aside, none, policy.outlook)
+    <= policy.available(@revised.limit).units * 1000
+}
+
+// And each group would be within its allowance, whether that's locked or drafted.
+pub spec fn Draft.fits_groups(self, outlook: Outlook) -> Bool {
+  every id, row in @revised.rows {
+    if is_holder(row) and allowance_of(@revised, id) is some(most) {
+      committed(@revised, @set_aside, id, outlook) <= most.units * 1000
+    }
+  }
 }
 
 fn new_draft(budget: Budget, policy: Policy) -> Draft fails Conflict {
+  claim if fails clash { clash.needed > clash.available }
+  claim if succeeds { keeps_locks(budget, result.revised) }
+  claim if succeeds { differs_only_in_allowances(budget, result.revised) }
+  claim if succeeds { records_truly(budget, result.revised) }
+  claim if succeeds { result.fits_machine(policy) }
+  claim if succeeds and is_tree(budget) { result.fits_groups(policy.outlook) }
+
   shared = sharing.share_all(budget, policy)
   ids = budget.rows.keys()
   var revised = with_allowances(budget, Map.of(ids, id => (id, shared.allowance_for(id))))
@@ -55,21 +83,51 @@ fn new_draft(budget: Budget, policy: Policy) -> Draft fails Conflict {
     none
   }
 
+  prove every id, row in budget.rows {
+    is_holder(row) or allowance_of(revised, id) == shared.settled.get(id)
+  }
+
+  prove every top: Id? {
+    committed(revised, shared.set_aside, top, policy.outlook) == shared.committed(top)
+  } by {
+    commits_what_was_settled(shared, revised, top)
+  }
+
   Draft { revised, set_aside: shared.set_aside }
 }
 
 // Makes the last applied draft again, from the allowances that it replaced. It still stands if that
 // gives the allowances that the budget has now, apart from some more of them being locked.
 fn applied_draft(budget: Budget, policy: Policy) -> Draft? {
+  claim if result is some(made) {
+    identical(made.revised, budget) and made.fits_machine(policy)
+  }
+
+  claim if result is some(made) and is_tree(budget) { made.fits_groups(policy.outlook) }
+
   replaced = try budget.drafted_from
   var before = copy budget
   for id, edit row in before.rows { row.allowance = try replaced.get(id) }
+  prove same_shape(budget, before)
+  proof if is_tree(budget) { paths.same_shape_same_tree(budget, before) }
   again = new_draft(before, policy) catch _ { return none }
   for id, row in again.revised.rows {
     now = budget.rows[id].allowance
     if now != row.allowance and not (now is :locked(amount) and row.allowance == :open(amount)) {
       return none
     }
+  }
+
+  prove same_shape(again.revised, budget)
+  prove every id, _ in again.revised.rows {
+    allowance_of(budget, id) == allowance_of(again.revised, id)
+  }
+
+  prove every top: Id? {
+    committed(budget, again.set_aside, top, policy.outlook)
+      == committed(again.revised, again.set_aside, top, policy.outlook)
+  } by {
+    same_amounts_commit_the_same(again, budget, top, policy.outlook)
   }
 
   Draft { revised: budget, set_aside: again.set_aside }
@@ -93,6 +151,11 @@ pub spec fn records_truly(before: Budget, after: Budget) -> Bool {
 // Whatever is proposed for a locked row is ignored.
 fn with_allowances(budget: Budget, proposed: Map<Id, Allowance>) -> Budget {
   claim keeps_locks(budget, result) and differs_only_in_allowances(budget, result)
+  claim every id, row in budget.rows {
+    if row.allowance is not :locked(_) and proposed.get(id) is some(it) {
+      result.rows[id].allowance == it
+    }
+  }
 
   var revised = copy budget
   for id, edit row in revised.rows {

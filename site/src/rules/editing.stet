@@ -154,7 +154,7 @@ pub spec fn changes_only_beneath(before: Budget, after: Budget, id: Id) -> Bool 
 pub fn set_allowance(edit it: Budget, id: Id, amount: Amount?) {
   claim keeps_locks(old it, it) and keeps_other_allowances(old it, it, id)
   claim succeeds == ((old it).rows.get(id) is some(was) and was.allowance is not :locked(_))
-  claim if succeeds { meaning.allowed(it, id) == amount }
+  claim if succeeds { meaning.allowance_of(it, id) == amount }
 
   edit row = row_at(edit it, id)
   if row.allowance is :locked(_) { fail Refusal.locked }

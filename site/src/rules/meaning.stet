@@ -144,6 +144,8 @@ pub spec fn is_tally(it: Tally, outlook: Outlook, terms: [Term], causes: [Id]) -
 
 // The brief's formula, in femtometers.
 pub spec fn combined(outlook: Outlook, terms: [Term], causes: [Id]) -> Int {
+  opaque
+
   fixed_sum(terms) + root(random_squares(terms) + net_squares(outlook, terms, causes))
 }
 
@@ -165,7 +167,7 @@ pub spec fn terms(budget: Budget, top: Id?) -> [Term] {
 
 // The same if each contribution used its allowance. One that has none counts as it is today.
 pub spec fn promised_terms(budget: Budget, top: Id?) -> [Term] {
-  feeds(budget, top).map(it => term(it, allowed(budget, it.id) else it.size))
+  feeds(budget, top).map(it => term(it, allowance_of(budget, it.id) else it.size))
 }
 
 // What's set aside for a group counts as a fixed error beside that group.
@@ -176,7 +178,32 @@ pub spec fn feed_beside(budget: Budget, group: Id, size: Amount, top: Id?) -> Fe
   Feed { id: group, source: :fixed, size, remainder: remainder(stages, group, :fixed) }
 }
 
-pub spec fn allowed(budget: Budget, id: Id) -> Amount? {
+pub spec fn feeds_beside(budget: Budget, set_aside: Map<Id, Amount>, top: Id?) -> [Feed] {
+  set_aside.keys().filter_map(id => feed_beside(budget, id, set_aside.get(id) else 0, top))
+}
+
+pub spec fn terms_beside(budget: Budget, set_aside: Map<Id, Amount>, top: Id?) -> [Term] {
+  feeds_beside(budget, set_aside, top).map(it => term(it, it.size))
+}
+
+// The femtometers that `top` hands upward if every allowance in it is used, with all that's set
+// aside for it and for the groups in it.
+pub spec fn committed(
+  budget: Budget,
+  set_aside: Map<Id, Amount>,
+  top: Id?,
+  outlook: Outlook,
+) -> Int {
+  inside = promised_terms(budget, top) + terms_beside(budget, set_aside, top)
+
+  combined(outlook, inside, budget.causes.keys()) + own_set_aside(set_aside, top)
+}
+
+pub spec fn own_set_aside(set_aside: Map<Id, Amount>, top: Id?) -> Int {
+  if top is some(id) and set_aside.get(id) is some(kept) { kept.units * 1000 } else { 0 }
+}
+
+pub spec fn allowance_of(budget: Budget, id: Id) -> Amount? {
   match (try budget.rows.get(id)).allowance {
     :unset => none
     :open(amount) | :locked(amount) => amount

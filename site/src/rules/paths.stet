@@ -3,7 +3,7 @@ import ./budget { Budget, Row }
 import ./meaning {
   chain, feed, groups_above, is_holder, is_path, is_place, is_tree, stage_at, stages_in,
 }
-import ./units { Id }
+import ./units { Amount, Id }
 
 // A path never repeats a group, so counting the steps doesn't cut it short.
 pub proof fn path_is_whole_chain(rows: Map<Id, Row>, start: Id?, groups: [Id]) {
@@ -166,4 +166,120 @@ pub proof fn same_feeds(before: Budget, after: Budget, ids: [Id], top: Id?) {
   claim ids.filter_map(id => feed(after, id, top)) == ids.filter_map(id => feed(before, id, top))
 
   if ids.size > 0 { same_feeds(before, after, ids[..ids.size - 1], top) }
+}
+
+pub proof fn inner_is_deeper(budget: Budget, inner: Id, outer: Id) {
+  require is_tree(budget) and budget.rows.has(inner)
+
+  claim if groups_above(budget, inner).has(outer) {
+    groups_above(budget, outer).size < groups_above(budget, inner).size
+  }
+
+  spec groups = groups_above(budget, inner)
+  if groups.find(outer) is some(at) {
+    rest_is_path(budget.rows, budget.rows[inner].parent, groups, at)
+    path_is_whole_chain(budget.rows, budget.rows[outer].parent, groups[at + 1..])
+  }
+}
+
+pub proof fn feeds_are_distinct(budget: Budget, top: Id?) {
+  claim meaning.feeds(budget, top).all_distinct(it => it.id)
+
+  feeds_of_distinct_rows(budget, budget.rows.keys(), top)
+}
+
+proof fn feeds_of_distinct_rows(budget: Budget, ids: [Id], top: Id?) {
+  require ids.all_distinct(id => id)
+
+  claim ids.filter_map(id => feed(budget, id, top)).all_distinct(it => it.id)
+  claim every it in ids.filter_map(id => feed(budget, id, top)) { ids.has(it.id) }
+
+  if ids.size > 0 { feeds_of_distinct_rows(budget, ids[..ids.size - 1], top) }
+}
+
+// The same rows are in the same places, with the same errors and corrections.
+pub spec fn same_shape(one: Budget, other: Budget) -> Bool {
+  other.rows.keys() == one.rows.keys()
+    and other.causes.keys() == one.causes.keys()
+    and every id, row in one.rows {
+      other.rows.get(id) is some(twin)
+        and identical(twin.kind, row.kind)
+        and twin.parent == row.parent
+    }
+}
+
+pub proof fn same_shape_same_feeds(
+  one: Budget,
+  other: Budget,
+  set_aside: Map<Id, Amount>,
+  top: Id?,
+) {
+  require same_shape(one, other)
+
+  claim meaning.feeds(other, top) == meaning.feeds(one, top)
+  claim meaning.feeds_beside(other, set_aside, top) == meaning.feeds_beside(one, set_aside, top)
+
+  prove every id in one.rows.keys() { feed(other, id, top) == feed(one, id, top) } by {
+    same_way_up(one, other, id, top)
+  }
+
+  same_feeds(one, other, one.rows.keys(), top)
+  same_feeds_beside(one, other, set_aside, set_aside.keys(), top)
+}
+
+proof fn same_feeds_beside(
+  one: Budget,
+  other: Budget,
+  set_aside: Map<Id, Amount>,
+  ids: [Id],
+  top: Id?,
+) {
+  require same_shape(one, other)
+
+  claim ids.filter_map(id => meaning.feed_beside(other, id, set_aside.get(id) else 0, top))
+    == ids.filter_map(id => meaning.feed_beside(one, id, set_aside.get(id) else 0, top))
+
+  if ids.last() is some(id) {
+    same_way_up(one, other, id, top)
+    same_feeds_beside(one, other, set_aside, ids[..ids.size - 1], top)
+  }
+}
+
+proof fn same_way_up(one: Budget, other: Budget, id: Id, top: Id?) {
+  require same_shape(one, other)
+
+  claim groups_above(other, id) == groups_above(one, id)
+  claim if meaning.groups_passed(one, id, top) is some(groups) {
+    identical(stages_in(other.rows, groups), stages_in(one.rows, groups))
+  }
+
+  same_chain(one.rows, other.rows, one.rows.get(id)?.parent, one.rows.size)
+  if meaning.groups_passed(one, id, top) is some(groups) {
+    same_stages(one.rows, other.rows, groups)
+  }
+}
+
+pub proof fn same_shape_same_tree(one: Budget, other: Budget) {
+  require same_shape(one, other) and is_tree(one)
+
+  claim is_tree(other)
+
+  prove every id, row in other.rows {
+    is_path(other.rows, row.parent, groups_above(other, id))
+  } by {
+    same_way_up(one, other, id, none)
+    same_path(one.rows, other.rows, row.parent, groups_above(one, id))
+  }
+}
+
+proof fn same_path(before: Map<Id, Row>, after: Map<Id, Row>, start: Id?, groups: [Id]) {
+  require every id: Id { group_link(after, id) == group_link(before, id) }
+  require is_path(before, start, groups)
+
+  claim is_path(after, start, groups)
+
+  if start is some(id) {
+    prove group_link(after, id) == group_link(before, id)
+    same_path(before, after, before[id].parent, groups[1..])
+  }
 }

@@ -19,6 +19,7 @@ pub data Shares { sizes: List<Amount>, unused: Nm = 0, stops_short: Bool = false
 
 // Gives none if the pool can't be made to fit.
 pub fn Pool.share(self, limit: Nm) -> Shares? {
+  claim if result is none { @settled_error() > limit }
   claim if result is some(shares) {
     @keeps_settled(shares.sizes)
       and shares.unused >= 0
@@ -86,14 +87,18 @@ fn Pool.already_shared(self, limit: Nm) -> List<Amount>? {
 // Rounding every row down can leave some of the limit over, so the first rows are rounded up
 // instead. None of them adds more than a picometer, so the most that fit come to exactly the limit.
 fn Pool.topped_up(self, scale: Int, limit: Nm) -> List<Amount> {
+  proved require @error(@scaled(scale)) <= limit.units * 1000
   claim @keeps_settled(result) and @error_at(result) <= limit.units * 1000
 
   (down, up) = (@scaled(scale), @scaled(scale + 1))
   if units.rounded_up(@error(down)) == limit { return down }
 
   most = units.femtometers(limit)
-  count = search.largest_fitting(0, down.size, 0, most, it => @tally(up[..it] + down[it..]))
-    else panic("the rows fit when they're all rounded down")
+  found = search.largest_fitting(0, down.size, 0, most, it => @tally(up[..it] + down[it..]))
+
+  // So the fit doesn't rest on the panic.
+  prove found is not none
+  count = found else panic("the rows fit when they're all rounded down")
 
   up[..count] + down[count..]
 }

@@ -6,32 +6,122 @@
 import ./allowances { error_with }
 import ./budget { Allowance, Budget }
 import ./drafting { Conflict, Policy }
+import ./combining { Term }
+import ./meaning { groups_above, is_holder, is_tree }
+import ./paths
 import ./pool { Pool, Stake }
 import ./totals { Feed }
 import ./units { Amount, Id, Nm }
 
+part proofs/sharing
+
 pub type Sharing {
-  budget: Budget,
-  policy: Policy,
-  settled: Map<Id, Amount> = Map(),
+  pub readonly budget: Budget,
+  pub readonly policy: Policy,
+  pub readonly settled: Map<Id, Amount> = Map(),
   pub readonly set_aside: Map<Id, Amount> = Map(),
   pub readonly stops_short: Bool = false,
 }
 
+// Every contribution in `top` is settled, and they fit in this much with what's set aside.
+pub spec fn Sharing.fits(self, top: Id?, available: Nm) -> Bool {
+  @has_settled(top) and @committed(top) <= available.units * 1000
+}
+
+pub spec fn Sharing.has_settled(self, top: Id?) -> Bool {
+  every it in meaning.feeds(@budget, top) { @settled.has(it.id) }
+}
+
+pub spec fn Sharing.settled_terms(self, top: Id?) -> [Term] {
+  meaning.feeds(@budget, top).map(it => meaning.term(it, @settled.get(it.id) else it.size))
+}
+
+pub spec fn Sharing.committed(self, top: Id?) -> Int {
+  inside = @settled_terms(top) + meaning.terms_beside(@budget, @set_aside, top)
+
+  meaning.combined(@policy.outlook, inside, @budget.causes.keys())
+    + meaning.own_set_aside(@set_aside, top)
+}
+
 // Settles every contribution's allowance.
 pub fn share_all(budget: Budget, policy: Policy) -> Sharing fails Conflict {
+  claim if fails clash { clash.needed > clash.available }
+  claim if succeeds { identical(result.budget, budget) and result.policy == policy }
+  claim if succeeds { result.fits(none, policy.available(budget.limit)) }
+  claim if succeeds {
+    every id, _ in result.set_aside { lock_on_group(budget, id) is not none }
+  }
+
+  claim if succeeds {
+    every id, row in budget.rows {
+      if row.allowance is :locked(amount) and not is_holder(row) {
+        result.settled.get(id) == amount
+      }
+    }
+  }
+
+  claim if succeeds and is_tree(budget) {
+    every id, _ in budget.rows {
+      if lock_on_group(budget, id) is some(amount) { result.fits(id, amount) }
+    }
+  }
+
   var sharing = Sharing { budget, policy }
   for id, row in budget.rows {
     if row.allowance is :locked(amount) and not row.can_hold_rows() { sharing.settled[id] = amount }
   }
 
-  for (id, amount) in locked_groups(budget) { sharing.share_out(id, amount) }
+  groups = locked_groups(budget)
+  spec start = sharing
+  for done, (id, amount) in groups {
+    invariant carries_on(start, sharing)
+    invariant every other, _ in sharing.set_aside { lock_on_group(budget, other) is not none }
+    invariant every i in done..groups.size { not sharing.set_aside.has(groups[i].0) }
+    invariant if is_tree(budget) {
+      every i in 0..done { sharing.fits(groups[i].0, groups[i].1) }
+    }
+
+    spec before = sharing
+    sharing.share_out(id, amount)
+    prove every i in 0..done {
+      if is_tree(budget) { sharing.fits(groups[i].0, groups[i].1) }
+    } by {
+      paths.inner_is_deeper(budget, id, groups[i].0)
+      still_fits(before, sharing, id, groups[i].0, groups[i].1)
+    }
+  }
+
+  spec before = sharing
   sharing.share_out(none, policy.available(budget.limit))
+  prove every i in 0..groups.size {
+    if is_tree(budget) { sharing.fits(groups[i].0, groups[i].1) }
+  } by {
+    still_fits(before, sharing, none, groups[i].0, groups[i].1)
+  }
+
   sharing
+}
+
+pub spec fn lock_on_group(budget: Budget, id: Id) -> Amount? {
+  row = try budget.rows.get(id)
+
+  if is_holder(row) and row.allowance is :locked(amount) { amount } else { none }
 }
 
 // The deepest come first.
 fn locked_groups(budget: Budget) -> List<(Id, Amount)> {
+  claim every it in result { lock_on_group(budget, it.0) == it.1 }
+  claim every id, _ in budget.rows {
+    if lock_on_group(budget, id) is some(amount) { result.has((id, amount)) }
+  }
+
+  claim result.all_distinct(it => it.0)
+  claim every j in 0..result.size {
+    every i in 0..j {
+      groups_above(budget, result[i].0).size >= groups_above(budget, result[j].0).size
+    }
+  }
+
   var groups = List<(Id, Amount)>()
   for id, row in budget.rows {
     if row.allowance is :locked(amount) and row.can_hold_rows() { groups.push((id, amount)) }
@@ -43,6 +133,10 @@ fn locked_groups(budget: Budget) -> List<(Id, Amount)> {
 
 // Settles every contribution in `group` that isn't settled yet.
 fn Sharing.share_out(edit self, group: Id?, available: Nm) {
+  proved require if group is some(id) { not @set_aside.has(id) }
+  claim if succeeds { is_step(old self, self, group) and @fits(group, available) }
+  claim if fails clash { clash.needed > clash.available }
+
   (own, aside) = (totals.feeds(@budget, group), @feeds_set_aside(group))
   stakes = own.map(it => @stake_of(it)) + aside.map(it => Stake.settled(it.size))
   pool = Pool {
@@ -55,11 +149,22 @@ fn Sharing.share_out(edit self, group: Id?, available: Nm) {
   shares = pool.share(available)
     else fail Conflict { group, needed: pool.settled_error(), available }
 
-  for i, feed in own { @settled[feed.id] = shares.sizes[i] }
+  proof paths.feeds_are_distinct(@budget, group)
+  for i, feed in own {
+    invariant carries_on(old self, self) and identical(@set_aside, old @set_aside)
+    invariant every j in 0..i { @settled.get(own[j].id) == shares.sizes[j] }
+
+    @settled[feed.id] = shares.sizes[i]
+  }
+
+  prove @settled_terms(group) + meaning.terms_beside(@budget, @set_aside, group)
+    == pool.terms_at(shares.sizes)
+  spec shared = self
   if shares.stops_short { @stops_short = true }
 
   // A locked group may still use all of its allowance, so what its rows leave mustn't go to others.
   if group is some(id) and shares.unused > 0 { @set_aside[id] = shares.unused }
+  proof same_terms_beside(shared, self, group, group)
 }
 
 fn Sharing.stake_of(self, feed: Feed) -> Stake {
@@ -78,15 +183,25 @@ fn Sharing.stake_of(self, feed: Feed) -> Stake {
 // Nobody knows what kind of error a group will make of what's set aside for it, so that's counted
 // as a fixed one beside the group.
 fn Sharing.feeds_set_aside(self, top: Id?) -> List<Feed> {
+  claim result == meaning.feeds_beside(@budget, @set_aside, top)
+
   @set_aside.keys().filter_map(group => totals.feed_beside(@budget, group, @set_aside[group], top))
 }
 
 // A group is allowed what its contributions' allowances come to, with what's set aside inside it.
 pub fn Sharing.allowance_for(self, id: Id) -> Allowance {
+  proved require @budget.rows.has(id)
+  claim result is not :locked(_)
+  claim if not is_holder(@budget.rows[id]) { result.amount() == @settled.get(id) }
+  claim if is_holder(@budget.rows[id]) and not @set_aside.has(id) and result is :open(amount) {
+    @committed(id) <= amount.units * 1000
+  }
+
   if not @budget.rows[id].can_hold_rows() { return :open(@settled[id]) }
 
   terms = totals.feeds(@budget, id).map(it => it.term_at(@settled[it.id]))
     + @feeds_set_aside(id).map(it => it.term())
+  prove terms == @settled_terms(id) + meaning.terms_beside(@budget, @set_aside, id)
   error = units.rounded_up(error_with(@policy.outlook, terms, @budget.causes.keys()))
 
   if Amount.of(error) is some(amount) { :open(amount) } else { :unset }
