@@ -50,6 +50,14 @@ pub spec fn is_numbered(budget: Budget) -> Bool {
   every id, _ in budget.rows { id < budget.next_id }
 }
 
+pub spec fn knows_its_causes(budget: Budget) -> Bool {
+  every _, row in budget.rows {
+    if row.kind is :contribution(own) and own.source is :shared(cause, _) {
+      budget.causes.has(cause)
+    }
+  }
+}
+
 // The groups that a row's error passes through on its way out of `top`, or none if it isn't in
 // there. A `top` of none is the whole machine.
 pub spec fn groups_passed(budget: Budget, id: Id, top: Id?) -> [Id]? {
@@ -221,4 +229,30 @@ pub proof fn tally_gives_error(it: Tally, outlook: Outlook, terms: [Term], cause
   claim it.error() == combined(outlook, terms, causes)
 
   prove it.nets.sum(net => net * net) == net_squares(outlook, terms, causes)
+}
+
+// The contributions in a row, and those outside it, as the whole machine sees them.
+pub spec fn feeds_inside(budget: Budget, id: Id) -> [Feed] {
+  feeds(budget, none).filter(it => is_within(budget, it.id, id))
+}
+
+pub spec fn terms_outside(budget: Budget, id: Id) -> [Term] {
+  feeds(budget, none).filter(it => not is_within(budget, it.id, id)).map(it => term(it, it.size))
+}
+
+// The overall error if a row's own error changed by this many picometers, with all that's in it
+// scaled alike.
+pub spec fn error_if_grown(budget: Budget, id: Id, change: Int) -> Int {
+  own = error(budget, id)
+  inside = feeds_inside(budget, id).map(it => scaled_term(it, own + change * 1000, own))
+
+  combined(:signed, terms_outside(budget, id) + inside, budget.causes.keys())
+}
+
+// What arrives from a contribution that's scaled by `to / from`. No error is over 10,000 nm.
+pub spec fn scaled_term(it: Feed, to: Int, from: Int) -> Term {
+  if to <= 0 or from <= 0 { return Term { source: it.source, size: 0 } }
+  size = it.size.units * 1000 * it.remainder * to / from / 1_000_000_000
+
+  Term { source: it.source, size: min(size, 10_000_000_000) }
 }

@@ -1,11 +1,15 @@
 // A row's room is how far its own error can grow, while every other row stays as it is, before the
 // machine passes its limit. A group grows by scaling everything in it alike.
+import ./allowances
 import ./budget { Budget }
 import ./combining { Tally, Term }
 import ./corrections
+import ./meaning { error_if_grown, feeds_inside, is_holder, terms_outside }
 import ./search
 import ./totals { Feed }
-import ./units { Id, Nm }
+import ./units { Amount, Id, Nm }
+
+part proofs/room
 
 pub type Room =
   // The machine fits, and would if the row grew by this much.
@@ -22,6 +26,35 @@ pub type Room =
   // The group hands up no error, so there's nothing to scale.
   | nothing_to_scale
 
+// A row can use all of its room, and not a picometer more. Only one that has to grow can be stopped
+// by the largest size instead.
+pub spec fn is_room_of_group(budget: Budget, id: Id, room: Room) -> Bool {
+  require budget.rows.has(id)
+
+  most = budget.limit.units * 1000
+  if meaning.error(budget, id) == 0 {
+    return (room is :nothing_to_scale) == is_holder(budget.rows[id])
+  }
+
+  fits_today = meaning.error(budget, none) <= most
+
+  match room {
+    :spare(more) => fits_today and more >= 0 and is_last_to_fit(budget, id, more.units)
+    :excess(less) => not fits_today and less > 0 and is_last_to_fit(budget, id, -less.units)
+    :counterweight(more) =>
+      not fits_today and more > 0 and error_if_grown(budget, id, more.units) <= most
+    :ample => fits_today
+    :out_of_reach => not fits_today
+    :nothing_to_scale => false
+  }
+}
+
+pub spec fn is_last_to_fit(budget: Budget, id: Id, change: Int) -> Bool {
+  error_if_grown(budget, id, change)
+    <= budget.limit.units * 1000
+    < error_if_grown(budget, id, change + 1)
+}
+
 // How the machine's error depends on one row. Both `own` and `basis` are in femtometers.
 pub type Growth {
   others: Tally,
@@ -30,35 +63,66 @@ pub type Growth {
   own: Int,
   // The row's error when `inside` isn't scaled. That's `own`, unless the row is zero.
   basis: Int,
+  other_terms: ProofOnly<List<Term>>,
 }
+  claim meaning.is_tally(@others, :signed, @other_terms, @causes)
+  claim @basis > 0
 
 // `all` is every contribution as the whole machine sees it. Gives none if there's nothing to scale.
 pub fn growth_of(budget: Budget, all: [Feed], id: Id) -> Growth? {
+  proved require all == meaning.feeds(budget, none)
+  claim if budget.rows.get(id) is some(row) {
+    (result is none) == (meaning.error(budget, id) == 0 and is_holder(row))
+  }
+
+  claim if result is some(growth) { growth.describes(budget, id) }
+
   members = totals.feeds(budget, id)
   causes = budget.causes.keys()
-  own = combining.tally(members.map(it => it.term()), causes).error()
+  own_terms = members.map(it => it.term())
+  prove own_terms == meaning.terms(budget, id)
+  own = allowances.error_with(:signed, own_terms, causes)
   if own == 0 and budget.rows[id].can_hold_rows() { return none }
 
   ids = Set.of(members.map(it => it.id))
-  others = combining.tally(all.filter(it => not ids.has(it.id)).map(it => it.term()), causes)
+  prove every it in all { ids.has(it.id) == meaning.is_within(budget, it.id, id) }
+  outside = all.filter(it => not ids.has(it.id)).map(it => it.term())
+  prove outside == terms_outside(budget, id)
+  others = combining.tally(outside, causes)
+  other_terms: ProofOnly<List<Term>> = proof_only(outside)
   inside = all.filter(it => ids.has(it.id))
-  if own > 0 { return Growth { others, causes, inside, own, basis: own } }
+  prove inside == feeds_inside(budget, id)
+  if own > 0 {
+    return Growth { others, causes, inside, own, basis: own, other_terms }
+  }
 
   // A contribution of zero can't be scaled, so one of a picometer stands in for it.
-  Growth { others, causes, inside: inside.map(it => Feed { ..it, size: 0.001 }), own, basis: 1000 }
+  stand_in = inside.map(it => Feed { ..it, size: 0.001 })
+  Growth { others, causes, inside: stand_in, own, basis: 1000, other_terms }
 }
 
 // The machine's error in femtometers, if the row's error changed by this many picometers.
-pub fn Growth.error_after(self, change: Int) -> Int { @tally_after(change).error() }
+pub fn Growth.error_after(self, change: Int) -> Int {
+  claim result == @grown(change)
+
+  @tally_after(change).error()
+}
 
 fn Growth.tally_after(self, change: Int) -> Tally {
+  claim result.error() == @grown(change)
+
   grown = max(@own + change * 1000, 0)
   terms = @inside.map(it => {
     arriving = i128(units.femtometers(it.size)) * it.remainder
     Term { source: it.source, size: Int(arriving * grown / @basis / corrections.untouched) }
   })
 
-  @others.plus(combining.tally(terms, @causes))
+  prove terms == @terms_after(change)
+  inside = combining.tally(terms, @causes)
+  total = @others.plus(inside)
+  proof tallies_add(@others, inside, total, @other_terms, terms, @causes)
+
+  total
 }
 
 // The change in picometers that takes the row to nothing.
@@ -72,6 +136,8 @@ pub fn Growth.greatest_change(self) -> Int {
 }
 
 pub fn Growth.room(self, limit: Nm) -> Room {
+  claim @has_room(result, limit.units * 1000)
+
   most = units.femtometers(limit)
   change = search.largest_fitting(
     @least_change(),
@@ -81,6 +147,9 @@ pub fn Growth.room(self, limit: Nm) -> Room {
     it => @tally_after(it),
   ) else return :out_of_reach
 
+  prove @grown(change) <= most
+  prove change == @greatest_change() or @grown(change + 1) > most
+  prove if @grown(0) <= most { change >= 0 }
   if change < 0 { return :excess(Nm.units(-change)) }
   if @error_after(0) > most { return :counterweight(Nm.units(change)) }
 
@@ -88,7 +157,14 @@ pub fn Growth.room(self, limit: Nm) -> Room {
 }
 
 pub fn room_of(budget: Budget, all: [Feed], id: Id) -> Room {
-  growth_of(budget, all, id)?.room(budget.limit) else :nothing_to_scale
+  proved require all == meaning.feeds(budget, none) and budget.rows.has(id)
+  claim is_room_of_group(budget, id, result)
+
+  growth = growth_of(budget, all, id) else return :nothing_to_scale
+  room = growth.room(budget.limit)
+  proof group_has_room(budget, id, growth, room)
+
+  room
 }
 
 // The largest change in the row's error at which the machine fits, where there is one.

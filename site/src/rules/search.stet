@@ -14,29 +14,35 @@ pub fn largest_fitting(
   tally_at: pure fn(Int) -> Tally,
 ) -> Int? {
   require low <= guess <= high
-  claim if result is some(top) { low <= top <= high and tally_at(top).error() <= limit }
-  claim if result is some(top) { top == high or tally_at(top + 1).error() > limit }
-  claim if tally_at(guess).error() <= limit { result is some(top) and top >= guess }
+  claim if result is some(top) { low <= top <= high and error_at(top, tally_at) <= limit }
+  claim if result is some(top) { top == high or error_at(top + 1, tally_at) > limit }
 
-  if tally_at(high).error() <= limit { return high }
-  var fits = if tally_at(guess).error() <= limit {
+  // Callers need to know that the point just past the top was really worked out.
+  claim if result is some(top) and top < high { error_at(top + 1, tally_at) returns _ }
+  claim if error_at(guess, tally_at) <= limit { result is some(top) and top >= guess }
+
+  if error_at(high, tally_at) <= limit { return high }
+  var fits = if error_at(guess, tally_at) <= limit {
     guess
   } else {
     lowest_point(low, high, tally_at)
   }
 
-  if tally_at(fits).error() > limit { return none }
+  if error_at(fits, tally_at) > limit { return none }
 
   var too_much = high
   while too_much - fits > 1 {
-    invariant tally_at(fits).error() <= limit < tally_at(too_much).error()
+    invariant error_at(fits, tally_at) <= limit < error_at(too_much, tally_at)
+    invariant error_at(too_much, tally_at) returns _
 
     middle = fits + (too_much - fits) / 2
-    if tally_at(middle).error() <= limit { fits = middle } else { too_much = middle }
+    if error_at(middle, tally_at) <= limit { fits = middle } else { too_much = middle }
   }
 
   fits
 }
+
+fn error_at(point: Int, tally_at: pure fn(Int) -> Tally) -> Int { tally_at(point).error() }
 
 // Beside a large independent error, the error is all but level round its lowest point. So this goes
 // by rank, since rounding would hide which way is down.

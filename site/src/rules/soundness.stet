@@ -12,7 +12,10 @@ const max_nesting = 12
 
 // Says what's wrong with a budget, or gives none if it's sound.
 pub fn fault(it: Budget) -> Text? {
-  claim if result is none { meaning.is_tree(it) and meaning.is_numbered(it) }
+  claim if result is none {
+    meaning.is_tree(it) and meaning.is_numbered(it) and meaning.knows_its_causes(it)
+  }
+
   claim if result is none { is_permutation(it.order, it.rows.keys()) }
   claim if result is none and it.drafted_from is some(replaced) {
     every id, _ in replaced { id < it.next_id }
