@@ -1,11 +1,11 @@
 // Drafts revised allowances around the locked ones.
 import ./allowances { Outlook, promised_error }
 import ./budget { Allowance, Budget, Row }
-import ./combining { Term }
 import ./editing { keeps_locks }
 import ./meaning { allowance_of, committed, is_holder, is_tree }
 import ./paths { same_shape }
 import ./sharing { Sharing }
+import ./sums
 import ./units { Amount, Id, Nm }
 
 part proofs/drafting

@@ -4,6 +4,7 @@ import ./corrections { Target }
 import ./guarantees
 import ./meaning { has_only_plain_groups_above, is_place, is_tree, stages_above }
 import ./moves
+import ./resizing
 import ./units { Amount, Id, Share }
 
 // More than this would make the page slow to respond.
@@ -110,6 +111,14 @@ pub fn set_team(edit it: Budget, id: Id, team: Str) {
 // A contribution stays a contribution, and a group may become a stage or go back.
 pub fn set_kind(edit it: Budget, id: Id, kind: Kind) {
   claim if succeeds { identical(it.rows[id].kind, kind) }
+  claim if succeeds
+      and (old it).rows[id].kind is :contribution(was)
+      and kind is :contribution(now) {
+    if now.source == was.source {
+      meaning.error(it, none) == meaning.error_if_resized(old it, id, now.size)
+    }
+  }
+
   claim changes_only_beneath(old it, it, id)
   claim keeps_allowances(old it, it)
 
@@ -118,6 +127,12 @@ pub fn set_kind(edit it: Budget, id: Id, kind: Kind) {
   if row.can_hold_rows() == (kind is :contribution(_)) { fail Refusal.not_a_group }
 
   row.kind = kind
+  proof if (old it).rows[id].kind is :contribution(was)
+      and kind is :contribution(now)
+      and now.source == was.source {
+    resizing.resized_as_meant(old it, it, id, was, now.size)
+  }
+
   proof guarantees.change_stays_beneath(old it, it, id)
 }
 

@@ -240,6 +240,13 @@ pub spec fn terms_outside(budget: Budget, id: Id) -> [Term] {
   feeds(budget, none).filter(it => not is_within(budget, it.id, id)).map(it => term(it, it.size))
 }
 
+// The overall error if a contribution had another size.
+pub spec fn error_if_resized(budget: Budget, id: Id, size: Amount) -> Int {
+  inside = feeds_inside(budget, id).map(it => term(it, size))
+
+  combined(:signed, terms_outside(budget, id) + inside, budget.causes.keys())
+}
+
 // The overall error if a row's own error changed by this many picometers, with all that's in it
 // scaled alike.
 pub spec fn error_if_grown(budget: Budget, id: Id, change: Int) -> Int {

@@ -283,3 +283,11 @@ proof fn same_path(before: Map<Id, Row>, after: Map<Id, Row>, start: Id?, groups
     same_path(before, after, before[id].parent, groups[1..])
   }
 }
+
+pub proof fn chain_has_only_holders(rows: Map<Id, Row>, start: Id?, steps: Int, id: Id) {
+  claim if chain(rows, start, steps).has(id) { is_place(rows, id) }
+
+  if steps > 0 and start is some(first) and rows.get(first) is some(row) {
+    chain_has_only_holders(rows, row.parent, steps - 1, id)
+  }
+}

@@ -1,6 +1,7 @@
 // The figures that the page shows for each row.
 import ./budget { Allowance, Budget, Row }
 import ./corrections { Target }
+import ./meaning
 import ./room { Room }
 import ./totals
 import ./units { Id, Nm }
@@ -17,8 +18,17 @@ pub type Standing =
 
 pub data Line { key id: Id, row: Row, team: Text, error: Nm, room: Room, standing: Standing }
 
+pub spec fn Line.is_true_of(self, budget: Budget) -> Bool {
+  identical(budget.rows.get(@id), some(@row))
+    and @error.units == meaning.error(budget, @id).ceil_div(1000)
+    and room.is_room(budget, @id, @room)
+    and @standing == standing(@error, @row.allowance, @room)
+}
+
 // A line for every row, with each group ahead of what's in it.
 pub fn lines(budget: Budget) -> List<Line> {
+  claim every line in result { line.is_true_of(budget) }
+
   all = totals.feeds(budget, none)
 
   outline(budget, none).map(id => {

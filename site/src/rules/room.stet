@@ -5,7 +5,9 @@ import ./budget { Budget }
 import ./combining { Tally, Term }
 import ./corrections
 import ./meaning { error_if_grown, feeds_inside, is_holder, terms_outside }
+import ./resizing
 import ./search
+import ./sums
 import ./totals { Feed }
 import ./units { Amount, Id, Nm }
 
@@ -26,9 +28,19 @@ pub type Room =
   // The group hands up no error, so there's nothing to scale.
   | nothing_to_scale
 
+// What each answer promises. That nothing would help a row that's out of reach isn't among these.
+pub spec fn is_room(budget: Budget, id: Id, room: Room) -> Bool {
+  row = budget.rows.get(id) else return false
+
+  is_room_by_scaling(budget, id, room)
+    and if meaning.knows_its_causes(budget) and row.kind is :contribution(own) {
+      is_room_of_contribution(budget, id, own.size, room)
+    }
+}
+
 // A row can use all of its room, and not a picometer more. Only one that has to grow can be stopped
 // by the largest size instead.
-pub spec fn is_room_of_group(budget: Budget, id: Id, room: Room) -> Bool {
+pub spec fn is_room_by_scaling(budget: Budget, id: Id, room: Room) -> Bool {
   require budget.rows.has(id)
 
   most = budget.limit.units * 1000
@@ -53,6 +65,31 @@ pub spec fn is_last_to_fit(budget: Budget, id: Id, change: Int) -> Bool {
   error_if_grown(budget, id, change)
     <= budget.limit.units * 1000
     < error_if_grown(budget, id, change + 1)
+}
+
+// For a contribution, even one of zero, the room settles whether each larger size fits.
+pub spec fn is_room_of_contribution(budget: Budget, id: Id, today: Amount, room: Room) -> Bool {
+  match room {
+    :spare(more) => more >= 0 and fits_only_between(budget, id, today, today + more)
+    :ample => fits_only_between(budget, id, today, 10_000)
+    :excess(less) => less > 0 and fits_only_between(budget, id, today - less, today - less)
+    :counterweight(more) => more > 0
+      and not fits_at(budget, id, today)
+      and fits_only_between(budget, id, today + more, today + more)
+    :out_of_reach => not fits_at(budget, id, today)
+    :nothing_to_scale => false
+  }
+}
+
+// Every size from `low` to `high` fits, and none above those does.
+pub spec fn fits_only_between(budget: Budget, id: Id, low: Nm, high: Nm) -> Bool {
+  0 <= low <= high <= 10_000 and every size: Amount {
+    if size >= low { fits_at(budget, id, size) == (size <= high) }
+  }
+}
+
+pub spec fn fits_at(budget: Budget, id: Id, size: Amount) -> Bool {
+  meaning.error_if_resized(budget, id, size) <= budget.limit.units * 1000
 }
 
 // How the machine's error depends on one row. Both `own` and `basis` are in femtometers.
@@ -158,11 +195,14 @@ pub fn Growth.room(self, limit: Nm) -> Room {
 
 pub fn room_of(budget: Budget, all: [Feed], id: Id) -> Room {
   proved require all == meaning.feeds(budget, none) and budget.rows.has(id)
-  claim is_room_of_group(budget, id, result)
+  claim is_room(budget, id, result)
 
   growth = growth_of(budget, all, id) else return :nothing_to_scale
   room = growth.room(budget.limit)
-  proof group_has_room(budget, id, growth, room)
+  proof scaled_row_has_room(budget, id, growth, room)
+  proof if meaning.knows_its_causes(budget) and budget.rows[id].kind is :contribution(own) {
+    contribution_has_room(budget, id, own.size, growth, room)
+  }
 
   room
 }

@@ -32,24 +32,10 @@ proof fn set_aside_only_adds(made: Draft, outlook: Outlook) {
   claim meaning.combined(outlook, promised, causes)
     <= committed(made.revised, made.set_aside, none, outlook)
 
-  fixed_terms_only_add(
+  sums.fixed_terms_only_add(
     outlook,
     promised,
     meaning.terms_beside(made.revised, made.set_aside, none),
     causes,
   )
-}
-
-proof fn fixed_terms_only_add(outlook: Outlook, terms: [Term], more: [Term], causes: [Id]) {
-  require every it in more { it.source is :fixed }
-
-  claim meaning.combined(outlook, terms, causes) <= meaning.combined(outlook, terms + more, causes)
-
-  prove meaning.random_squares(terms + more) == meaning.random_squares(terms)
-  prove every cause in causes {
-    meaning.net(outlook, terms + more, cause) == meaning.net(outlook, terms, cause)
-  }
-
-  prove meaning.net_squares(outlook, terms + more, causes)
-    == meaning.net_squares(outlook, terms, causes)
 }

@@ -62,12 +62,12 @@ proof fn tallies_add(
   meaning.tally_gives_error(both, :signed, first + second, causes)
 }
 
-proof fn group_has_room(budget: Budget, id: Id, growth: Growth, room: Room) {
+proof fn scaled_row_has_room(budget: Budget, id: Id, growth: Growth, room: Room) {
   require budget.rows.has(id) and growth.describes(budget, id)
   require growth.has_room(room, budget.limit.units * 1000)
   require meaning.error(budget, id) > 0 or not is_holder(budget.rows[id])
 
-  claim is_room_of_group(budget, id, room)
+  claim is_room_by_scaling(budget, id, room)
 
   if growth.own > 0 {
     prove every it in growth.inside {
@@ -77,7 +77,7 @@ proof fn group_has_room(budget: Budget, id: Id, growth: Growth, room: Room) {
     }
 
     prove growth.terms_after(0) == feeds_inside(budget, id).map(it => meaning.term(it, it.size))
-    parts_make_the_whole(budget, id)
+    resizing.parts_make_the_whole(budget, id)
     prove growth.grown(0) == meaning.error(budget, none)
     if room.change() is some(change) {
       grown_as_meant(budget, id, growth, change.units)
@@ -102,27 +102,97 @@ proof fn scaled_as_sized(it: Feed, size: Amount, to: Int, from: Int) {
   prove arriving * from / from == arriving
 }
 
-proof fn parts_make_the_whole(budget: Budget, id: Id) {
-  spec inside = feeds_inside(budget, id).map(it => meaning.term(it, it.size))
-  spec parts = terms_outside(budget, id) + inside
-  spec causes = budget.causes.keys()
-  claim meaning.combined(:signed, parts, causes) == meaning.error(budget, none)
-
-  spec whole = meaning.terms(budget, none)
-  prove is_permutation(parts, whole)
-  order_is_ignored(parts, whole, causes)
+spec fn is_contribution(budget: Budget, id: Id, size: Amount) -> Bool {
+  meaning.knows_its_causes(budget)
+    and budget.rows.get(id) is some(row)
+    and row.kind is :contribution(own)
+    and own.size == size
 }
 
-proof fn order_is_ignored(one: [Term], other: [Term], causes: [Id]) {
-  require is_permutation(one, other)
+proof fn contribution_has_room(budget: Budget, id: Id, today: Amount, growth: Growth, room: Room) {
+  require is_contribution(budget, id, today) and growth.describes(budget, id)
+  require growth.has_room(room, budget.limit.units * 1000)
 
-  claim meaning.combined(:signed, one, causes) == meaning.combined(:signed, other, causes)
+  claim is_room_of_contribution(budget, id, today, room)
 
-  prove meaning.fixed_sum(one) == meaning.fixed_sum(other)
-  prove meaning.random_squares(one) == meaning.random_squares(other)
-  prove every cause in causes {
-    meaning.net(:signed, one, cause) == meaning.net(:signed, other, cause)
+  grown_as_resized(budget, id, today, growth, today)
+  if room is :ample {
+    grown_as_resized(budget, id, today, growth, 10_000)
+    ends_settle_the_rest(budget, id, today, 10_000)
   }
 
-  prove meaning.net_squares(:signed, one, causes) == meaning.net_squares(:signed, other, causes)
+  if room.change() is some(change) {
+    spec last = today + change
+    grown_as_resized(budget, id, today, growth, last)
+    if last < 10_000 { grown_as_resized(budget, id, today, growth, last + 0.001) }
+    if room is :spare(_) {
+      ends_settle_the_rest(budget, id, today, last)
+    } else {
+      ends_settle_the_rest(budget, id, last, last)
+    }
+  }
+}
+
+proof fn grown_as_resized(budget: Budget, id: Id, today: Amount, growth: Growth, size: Amount) {
+  require is_contribution(budget, id, today) and growth.describes(budget, id)
+
+  claim growth.grown(size.units - today.units) == meaning.error_if_resized(budget, id, size)
+  claim growth.least_change() == -today.units
+  claim growth.greatest_change() == 10_000_000 - today.units
+
+  own_error_is_its_size(budget, id, today)
+  resizing.stands_alone(budget, id)
+  prove growth.inside.size == 1 and growth.basis == growth.inside[0].size.units * 1000
+  scaled_as_sized(growth.inside[0], size, size.units * 1000, growth.basis)
+  prove growth.terms_after(size.units - today.units)
+    == feeds_inside(budget, id).map(it => meaning.term(it, size))
+}
+
+proof fn own_error_is_its_size(budget: Budget, id: Id, size: Amount) {
+  require is_contribution(budget, id, size)
+
+  claim meaning.error(budget, id) == size.units * 1000
+
+  resizing.stands_alone(budget, id)
+  spec terms = meaning.terms(budget, id)
+  prove terms == [terms[0]] and terms[0].size == size.units * 1000
+  sums.one_term(terms[0], budget.causes.keys())
+}
+
+proof fn ends_settle_the_rest(budget: Budget, id: Id, low: Amount, high: Amount) {
+  require budget.rows.has(id) and not is_holder(budget.rows[id])
+  require low <= high and fits_at(budget, id, low) and fits_at(budget, id, high)
+  require if high < 10_000 { not fits_at(budget, id, high + 0.001) }
+
+  claim fits_only_between(budget, id, low, high)
+
+  prove every size: Amount {
+    if size >= low { fits_at(budget, id, size) == (size <= high) }
+  } by {
+    if size <= high {
+      fits_in_between(budget, id, low, size, high)
+    } else {
+      fits_in_between(budget, id, high, high + 0.001, size)
+    }
+  }
+}
+
+proof fn fits_in_between(budget: Budget, id: Id, low: Amount, size: Amount, high: Amount) {
+  require budget.rows.has(id) and not is_holder(budget.rows[id]) and low <= size <= high
+
+  claim if fits_at(budget, id, low) and fits_at(budget, id, high) { fits_at(budget, id, size) }
+
+  resizing.stands_alone(budget, id)
+  spec own = feeds_inside(budget, id)[0]
+  prove every other: Amount {
+    feeds_inside(budget, id).map(it => meaning.term(it, other)) == [meaning.term(own, other)]
+  }
+
+  sums.never_peaks(
+    terms_outside(budget, id),
+    meaning.term(own, low),
+    meaning.term(own, size),
+    meaning.term(own, high),
+    budget.causes.keys(),
+  )
 }
