@@ -103,6 +103,41 @@ test "in the model, a row that uses its room takes the machine to its limit" (
   }
 }
 
+// What isn't proved: that no size would help, and that a group with ample room can grow that far.
+test "in the model, a row is out of reach only if no size fits, and ample only if all do" (
+  sketches: List<Sketch>,
+) {
+  it = sketched(4, sketches)
+  expect_reach_as_modeled(it)
+
+  // Room is seldom ample without a strong correction over the whole machine.
+  var corrected = Budget { ..it, limit: 12 }
+  for _, edit row in corrected.rows { row.parent = row.parent else 999 }
+  corrected.rows[999] = stage([(:fixed, 99.9), (:random, 99.9), (:cause(heat), 99.9)])
+  expect_reach_as_modeled(corrected)
+}
+
+fn expect_reach_as_modeled(it: Budget) {
+  limit = model.as_float(it.limit)
+  scales = List.filled_by(40, i => F64(i) / 10.0) + List.filled_by(30, i => 4.0 * 1.5.pow(F64(i)))
+  for id in it.order {
+    if model.combined(model.parts_of(it, id)) < 0.1 { continue }
+    room = room_in(it, id)
+    for scale in scales.filter(factor => not outgrows_the_largest_size(it, id, factor)) {
+      if room is :out_of_reach { expect model_after(it, id, scale) > limit - 0.001 }
+      if room is :ample and scale >= 1.0 { expect model_after(it, id, scale) < limit + 0.001 }
+    }
+  }
+}
+
+test "a group's room is ample if it fits until its largest contribution is the largest there is" {
+  rows = [stage([(:fixed, 99.9)]), inside(1, group()), inside(2, fixed(1)), inside(2, fixed(4))]
+  expect room_in(budget_of(12.5, rows), 2) == :ample
+
+  // The last picometer arrives as parts of a femtometer, which aren't counted.
+  expect room_in(budget_of(12.499, rows), 2) == :spare(12_494.001)
+}
+
 fn outgrows_the_largest_size(it: Budget, id: Id, scale: F64) -> Bool {
   model.parts_of(it, id).any(part => model.parts_of(it, part.id)[0].nm * scale > 10_000.0)
 }
