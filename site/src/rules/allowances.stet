@@ -3,7 +3,7 @@ import ./budget { Budget }
 import ./combining { Tally, Term, pushes, total_push }
 import ./meaning
 import ./totals { Feed }
-import ./units { Id, Nm }
+import ./units { Amount, Id, Nm }
 
 // An allowance is a ceiling, and a team that comes in under it cancels less of someone else's
 // error. `signed` supposes that every allowance is used in full, and `cautious` that the worst ones
@@ -51,6 +51,25 @@ pub fn cautious_tally(terms: [Term], causes: [Id]) -> Tally {
 }
 
 // However far under their allowances the teams come, the cautious figure isn't exceeded.
+pub proof fn no_delivery_exceeds_the_cautious_figure(
+  budget: Budget,
+  top: Id?,
+  delivered: Map<Id, Amount>,
+) {
+  spec feeds = meaning.feeds(budget, top)
+  spec arriving = feeds.map(it => meaning.term(it, delivered.get(it.id) else 0))
+  spec causes = budget.causes.keys()
+
+  require every it in feeds {
+    (delivered.get(it.id) else 0) <= (meaning.allowance_of(budget, it.id) else it.size)
+  }
+
+  claim meaning.combined(:signed, arriving, causes)
+    <= meaning.combined(:cautious, meaning.promised_terms(budget, top), causes)
+
+  cautious_is_a_ceiling(arriving, meaning.promised_terms(budget, top), causes)
+}
+
 pub proof fn cautious_is_a_ceiling(delivered: [Term], allowed: [Term], causes: [Id]) {
   require is_under(delivered, allowed)
 
