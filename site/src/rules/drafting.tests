@@ -161,6 +161,13 @@ test "a group whose rows are drafted more than the largest size between them get
     == [none, 10_000, 10_000, 10_000, 10_000]
 }
 
+test "what's set aside in a group counts toward its allowance, even past the largest size" {
+  rows = [group(), inside(1, allowed(:locked(5), group())), inside(1, plus(heat, 1))]
+  expect figures(applied(budget_of(6, rows))) == [6, 5, 1]
+  expect figures(applied(budget_of(6, rows + [minus(heat, 3)]), policy: Policy { basis: :equal }))
+    == [none, 5, 10_000, 10_000]
+}
+
 test "rows that cancel exactly stay as they were drafted when one of them is locked" {
   equal = Policy { basis: :equal }
   pair = [allowed(:locked(2.5), group()), inside(1, plus(heat, 3)), inside(1, minus(heat, 1))]
@@ -280,15 +287,15 @@ test "if teams deliver their drafts, every group and the machine fit" (
   policy: Policy,
   shortfall: u8,
 ) {
-  revised = (draft(sketched(6, sketches), policy) catch _ { return }).revised
+  made = draft(sketched(6, sketches), policy) catch _ { return }
 
   // A cautious draft also has to hold when some teams deliver nothing at all.
-  built = as_delivered(revised, if policy.outlook is :cautious { shortfall } else { 0 })
+  built = as_delivered(made.revised, if policy.outlook is :cautious { shortfall } else { 0 })
   expect model.combined(model.parts_of(built, none)) < model.as_float(policy.available(6)) + 0.0001
   for id, row in built.rows {
     expect match row.allowance.amount() {
       some(amount) => totals.error_of(built, id) <= amount
-      none => promised_error(revised, id, policy.outlook) > 10_000
+      none => promised_error(with_stand_ins(made), id, policy.outlook) > 10_000
     }
   }
 }
@@ -317,12 +324,18 @@ test "all of a group's lock goes to its rows or is set aside, and the whole stil
   expect_fits(made, policy)
 }
 
-fn expect_fits(made: Draft, policy: Policy) {
+// What's set aside for each group becomes a fixed error beside it.
+fn with_stand_ins(made: Draft) -> Budget {
   var it = copy made.revised
   for id, unused in made.set_aside {
     it.rows[-id] = Row { ..fixed(unused), parent: it.rows[id].parent }
   }
 
+  it
+}
+
+fn expect_fits(made: Draft, policy: Policy) {
+  it = with_stand_ins(made)
   expect promised_error(it, none, policy.outlook) <= policy.available(it.limit)
   for id, row in it.rows {
     :locked(lock) = row.allowance else continue
