@@ -3,9 +3,9 @@ import ./allowances { Outlook, promised_error }
 import ./budget { Allowance, Budget, Row }
 import ./editing { keeps_locks }
 import ./meaning { allowance_of, committed, is_holder, is_tree }
-import ./paths { same_shape }
+import ./proofs/paths { same_shape }
 import ./sharing { Sharing }
-import ./sums
+import ./proofs/sums
 import ./units { Amount, Id, Nm }
 
 part proofs/drafting

@@ -1,10 +1,10 @@
 // The changes that someone can make to a budget. One that's refused leaves the budget as it was.
 import ./budget { Budget, Kind, Row }
 import ./corrections { Target }
-import ./guarantees
+import ./proofs/stages
 import ./meaning { has_only_plain_groups_above, is_place, is_tree, stages_above }
-import ./moves
-import ./resizing
+import ./proofs/moves
+import ./proofs/resizing
 import ./units { Amount, Id, Share }
 
 // More than this would make the page slow to respond.
@@ -133,7 +133,7 @@ pub fn set_kind(edit it: Budget, id: Id, kind: Kind) {
     resizing.resized_as_meant(old it, it, id, was, now.size)
   }
 
-  proof guarantees.change_stays_beneath(old it, it, id)
+  proof stages.change_stays_beneath(old it, it, id)
 }
 
 // Sets the share that a stage removes from a target. With none, it stops aiming at that target.
@@ -153,7 +153,7 @@ pub fn set_share(edit it: Budget, id: Id, target: Target, share: Share?) {
     none => correction.shares.retain((other, _) => other != target)
   }
 
-  proof guarantees.change_stays_beneath(old it, it, id)
+  proof stages.change_stays_beneath(old it, it, id)
 }
 
 // Wherever it's added up, each contribution outside the row `id` arrives just as it did.

@@ -5,9 +5,9 @@ import ./budget { Budget }
 import ./combining { Tally, Term }
 import ./corrections
 import ./meaning { error_if_grown, feeds_inside, is_holder, terms_outside }
-import ./resizing
+import ./proofs/resizing
 import ./search
-import ./sums
+import ./proofs/sums
 import ./totals { Feed }
 import ./units { Amount, Id, Nm }
 

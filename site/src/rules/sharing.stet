@@ -8,7 +8,7 @@ import ./budget { Allowance, Budget }
 import ./drafting { Conflict, Policy }
 import ./combining { Term }
 import ./meaning { groups_above, is_holder, is_tree }
-import ./paths
+import ./proofs/paths
 import ./pool { Pool, Stake }
 import ./totals { Feed }
 import ./units { Amount, Id, Nm }

@@ -2,7 +2,7 @@
 import ./budget { Budget, Row }
 import ./editing
 import ./meaning
-import ./paths
+import ./proofs/paths
 import ./units { Id }
 
 const max_id = 1_000_000_000

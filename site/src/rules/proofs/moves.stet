@@ -1,9 +1,9 @@
 // The lemmas behind `editing.move_row`'s claims.
-import ./budget { Budget }
-import ./editing { differs_only_at }
-import ./meaning { chain, feed, groups_above, is_path, is_place, is_tree, stages_above, stages_in }
+import ../budget { Budget }
+import ../editing { differs_only_at }
+import ../meaning { chain, feed, groups_above, is_path, is_place, is_tree, stages_above, stages_in }
 import ./paths
-import ./units { Id }
+import ../units { Id }
 
 // Only the row `id` has changed, and only its parent, which isn't inside it.
 pub spec fn is_move(before: Budget, after: Budget, id: Id) -> Bool {

@@ -1,11 +1,11 @@
 // Lemmas about one row, set against the rest of the machine.
-import ./budget { Budget, Contribution }
-import ./editing
-import ./guarantees
-import ./meaning { error_if_resized, feed, feeds_inside, is_holder, is_within, terms_outside }
+import ../budget { Budget, Contribution }
+import ../editing
+import ./stages
+import ../meaning { error_if_resized, feed, feeds_inside, is_holder, is_within, terms_outside }
 import ./paths
 import ./sums
-import ./units { Amount, Id }
+import ../units { Amount, Id }
 
 pub proof fn parts_make_the_whole(budget: Budget, id: Id) {
   spec inside = feeds_inside(budget, id).map(it => meaning.term(it, it.size))
@@ -53,7 +53,7 @@ pub proof fn resized_as_meant(
   was: Contribution,
   size: Amount,
 ) {
-  require guarantees.stays_in_place(before, after, id)
+  require stages.stays_in_place(before, after, id)
   require before.rows[id].kind == :contribution(was)
   require after.rows[id].kind == :contribution(Contribution { source: was.source, size })
 
@@ -64,7 +64,7 @@ pub proof fn resized_as_meant(
   stands_alone(after, id)
   paths.same_chain(before.rows, after.rows, before.rows[id].parent, before.rows.size)
   paths.same_stages(before.rows, after.rows, meaning.groups_above(before, id))
-  guarantees.change_stays_beneath(before, after, id)
+  stages.change_stays_beneath(before, after, id)
   same_outside(before, after, id, before.rows.keys())
   prove terms_outside(after, id) == terms_outside(before, id)
   prove feeds_inside(after, id).map(it => meaning.term(it, it.size))
@@ -72,7 +72,7 @@ pub proof fn resized_as_meant(
 }
 
 proof fn same_outside(before: Budget, after: Budget, id: Id, ids: [Id]) {
-  require guarantees.stays_in_place(before, after, id)
+  require stages.stays_in_place(before, after, id)
     and editing.changes_only_beneath(before, after, id)
 
   claim ids

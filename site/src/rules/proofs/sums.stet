@@ -1,8 +1,8 @@
 // Lemmas about the formula.
-import ./allowances { Outlook }
-import ./combining { Term }
-import ./meaning { combined, fixed_sum, net, net_squares, random_squares }
-import ./units { Id }
+import ../allowances { Outlook }
+import ../combining { Term }
+import ../meaning { combined, fixed_sum, net, net_squares, random_squares }
+import ../units { Id }
 
 // An error by itself comes to its own size.
 pub proof fn one_term(it: Term, causes: [Id]) {

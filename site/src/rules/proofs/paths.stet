@@ -1,9 +1,9 @@
 // Lemmas about the way from a row up to the top of the tree.
-import ./budget { Budget, Row }
-import ./meaning {
+import ../budget { Budget, Row }
+import ../meaning {
   chain, feed, groups_above, is_holder, is_path, is_place, is_tree, stage_at, stages_in,
 }
-import ./units { Amount, Id }
+import ../units { Amount, Id }
 
 // A path never repeats a group, so counting the steps doesn't cut it short.
 pub proof fn path_is_whole_chain(rows: Map<Id, Row>, start: Id?, groups: [Id]) {
