@@ -24,6 +24,7 @@ pub table Refusal | message: Str {
 
 pub fn add_row(edit it: Budget, row: Row) -> Id {
   claim if meaning.is_numbered(old it) { keeps_allowances(old it, it) }
+  claim if succeeds { identical(it.rows.get(result), some(row)) }
 
   if it.rows.size >= max_rows { fail Refusal.too_many_rows }
   check_parent(it, row.parent)
@@ -45,10 +46,23 @@ pub fn remove_row(edit it: Budget, id: Id) {
     }
   }
 
+  claim every other in old it.order {
+    if meaning.is_within(old it, other, id) { not it.rows.has(other) }
+  }
+
+  claim every stage, _ in it.rows {
+    every target: Target {
+      share_in(it, stage, target) == share_in(old it, stage, target)
+        or (target is :contribution(named) and not it.rows.has(named))
+    }
+  }
+
   doomed = it.order.filter(other => it.is_within(other, id))
   it.rows.retain((other, _) => not doomed.has(other))
   it.order.retain(other => not doomed.has(other))
   if edit it.drafted_from is some(replaced) { replaced.retain((other, _) => not doomed.has(other)) }
+  prove every other in doomed { not it.rows.has(other) }
+  prove every stage, row in it.rows { identical((old it).rows.get(stage), some(row)) }
   forget_targets(edit it, doomed.map(other => Target.contribution(other)))
 }
 
@@ -138,8 +152,9 @@ pub fn set_kind(edit it: Budget, id: Id, kind: Kind) {
 
 // Sets the share that a stage removes from a target. With none, it stops aiming at that target.
 pub fn set_share(edit it: Budget, id: Id, target: Target, share: Share?) {
-  claim if succeeds {
-    meaning.stage_at(it.rows, id) is some(now) and now.shares.get(target) == share
+  claim if succeeds { share_in(it, id, target) == share }
+  claim every other: Target {
+    other == target or share_in(it, id, other) == share_in(old it, id, other)
   }
 
   claim changes_only_beneath(old it, it, id)
@@ -154,6 +169,10 @@ pub fn set_share(edit it: Budget, id: Id, target: Target, share: Share?) {
   }
 
   proof stages.change_stays_beneath(old it, it, id)
+}
+
+pub spec fn share_in(budget: Budget, stage: Id, target: Target) -> Share? {
+  (try meaning.stage_at(budget.rows, stage)).shares.get(target)
 }
 
 // Wherever it's added up, each contribution outside the row `id` arrives just as it did.
@@ -227,6 +246,12 @@ pub fn rename_cause(edit it: Budget, id: Id, name: Str) {
 }
 
 pub fn remove_cause(edit it: Budget, id: Id) {
+  claim every stage, _ in it.rows {
+    every target: Target {
+      target == :cause(id) or share_in(it, stage, target) == share_in(old it, stage, target)
+    }
+  }
+
   claim keeps_allowances(old it, it)
 
   if it.rows.any((_, row) => row.kind.cause() == id) { fail Refusal.cause_in_use }
@@ -255,6 +280,13 @@ fn check_cause(it: Budget, kind: Kind) {
 }
 
 fn forget_targets(edit it: Budget, targets: [Target]) {
+  claim it.rows.keys() == (old it).rows.keys() and keeps_allowances(old it, it)
+  claim every stage, _ in it.rows {
+    every target: Target {
+      targets.has(target) or share_in(it, stage, target) == share_in(old it, stage, target)
+    }
+  }
+
   for _, edit row in it.rows {
     if edit row.kind is :stage(correction) {
       correction.shares.retain((target, _) => not targets.has(target))

@@ -35,6 +35,22 @@ test "removing a group removes what's in it, and the shares that named those" {
   expect it.order == [1, 4] and it.rows[1].kind == stage([(:random, 10)]).kind
 }
 
+test "taking one share off a stage, or deleting a row or a cause, leaves its other shares" {
+  shares: List<(Target, Share)> = [
+    (:contribution(2), 10),
+    (:contribution(3), 20),
+    (:cause(pressure), 30),
+    (:fixed, 40),
+  ]
+  var it = budget_of(9, [stage(shares), inside(1, fixed(1)), inside(1, fixed(1))])
+  set_share(edit it, 1, :fixed, none)
+  expect it.rows[1].kind == stage(shares[..3]).kind
+  remove_cause(edit it, pressure)
+  expect it.rows[1].kind == stage(shares[..2]).kind
+  remove_row(edit it, 3)
+  expect it.rows[1].kind == stage(shares[..1]).kind
+}
+
 test "a locked allowance has to be unlocked before it's changed" {
   var it = budget_of(9, [allowed(:locked(2), fixed(1))])
   expect set_allowance(edit it, 1, 3) fails Refusal.locked
