@@ -110,6 +110,18 @@ test "allowances that meet a lock in other proportions are drafted again" {
   expect applied(it, policy: Policy { basis: :allowances }) == it
 }
 
+test "allowances count as in proportion if each is a picometer off, and no further" {
+  rows = [allowed(:open(2.001), fixed(1)), allowed(:open(1.999), fixed(1))]
+  expect figures(applied(budget_of(4, rows))) == [2.001, 1.999]
+  expect figures(applied(budget_of(4.001, [allowed(:open(2.002), fixed(1)), rows[1]])))
+    == [2.001, 2]
+}
+
+test "rows that cancel but for rounding stay as they are" {
+  expect figures(applied(budget_of(1, [plus(heat, 3), minus(heat, 1), minus(heat, 2)])))
+    == [3, 1, 2]
+}
+
 test "an applied draft follows a change of one picometer, and other groups keep their figures" {
   var it = locking(
     applied(budget_of(4, [
@@ -341,6 +353,48 @@ fn expect_fits(made: Draft, policy: Policy) {
     :locked(lock) = row.allowance else continue
     expect promised_error(it, id, policy.outlook) + (made.set_aside.get(id) else 0) == lock
   }
+}
+
+test "unless it stops short, a draft uses up the limit, in the chosen proportions" (
+  sketches: List<Sketch>,
+  policy: Policy,
+) {
+  it = sketched(6, sketches)
+  made = draft(it, policy) catch _ { return }
+  if made.revised.drafted_from is not none { return }
+
+  free = it.order.filter(
+    id => not it.rows[id].can_hold_rows() and it.rows[id].allowance is not :locked(_)
+  )
+  if free.any(id => nearest_lock(it, id) is none) {
+    expect promised_error(with_stand_ins(made), none, policy.outlook) == policy.available(6)
+  }
+
+  for one in free {
+    for other in free.filter(id => nearest_lock(it, id) == nearest_lock(it, one)) {
+      (larger, smaller) = (picometers(made.revised, one) - 1, picometers(made.revised, other) + 1)
+      expect larger * weight(it, other, policy.basis) <= smaller * weight(it, one, policy.basis)
+    }
+  }
+}
+
+fn nearest_lock(it: Budget, id: Id) -> Id? {
+  it.groups_above(id).first_where(above => it.rows[above].allowance is :locked(_))
+}
+
+fn picometers(it: Budget, id: Id) -> Int {
+  (it.rows[id].allowance.amount() else panic("every contribution is drafted")).units
+}
+
+fn weight(it: Budget, id: Id, basis: Basis) -> Int {
+  :contribution(own) = it.rows[id].kind else panic("only contributions have weights")
+  chosen: Nm = match basis {
+    :errors => own.size
+    :allowances => it.rows[id].allowance.amount() else own.size
+    :equal => 1
+  }
+
+  max(chosen.units, 1)
 }
 
 test "an applied draft stays as it is, whichever rows are then locked, in any order" (
