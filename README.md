@@ -61,7 +61,9 @@ free rows cancel exactly, are corrected away or reach 10,000 nm. The budget then
 allowances that the draft replaced, and the draft stands for as long as those still lead to it.
 
 Lengths go from 0 to 10,000 nm, to the picometer, and a finer entry is refused rather than rounded.
-Errors are rounded up, and room down. A budget holds 300 rows, nested 12 deep, and 12 causes.
+Errors are rounded up, and room down. Before that, what a correction leaves of a contribution is cut to
+whole femtometers, and past three stages in a row, to billionths of the contribution. So a figure can
+pass the limit by that much unseen. A budget holds 300 rows, nested 12 deep, and 12 causes.
 
 ### Where the brief was open
 
@@ -76,32 +78,55 @@ Errors are rounded up, and room down. A budget holds 300 rows, nested 12 deep, a
 
 ## What's proved
 
-These hold for every budget, for calculations that finish. The rules are in site/src/rules.
+These hold for every budget that passes the check in the next section, for calculations that finish
+without a panic. The claims are in site/src/rules. They're stated in the words of meaning.stet, which
+defines each figure with none of the code that it judges. Its rounding is the one described above.
 
-- A move changes only that row's place. If it's a contribution, and has the same corrections above it
-  as before, the overall error is unchanged. Plain groups make no corrections. Moving a whole group is
-  only tested.
-- A list of errors is combined by the formula above, with the root rounded up. Gathering that list
-  from the tree is only tested.
-- Changing a stage's correction leaves every contribution outside it as it was, and no correction
-  enlarges an error or flips its sign. That the right share comes off the rows beneath is only tested.
-- A draft changes nothing but allowances and the record of those that it replaced, and never a locked
-  one. Entering an allowance never changes a locked one, and locking or unlocking changes no amount.
-  That the other edits leave them alone isn't proved.
-- For a list of errors, the figure that doesn't count on cancellation is never exceeded by smaller
-  errors of the same kinds and signs.
+- **Errors.** The overall error and each row's error follow the formula, with each contribution
+  counted once, and the right share taken off by each stage that it passes. So does the figure for
+  every allowance being used.
+- **Moves.** A move changes only that row's place, and leaves a tree. It's refused only if the row or
+  the new group isn't there, or a group would go inside itself. If a contribution or a whole group
+  has the same corrections above it as before, or only plain groups, the overall error is unchanged.
+- **Corrections.** Changing a stage's correction leaves every contribution outside it as it was, and
+  no correction enlarges an error or flips its sign. Setting a share, or deleting a row or a cause,
+  leaves a stage's other shares alone.
+- **Locks.** No edit on the page, and no draft, changes or unlocks a locked allowance. The exceptions
+  are deleting that row or a group round it, its own lock button, opening another budget, Undo and
+  Redo. The lock button changes no amount, and no other row. An edit that's added later and made
+  through `workspace.change` has to prove that it keeps the locks of the rows that it leaves.
+- **A contribution's room.** Every size from today's up to its room fits the limit, and no larger one
+  does. If it's ample, every size up to 10,000 nm fits. If the row has to shrink or grow, the machine
+  is over its limit today, and the size that's shown is the largest that fits.
+- **A group's room.** Scaled by its spare room, or cut by what's shown, it fits, and a picometer more
+  doesn't. If it has to grow, it fits at the size that's shown. Each answer is also right about
+  whether the machine fits today. The sizes in between aren't covered.
+- **A draft fits.** If every contribution used its allowance, and all that's set aside were used too,
+  the machine would be within its limit less the reserve, and each group within its allowance, locked
+  or drafted. That holds whatever a saved record of an earlier draft says. When there's no draft, the
+  clash needs more than there is.
+- **A draft changes only allowances,** and the record of those that it replaced. It either leaves the
+  whole budget alone, or drops that record, or saves just the allowances that it replaced.
+- **The figure that doesn't count on cancellation** is never exceeded by teams that come in under
+  their allowances, with the same kinds and signs.
 
 ## What's checked as it runs
 
-- A draft is added up again before it's shown, and isn't shown if it's over the limit less the reserve.
-- A file, saved data and each change are checked for loops and missing rows or causes.
+- A file, saved data and each change are checked for loops, missing rows or causes, and a record of a
+  draft that names rows which the budget never had. What passes is proved to be a tree. That a fair
+  budget passes, and that each edit leaves one that does, is only tested.
 
 ## What's only tested
 
-- Each row's error and room, against a plain model in floats, on generated budgets.
-- That a draft uses up the limit, keeps its proportions, and fits inside each locked group.
+- That no size would help a row whose room is "None", that a group with ample room can grow all the
+  way, and that a group which has to grow can grow no further than is shown. These are tried against
+  a plain model in floats, which shares none of the code, as are each row's error and room.
+- That there's a draft when nothing is locked, or when a free row can cancel what's over. That it uses
+  up the limit and each lock, and keeps its proportions.
 - That an applied draft keeps every figure, and never clashes, as its rows are locked in any order.
   That's tried on generated budgets and settings.
+- That every row is listed, and the figures for teams and causes, the parts of the overall error, the
+  charts and the spreadsheet.
 - Everything on the screen. Page tests read back the figures and drawings, and try mistyped entries,
   canceled drags, damaged files, two tabs, a phone's width and the largest budget.
 
