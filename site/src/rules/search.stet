@@ -54,11 +54,7 @@ fn lowest_point(low: Int, high: Int, tally_at: pure fn(Int) -> Tally) -> Int {
   while from < to {
     third = (to - from) / 3
     (left, right) = (from + third, to - third)
-    (at_left, at_right) = (tally_at(left).rank(), tally_at(right).rank())
-
-    // Under a strong correction many sizes arrive as the same error, so a tie may be on the slope.
-    falls = at_right < at_left or (at_right == at_left and tally_at(to).rank() < at_right)
-    if falls { from = left + 1 } else { to = right - 1 }
+    if tally_at(left).rank() <= tally_at(right).rank() { to = right - 1 } else { from = left + 1 }
   }
 
   from
