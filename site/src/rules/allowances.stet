@@ -85,9 +85,6 @@ pub proof fn cautious_is_a_ceiling(delivered: [Term], allowed: [Term], causes: [
     meaning.net(:signed, delivered, cause) * meaning.net(:signed, delivered, cause)
       <= meaning.net(:cautious, allowed, cause) * meaning.net(:cautious, allowed, cause)
   }
-
-  prove meaning.net_squares(:signed, delivered, causes)
-    <= meaning.net_squares(:cautious, allowed, causes)
 }
 
 pub spec fn is_under(delivered: [Term], allowed: [Term]) -> Bool {

@@ -140,7 +140,6 @@ fn Pool.tally(self, sizes: [Amount]) -> Tally {
   claim if sizes.size == @feeds.size { result.error() == @error_at(sizes) }
 
   terms = List.filled_by(@feeds.size, i => @feeds[i].term_at(sizes[i]))
-  prove if sizes.size == @feeds.size { terms == @terms_at(sizes) }
 
   tally_with(@outlook, terms, @causes)
 }

@@ -185,8 +185,6 @@ pub fn Growth.room(self, limit: Nm) -> Room {
   ) else return :out_of_reach
 
   prove @grown(change) <= most
-  prove change == @greatest_change() or @grown(change + 1) > most
-  prove if @grown(0) <= most { change >= 0 }
   if change < 0 { return :excess(Nm.units(-change)) }
   if @error_after(0) > most { return :counterweight(Nm.units(change)) }
 

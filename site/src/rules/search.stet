@@ -33,7 +33,6 @@ pub fn largest_fitting(
   var too_much = high
   while too_much - fits > 1 {
     invariant error_at(fits, tally_at) <= limit < error_at(too_much, tally_at)
-    invariant error_at(too_much, tally_at) returns _
 
     middle = fits + (too_much - fits) / 2
     if error_at(middle, tally_at) <= limit { fits = middle } else { too_much = middle }

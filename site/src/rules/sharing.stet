@@ -72,11 +72,11 @@ pub fn share_all(budget: Budget, policy: Policy) -> Sharing fails Conflict {
   }
 
   groups = locked_groups(budget)
-  spec start = sharing
   for done, (id, amount) in groups {
-    invariant carries_on(start, sharing)
     invariant every other, _ in sharing.set_aside { lock_on_group(budget, other) is not none }
     invariant every i in done..groups.size { not sharing.set_aside.has(groups[i].0) }
+
+    // The groups that are done still fit, since none that comes later is inside them.
     invariant if is_tree(budget) {
       every i in 0..done { sharing.fits(groups[i].0, groups[i].1) }
     }
@@ -91,12 +91,9 @@ pub fn share_all(budget: Budget, policy: Policy) -> Sharing fails Conflict {
     }
   }
 
-  spec before = sharing
   sharing.share_out(none, policy.available(budget.limit))
   prove every i in 0..groups.size {
     if is_tree(budget) { sharing.fits(groups[i].0, groups[i].1) }
-  } by {
-    still_fits(before, sharing, none, groups[i].0, groups[i].1)
   }
 
   sharing

@@ -48,7 +48,6 @@ proof fn path_after_move(before: Budget, after: Budget, id: Id, other: Id) {
 
   spec parent = after.rows[id].parent
   spec onward = chain(before.rows, parent, before.rows.size)
-  paths.place_has_path(before, parent)
   if parent is some(group) {
     paths.path_is_whole_chain(before.rows, parent, [group] + groups_above(before, group))
   }

@@ -25,16 +25,6 @@ pub proof fn path_is_whole_chain(rows: Map<Id, Row>, start: Id?, groups: [Id]) {
   path_is_chain(rows, start, groups, rows.size)
 }
 
-pub proof fn place_has_path(budget: Budget, place: Id?) {
-  require is_tree(budget) and is_place(budget.rows, place)
-
-  claim is_path(budget.rows, place, chain(budget.rows, place, budget.rows.size))
-
-  if place is some(id) {
-    path_is_whole_chain(budget.rows, place, [id] + groups_above(budget, id))
-  }
-}
-
 pub proof fn only_one_path(rows: Map<Id, Row>, start: Id?, one: [Id], other: [Id]) {
   require is_path(rows, start, one) and is_path(rows, start, other)
 
@@ -67,7 +57,6 @@ proof fn never_repeats(rows: Map<Id, Row>, start: Id?, groups: [Id], i: Int, j: 
 
   claim groups[i] != groups[j]
 
-  rest_is_path(rows, start, groups, i)
   rest_is_path(rows, start, groups, j)
   if groups[i] == groups[j] {
     only_one_path(rows, rows[groups[i]].parent, groups[i + 1..], groups[j + 1..])

@@ -86,6 +86,5 @@ proof fn same_outside(before: Budget, after: Budget, id: Id, ids: [Id]) {
     same_outside(before, after, id, ids[..ids.size - 1])
     paths.same_chain(before.rows, after.rows, before.rows.get(other)?.parent, before.rows.size)
     prove is_within(after, other, id) == is_within(before, other, id)
-    prove is_within(before, other, id) or feed(after, other, none) == feed(before, other, none)
   }
 }

@@ -57,8 +57,6 @@ proof fn tallies_add(
 
   claim both.error() == meaning.combined(:signed, first + second, causes)
 
-  prove both.nets == causes.map(cause => meaning.net(:signed, first + second, cause))
-
   meaning.tally_gives_error(both, :signed, first + second, causes)
 }
 
@@ -98,7 +96,6 @@ proof fn scaled_as_sized(it: Feed, size: Amount, to: Int, from: Int) {
   claim meaning.scaled_term(it, to, from) == meaning.term(it, size)
 
   spec arriving = size.units * 1000 * it.remainder
-  prove it.size.units * 1000 * it.remainder * to == arriving * from
   prove arriving * from / from == arriving
 }
 
@@ -125,6 +122,8 @@ proof fn contribution_has_room(budget: Budget, id: Id, today: Amount, growth: Gr
     spec last = today + change
     grown_as_resized(budget, id, today, growth, last)
     if last < 10_000 { grown_as_resized(budget, id, today, growth, last + 0.001) }
+
+    // The search only looked at these sizes, and they decide all the others.
     if room is :spare(_) {
       ends_settle_the_rest(budget, id, today, last)
     } else {
@@ -169,6 +168,7 @@ proof fn ends_settle_the_rest(budget: Budget, id: Id, low: Amount, high: Amount)
   prove every size: Amount {
     if size >= low { fits_at(budget, id, size) == (size <= high) }
   } by {
+    // If a larger size fitted, so would the one just past `high`, which lies between the two.
     if size <= high {
       fits_in_between(budget, id, low, size, high)
     } else {

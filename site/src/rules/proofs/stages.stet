@@ -31,7 +31,6 @@ proof fn same_feed_outside(before: Budget, after: Budget, changed: Id, id: Id, t
   claim feed(after, id, top) == feed(before, id, top)
 
   if before.rows.get(id) is some(row) {
-    paths.same_chain(before.rows, after.rows, row.parent, before.rows.size)
     if meaning.groups_passed(before, id, top) is some(groups) {
       paths.same_stages(before.rows, after.rows, groups)
     }

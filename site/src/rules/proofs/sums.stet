@@ -13,7 +13,6 @@ pub proof fn one_term(it: Term, causes: [Id]) {
 
   squares_with([], it, causes)
   prove every cause in causes { net(:signed, [], cause) == 0 }
-  prove net_squares(:signed, [], causes) == 0
   prove meaning.root(it.size * it.size) == it.size
 }
 
@@ -50,12 +49,6 @@ proof fn parabola_never_peaks(rest: Int, low: Int, middle: Int, high: Int) {
 
   claim middle * middle + 2 * rest * middle
     <= max(low * low + 2 * rest * low, high * high + 2 * rest * high)
-
-  if rest + middle >= 0 {
-    prove (high - middle) * (high + middle + 2 * rest) >= 0
-  } else {
-    prove (middle - low) * (middle + low + 2 * rest) <= 0
-  }
 }
 
 spec fn squares_of(terms: [Term], causes: [Id]) -> Int {
@@ -94,10 +87,6 @@ pub proof fn order_is_ignored(one: [Term], other: [Term], causes: [Id]) {
 
   claim combined(:signed, one, causes) == combined(:signed, other, causes)
 
-  prove fixed_sum(one) == fixed_sum(other)
-  prove random_squares(one) == random_squares(other)
-  prove every cause in causes { net(:signed, one, cause) == net(:signed, other, cause) }
-
   prove net_squares(:signed, one, causes) == net_squares(:signed, other, causes)
 }
 
@@ -106,10 +95,7 @@ pub proof fn fixed_terms_only_add(outlook: Outlook, terms: [Term], more: [Term],
 
   claim combined(outlook, terms, causes) <= combined(outlook, terms + more, causes)
 
-  prove random_squares(terms + more) == random_squares(terms)
   prove every cause in causes {
     net(outlook, terms + more, cause) == net(outlook, terms, cause)
   }
-
-  prove net_squares(outlook, terms + more, causes) == net_squares(outlook, terms, causes)
 }
