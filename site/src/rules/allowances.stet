@@ -2,6 +2,7 @@
 import ./budget { Budget }
 import ./combining { Tally, Term, pushes, total_push }
 import ./meaning
+import ./proofs/sums
 import ./totals { Feed }
 import ./units { Amount, Id, Nm }
 
@@ -34,7 +35,7 @@ pub fn error_with(outlook: Outlook, terms: [Term], causes: [Id]) -> Int {
 pub fn tally_with(outlook: Outlook, terms: [Term], causes: [Id]) -> Tally {
   claim meaning.is_tally(result, outlook, terms, causes)
   claim result.error() == meaning.combined(outlook, terms, causes) by {
-    meaning.tally_gives_error(result, outlook, terms, causes)
+    sums.tally_gives_error(result, outlook, terms, causes)
   }
 
   match outlook {

@@ -6,6 +6,7 @@
 import ./budget { Budget }
 import ./combining { Source }
 import ./meaning
+import ./proofs/sums
 import ./totals
 import ./units { Nm }
 
@@ -20,7 +21,7 @@ pub fn of(budget: Budget) -> Breakdown {
   claim result.independent + result.fixed == result.total
 
   tally = totals.tally(budget, none)
-  proof meaning.tally_gives_error(tally, :signed, meaning.terms(budget, none), budget.causes.keys())
+  proof sums.tally_gives_error(tally, :signed, meaning.terms(budget, none), budget.causes.keys())
   var legs: List<Leg> = [
     Leg { source: :random, length: units.rounded_up(combining.root(tally.random_squared)) },
   ]

@@ -4,8 +4,8 @@ import ./budget { Allowance, Budget, Row }
 import ./editing { keeps_locks }
 import ./meaning { allowance_of, committed, is_holder, is_tree }
 import ./proofs/paths { same_shape }
-import ./sharing { Sharing }
 import ./proofs/sums
+import ./sharing { Sharing }
 import ./units { Amount, Id, Nm }
 
 part proofs/drafting

@@ -1,10 +1,10 @@
 // The changes that someone can make to a budget. One that's refused leaves the budget as it was.
 import ./budget { Budget, Kind, Row }
 import ./corrections { Target }
-import ./proofs/stages
 import ./meaning { has_only_plain_groups_above, is_place, is_tree, stages_above }
 import ./proofs/moves
 import ./proofs/resizing
+import ./proofs/stages
 import ./units { Amount, Id, Share }
 
 // More than this would make the page slow to respond.

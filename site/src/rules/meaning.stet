@@ -223,14 +223,6 @@ pub spec fn error(budget: Budget, top: Id?) -> Int {
   combined(:signed, terms(budget, top), budget.causes.keys())
 }
 
-pub proof fn tally_gives_error(it: Tally, outlook: Outlook, terms: [Term], causes: [Id]) {
-  require is_tally(it, outlook, terms, causes)
-
-  claim it.error() == combined(outlook, terms, causes)
-
-  prove it.nets.sum(net => net * net) == net_squares(outlook, terms, causes)
-}
-
 // The contributions in a row, and those outside it, as the whole machine sees them.
 pub spec fn feeds_inside(budget: Budget, id: Id) -> [Feed] {
   feeds(budget, none).filter(it => is_within(budget, it.id, id))

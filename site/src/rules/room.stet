@@ -6,8 +6,8 @@ import ./combining { Tally, Term }
 import ./corrections
 import ./meaning { error_if_grown, feeds_inside, is_holder, terms_outside }
 import ./proofs/resizing
-import ./search
 import ./proofs/sums
+import ./search
 import ./totals { Feed }
 import ./units { Amount, Id, Nm }
 

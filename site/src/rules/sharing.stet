@@ -5,11 +5,11 @@
 // unless the allowances that they have are already a way to meet it.
 import ./allowances { error_with }
 import ./budget { Allowance, Budget }
-import ./drafting { Conflict, Policy }
 import ./combining { Term }
+import ./drafting { Conflict, Policy }
 import ./meaning { groups_above, is_holder, is_tree }
-import ./proofs/paths
 import ./pool { Pool, Stake }
+import ./proofs/paths
 import ./totals { Feed }
 import ./units { Amount, Id, Nm }
 

@@ -6,6 +6,7 @@ import ./budget { Budget }
 import ./combining { Source, Tally, Term }
 import ./corrections { Remainder }
 import ./meaning
+import ./proofs/sums
 import ./units { Amount, Id, Nm }
 
 // A contribution as it's seen from somewhere above it, with the part that the stages between leave.
@@ -78,10 +79,10 @@ pub fn tally(budget: Budget, top: Id?) -> Tally {
 pub fn error_of(budget: Budget, top: Id?) -> Nm {
   claim result.units == meaning.error(budget, top).ceil_div(1000)
 
-  sums = tally(budget, top)
-  proof meaning.tally_gives_error(sums, :signed, meaning.terms(budget, top), budget.causes.keys())
+  whole = tally(budget, top)
+  proof sums.tally_gives_error(whole, :signed, meaning.terms(budget, top), budget.causes.keys())
 
-  units.rounded_up(sums.error())
+  units.rounded_up(whole.error())
 }
 
 pub fn overall_error(budget: Budget) -> Nm { error_of(budget, none) }

@@ -2,8 +2,8 @@
 import ../budget { Budget }
 import ../editing { differs_only_at }
 import ../meaning { chain, feed, groups_above, is_path, is_place, is_tree, stages_above, stages_in }
-import ./paths
 import ../units { Id }
+import ./paths
 
 // Only the row `id` has changed, and only its parent, which isn't inside it.
 pub spec fn is_move(before: Budget, after: Budget, id: Id) -> Bool {

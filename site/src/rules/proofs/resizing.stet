@@ -1,11 +1,11 @@
 // Lemmas about one row, set against the rest of the machine.
 import ../budget { Budget, Contribution }
 import ../editing
-import ./stages
 import ../meaning { error_if_resized, feed, feeds_inside, is_holder, is_within, terms_outside }
-import ./paths
-import ./sums
 import ../units { Amount, Id }
+import ./paths
+import ./stages
+import ./sums
 
 pub proof fn parts_make_the_whole(budget: Budget, id: Id) {
   spec inside = feeds_inside(budget, id).map(it => meaning.term(it, it.size))

@@ -57,7 +57,7 @@ proof fn tallies_add(
 
   claim both.error() == meaning.combined(:signed, first + second, causes)
 
-  meaning.tally_gives_error(both, :signed, first + second, causes)
+  sums.tally_gives_error(both, :signed, first + second, causes)
 }
 
 proof fn scaled_row_has_room(budget: Budget, id: Id, growth: Growth, room: Room) {

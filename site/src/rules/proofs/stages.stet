@@ -2,8 +2,8 @@
 import ../budget { Budget }
 import ../editing { changes_only_beneath, differs_only_at }
 import ../meaning { feed, is_holder, is_within }
-import ./paths
 import ../units { Id }
+import ./paths
 
 pub proof fn change_stays_beneath(before: Budget, after: Budget, changed: Id) {
   require stays_in_place(before, after, changed)

@@ -1,8 +1,16 @@
 // Lemmas about the formula.
 import ../allowances { Outlook }
-import ../combining { Term }
+import ../combining { Tally, Term }
 import ../meaning { combined, fixed_sum, net, net_squares, random_squares }
 import ../units { Id }
+
+pub proof fn tally_gives_error(it: Tally, outlook: Outlook, terms: [Term], causes: [Id]) {
+  require meaning.is_tally(it, outlook, terms, causes)
+
+  claim it.error() == combined(outlook, terms, causes)
+
+  prove it.nets.sum(net => net * net) == net_squares(outlook, terms, causes)
+}
 
 // An error by itself comes to its own size.
 pub proof fn one_term(it: Term, causes: [Id]) {
