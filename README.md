@@ -85,9 +85,10 @@ defines each figure with none of the code that it judges. Its rounding is the on
 - **Errors.** The overall error and each row's error follow the formula, with each contribution
   counted once, and the right share taken off by each stage that it passes. So does the figure for
   every allowance being used.
-- **Moves.** A move changes only that row's place, and leaves a tree. It's refused only if the row or
-  the new group isn't there, or a group would go inside itself. If a contribution or a whole group
-  has the same corrections above it as before, or only plain groups, the overall error is unchanged.
+- **Moves.** A move changes only that row's place, and leaves a tree. It's refused only if the row is
+  gone, its new place isn't a group, or a group would go inside itself. If a contribution or a whole
+  group has the same corrections above it as before, or only plain groups both before and after, the
+  overall error is unchanged.
 - **Corrections.** Changing a stage's correction leaves every contribution outside it as it was, and
   no correction enlarges an error or flips its sign. Setting a share, or deleting a row or a cause,
   leaves a stage's other shares alone.
