@@ -1,6 +1,7 @@
 import ./budget { Row }
 import ./builders {
-  Sketch, allowed, budget_of, fixed, group, heat, inside, minus, plus, random, sketched, stage,
+  Sketch, allowed, budget_of, fixed, group, heat, inside, minus, plus, pressure, random, sketched,
+  stage,
 }
 import ./editing
 import ./files
@@ -62,6 +63,23 @@ test "what a locked group's rows can't take up isn't given to others" {
   ])
   expect drafted(it) == [:locked(3), :locked(4), :locked(1), :open(3)]
   expect draft(it, Policy {}).set_aside.values() == [3, 3]
+}
+
+test "what's set aside gets no credit from a stage that wouldn't correct the group's errors" {
+  rows = [stage([(:fixed, 100)]), inside(1, allowed(:locked(4), group())), fixed(1)]
+  expect figures(applied(budget_of(5, rows))) == [4, 4, 1]
+  expect figures(applied(budget_of(5, rows + [inside(2, allowed(:locked(1), random(1)))])))
+    == [4, 4, 1, 1]
+  expect drafted(budget_of(3, rows)) fails Conflict { group: none, needed: 4, available: 3 }
+}
+
+test "what's set aside keeps its credit from a stage that would" {
+  rows = [stage([(:fixed, 75)]), inside(1, allowed(:locked(4), group())), fixed(1)]
+  expect figures(applied(budget_of(5, rows + [inside(2, allowed(:locked(1), fixed(1)))])))
+    == [1, 4, 4, 1]
+
+  every_kind = stage([(:fixed, 75), (:random, 75), (:cause(heat), 50), (:cause(pressure), 100)])
+  expect figures(applied(budget_of(5, [every_kind] + rows[1..]))) == [2, 4, 3]
 }
 
 test "the policy sets the proportions and the reserve" {
