@@ -7,6 +7,7 @@ import ./editing
 import ./files
 import ./model
 import ./totals
+import ./units { Share }
 
 fn drafted(it: Budget, policy: Policy = Policy {}) -> List<Allowance> {
   draft(it, policy).revised.rows.values().map(row => row.allowance)
@@ -328,6 +329,41 @@ test "if teams deliver their drafts, every group and the machine fit" (
       none => promised_error(with_stand_ins(made), id, policy.outlook) > 10_000
     }
   }
+}
+
+test "the machine still fits if locked groups go on to use what's set aside for them" (
+  sketches: List<Sketch>,
+  policy: Policy,
+  shares: (Share, Share, Share),
+) {
+  it = corrected_by(sketched(6, sketches), shares)
+  made = draft(it, policy) catch _ { return }
+  delivered = model.parts_of(as_delivered(made.revised, 0), none)
+  for pick in 0..4 {
+    expect model.combined(delivered + late_parts(made, pick))
+      < model.as_float(policy.available(6)) + 0.0001
+  }
+}
+
+// Puts the whole machine under one stage, which removes these shares of fixed, random and heat.
+fn corrected_by(take it: Budget, shares: (Share, Share, Share)) -> Budget {
+  for _, edit row in it.rows { row.parent = row.parent else 999 }
+  it.rows[999] = stage([(:fixed, shares.0), (:random, shares.1), (:cause(heat), shares.2)])
+  it.order.push(999)
+  it
+}
+
+// Each group uses what's set aside for it, on one of its rows, or on any error if it has none yet.
+fn late_parts(made: Draft, pick: Size) -> List<model.Part> {
+  made.set_aside.map((id, unused) => {
+    var ways = model.parts_of(made.revised, id)
+    if ways.is_empty() {
+      ways = made.revised.sources(:plus).map(source => model.Part { id, source, nm: 0.0 })
+    }
+
+    more = model.Part { ..ways[pick % ways.size], nm: model.as_float(unused) }
+    model.arriving(made.revised, id, more)
+  })
 }
 
 // Each contribution is at its allowance, or at zero if its bit is set in `absent`.

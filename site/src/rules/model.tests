@@ -27,6 +27,14 @@ pub fn parts_of(it: Budget, top: Id?) -> List<Part> {
   }
 }
 
+// What the whole machine sees of a part that `group` hands upward.
+pub fn arriving(it: Budget, group: Id, part: Part) -> Part {
+  above = it.rows[group].parent else return part
+  left = if it.rows[above].kind is :stage(correction) { corrected(part, correction) } else { part }
+
+  arriving(it, above, left)
+}
+
 fn corrected(part: Part, correction: Correction) -> Part {
   var by_kind = 0.0, by_name: F64? = none
   for target, share in correction.shares {
