@@ -41,8 +41,9 @@ other rows unchanged, before the machine reaches its limit. A group grows by sca
 
 A **draft** scales the free contributions together until the limit is reached, less any reserve. A
 locked group is shared out first among its own rows. Whatever they can't take up is set aside, as a
-fixed error beside the group. An open group gets what its rows come to, or no allowance if that's over
-10,000 nm. If the locks clash, there's no draft, and the page says where.
+fixed error beside the group. The stages above correct that no more than they do any of the group's
+contributions, or any kind of error if it has none. An open group gets what its rows come to, or no
+allowance if that's over 10,000 nm. If the locks clash, there's no draft, and the page says where.
 
 **Where a locked group's rows could meet its lock in more than one way,** they keep the allowances
 that they have if those are one of the ways, and otherwise they get the largest. A way is any set of

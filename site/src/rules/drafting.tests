@@ -3,6 +3,7 @@ import ./builders {
   Sketch, allowed, budget_of, fixed, group, heat, inside, minus, plus, pressure, random, sketched,
   stage,
 }
+import ./corrections
 import ./editing
 import ./files
 import ./model
@@ -326,7 +327,7 @@ test "if teams deliver their drafts, every group and the machine fit" (
   for id, row in built.rows {
     expect match row.allowance.amount() {
       some(amount) => totals.error_of(built, id) <= amount
-      none => promised_error(with_stand_ins(made), id, policy.outlook) > 10_000
+      none => with_set_aside(made, id, policy.outlook) > 10_000
     }
   }
 }
@@ -353,17 +354,21 @@ fn corrected_by(take it: Budget, shares: (Share, Share, Share)) -> Budget {
   it
 }
 
-// Each group uses what's set aside for it, on one of its rows, or on any error if it has none yet.
+// Each group spends what's set aside for it in one way.
 fn late_parts(made: Draft, pick: Size) -> List<model.Part> {
   made.set_aside.map((id, unused) => {
-    var ways = model.parts_of(made.revised, id)
-    if ways.is_empty() {
-      ways = made.revised.sources(:plus).map(source => model.Part { id, source, nm: 0.0 })
-    }
-
+    ways = ways_to_grow(made.revised, id)
     more = model.Part { ..ways[pick % ways.size], nm: model.as_float(unused) }
     model.arriving(made.revised, id, more)
   })
+}
+
+// A group's own errors, or one of each kind if it has none yet.
+fn ways_to_grow(it: Budget, id: Id) -> List<model.Part> {
+  own = model.parts_of(it, id)
+  if not own.is_empty() { return own }
+
+  it.sources(:plus).map(source => model.Part { id, source, nm: 0.0 })
 }
 
 // Each contribution is at its allowance, or at zero if its bit is set in `absent`.
@@ -390,22 +395,34 @@ test "all of a group's lock goes to its rows or is set aside, and the whole stil
   expect_fits(made, policy)
 }
 
-// What's set aside for each group becomes a fixed error beside it.
-fn with_stand_ins(made: Draft) -> Budget {
+// What `top` hands upward if every allowance is used, with what's set aside for the groups in it.
+fn with_set_aside(made: Draft, top: Id?, outlook: Outlook) -> Nm {
   var it = copy made.revised
-  for id, unused in made.set_aside {
-    it.rows[-id] = Row { ..fixed(unused), parent: it.rows[id].parent }
+  for group, unused in made.set_aside {
+    above = it.groups_above(group)
+    passed = if top is some(id) { above[..(above.find(id) else continue) + 1] } else { above[..] }
+    stages = it.corrections_in(passed)
+    ways = [model.Part { id: group, source: :fixed, nm: 0.0 }] + ways_to_grow(made.revised, group)
+    worst = ways.max_by(way => corrections.remainder_after(stages, way.id, way.source))
+      else panic("there's always the fixed one")
+
+    // A fixed error stands in for it, and each stage treats that as it does the least corrected.
+    it.rows[-group] = Row { ..fixed(unused), parent: it.rows[group].parent }
+    for id in passed {
+      if edit it.rows[id].kind is :stage(correction) {
+        correction.shares[:contribution(-group)] = correction.share_of(worst.id, worst.source)
+      }
+    }
   }
 
-  it
+  promised_error(it, top, outlook)
 }
 
 fn expect_fits(made: Draft, policy: Policy) {
-  it = with_stand_ins(made)
-  expect promised_error(it, none, policy.outlook) <= policy.available(it.limit)
-  for id, row in it.rows {
+  expect with_set_aside(made, none, policy.outlook) <= policy.available(made.revised.limit)
+  for id, row in made.revised.rows {
     :locked(lock) = row.allowance else continue
-    expect promised_error(it, id, policy.outlook) + (made.set_aside.get(id) else 0) == lock
+    expect with_set_aside(made, id, policy.outlook) + (made.set_aside.get(id) else 0) == lock
   }
 }
 
@@ -421,7 +438,7 @@ test "unless it stops short, a draft uses up the limit, in the chosen proportion
     id => not it.rows[id].can_hold_rows() and it.rows[id].allowance is not :locked(_)
   )
   if free.any(id => nearest_lock(it, id) is none) {
-    expect promised_error(with_stand_ins(made), none, policy.outlook) == policy.available(6)
+    expect with_set_aside(made, none, policy.outlook) == policy.available(6)
   }
 
   for one in free {

@@ -178,12 +178,32 @@ pub spec fn promised_terms(budget: Budget, top: Id?) -> [Term] {
   feeds(budget, top).map(it => term(it, allowance_of(budget, it.id) else it.size))
 }
 
-// What's set aside for a group counts as a fixed error beside that group.
+// The errors that a group has, or one of each kind if it has none yet.
+pub spec fn possible_errors(budget: Budget, group: Id) -> [(Id, Source)] {
+  own = feeds(budget, group).map(it => (it.id, it.source))
+  kinds = [Source.fixed, Source.random] + budget.causes.keys().map(id => Source.shared(id, :plus))
+
+  if own.is_empty() { kinds.map(source => (group, source)) } else { own }
+}
+
+// The most that these stages leave of a fixed error beside a group, or of any of `errors`.
+pub spec fn most_left(stages: [Correction], group: Id, errors: [(Id, Source)]) -> Int {
+  claim remainder(stages, group, :fixed) <= result <= 1_000_000_000
+  claim every it in errors { remainder(stages, it.0, it.1) <= result }
+
+  (id, source) = errors.last() else return remainder(stages, group, :fixed)
+
+  max(most_left(stages, group, errors[..errors.size - 1]), remainder(stages, id, source))
+}
+
+// What's set aside for a group counts as a fixed error beside that group, and is corrected no more
+// than any error that the group could spend it on.
 pub spec fn feed_beside(budget: Budget, group: Id, size: Amount, top: Id?) -> Feed? {
   if top == group { return none }
   stages = stages_in(budget.rows, try groups_passed(budget, group, top))
+  left = most_left(stages, group, possible_errors(budget, group))
 
-  Feed { id: group, source: :fixed, size, remainder: remainder(stages, group, :fixed) }
+  Feed { id: group, source: :fixed, size, remainder: left }
 }
 
 pub spec fn feeds_beside(budget: Budget, set_aside: Map<Id, Amount>, top: Id?) -> [Feed] {

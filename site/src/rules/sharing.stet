@@ -178,7 +178,7 @@ fn Sharing.stake_of(self, feed: Feed) -> Stake {
 }
 
 // Nobody knows what kind of error a group will make of what's set aside for it, so that's counted
-// as a fixed one beside the group.
+// as a fixed one beside the group, which adds the most.
 fn Sharing.feeds_set_aside(self, top: Id?) -> List<Feed> {
   claim result == meaning.feeds_beside(@budget, @set_aside, top)
 

@@ -46,15 +46,30 @@ pub fn feed(budget: Budget, id: Id, top: Id?) -> Feed? {
   Feed { id, source: it.source, size: it.size, remainder }
 }
 
-// A fixed error of this size, if it stood beside `group` in the tree.
+// What's set aside for a group, as a fixed error beside it. The group may spend that on any of its
+// own errors, so the stages above leave as much of it as they would of the least corrected one.
 pub fn feed_beside(budget: Budget, group: Id, size: Amount, top: Id?) -> Feed? {
   claim result == meaning.feed_beside(budget, group, size, top)
 
   if top == group { return none }
   stages = budget.corrections_in(try groups_passed(budget, group, top))
-  remainder = corrections.remainder_after(stages, group, :fixed)
+  var remainder = corrections.remainder_after(stages, group, :fixed)
+  if remainder < corrections.untouched {
+    for (id, source) in possible_errors(budget, group) {
+      remainder = max(remainder, corrections.remainder_after(stages, id, source))
+    }
+  }
 
   Feed { id: group, source: :fixed, size, remainder }
+}
+
+// A group that has no contributions yet could come to have any kind of error.
+fn possible_errors(budget: Budget, group: Id) -> List<(Id, Source)> {
+  claim result == meaning.possible_errors(budget, group)
+
+  own = feeds(budget, group).map(it => (it.id, it.source))
+
+  if own.is_empty() { budget.sources(:plus).map(source => (group, source)) } else { own }
 }
 
 // The groups that a row's error passes through on its way out of `top`, if it's in there.

@@ -208,12 +208,20 @@ pub proof fn same_shape_same_feeds(
   claim meaning.feeds(other, top) == meaning.feeds(one, top)
   claim meaning.feeds_beside(other, set_aside, top) == meaning.feeds_beside(one, set_aside, top)
 
+  same_feeds_in(one, other, top)
+  same_feeds_beside(one, other, set_aside, set_aside.keys(), top)
+}
+
+proof fn same_feeds_in(one: Budget, other: Budget, top: Id?) {
+  require same_shape(one, other)
+
+  claim meaning.feeds(other, top) == meaning.feeds(one, top)
+
   prove every id in one.rows.keys() { feed(other, id, top) == feed(one, id, top) } by {
     same_way_up(one, other, id, top)
   }
 
   same_feeds(one, other, one.rows.keys(), top)
-  same_feeds_beside(one, other, set_aside, set_aside.keys(), top)
 }
 
 proof fn same_feeds_beside(
@@ -230,6 +238,8 @@ proof fn same_feeds_beside(
 
   if ids.last() is some(id) {
     same_way_up(one, other, id, top)
+    same_feeds_in(one, other, id)
+    prove meaning.possible_errors(other, id) == meaning.possible_errors(one, id)
     same_feeds_beside(one, other, set_aside, ids[..ids.size - 1], top)
   }
 }
