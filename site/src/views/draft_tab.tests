@@ -62,6 +62,14 @@ test "a draft that relies on cancellation says so, and can be made without it" {
   expect tab.is_visible("The machine fits, however far under its allowance any team comes.")
 }
 
+test "the warning about cancellation counts what's set aside" {
+  tab = open_draft(budget_of(6, [allowed(:locked(2), group()), plus(heat, 3), minus(heat, 1)]))
+  expect drafts(tab) == ["2.000", "6.000", "2.000"]
+  expect tab.count(css(".safe")) == 0 and tab.has_text(css(".worst"), "could reach 8.000 nm")
+  tab.click("Count on shared errors canceling")
+  expect drafts(tab) == ["2.000", "4.000", "1.333"] and tab.count(css(".safe")) == 1
+}
+
 test "locks that clash are explained, and leave nothing to apply" {
   tab = open_draft(budget_of(2.5, [
     allowed(:locked(1), group()), inside(1, allowed(:locked(3), fixed(1))),
