@@ -66,6 +66,33 @@ pub spec fn Draft.fits_groups(self, outlook: Outlook) -> Bool {
   }
 }
 
+// The most that the machine could reach while every team keeps to this draft.
+pub fn Draft.worst_error(self) -> Nm {
+  claim result.units == committed(@revised, @set_aside, none, :cautious).ceil_div(1000)
+
+  promised_error(@revised, none, :cautious)
+}
+
+// `delivered` has each contribution's error, and what each group uses of what's set aside for it.
+pub proof fn no_delivery_exceeds_the_worst_error(made: Draft, delivered: Map<Id, Amount>) {
+  spec own = meaning.feeds(made.revised, none)
+  spec aside = meaning.feeds_beside(made.revised, made.set_aside, none)
+  spec arriving = (own + aside).map(it => meaning.term(it, delivered.get(it.id) else 0))
+  spec causes = made.revised.causes.keys()
+
+  require every it in own {
+    (delivered.get(it.id) else 0) <= (allowance_of(made.revised, it.id) else it.size)
+  }
+
+  require every it in aside { (delivered.get(it.id) else 0) <= it.size }
+
+  claim meaning.combined(:signed, arriving, causes) <= made.worst_error().units * 1000
+
+  spec allowed = meaning.promised_terms(made.revised, none)
+    + meaning.terms_beside(made.revised, made.set_aside, none)
+  allowances.cautious_is_a_ceiling(arriving, allowed, causes)
+}
+
 fn new_draft(budget: Budget, policy: Policy) -> Draft fails Conflict {
   claim if fails clash { clash.needed > clash.available }
   claim if succeeds { keeps_locks(budget, result.revised) }

@@ -38,7 +38,7 @@ pub view DraftTab() {
       <h2>"Share out what isn’t locked"</h2>
       <PolicyFields/>
       match @outcome {
-        :drafted(it) => <Result revised={it.revised}/>
+        :drafted(it) => <Result draft={it}/>
         :stuck(conflict) => <p class="alert danger conflict" role="alert">{explain(conflict)}</p>
       }
     </aside>
@@ -63,11 +63,11 @@ view PolicyFields() {
   </label>
 }
 
-view Result(revised: Budget) {
-  limit = workspace.budget.limit
+view Result(draft: Draft) {
+  (revised, limit) = (draft.revised, workspace.budget.limit)
   (today, drafted) =
     (promised_error(workspace.budget, none, :signed), promised_error(revised, none, :signed))
-  worst = promised_error(revised, none, :cautious)
+  worst = draft.worst_error()
   squeezed = workspace.lines.count(line => {
     revised.rows.get(line.id)?.allowance.amount() is some(amount) and amount < line.error
   })
