@@ -110,7 +110,7 @@ defines each figure with none of the code that it judges. Its rounding is the on
 - **A draft changes only allowances,** and the record of those that it replaced. It either leaves the
   whole budget alone, or drops that record, or saves just the allowances that it replaced.
 - **The figure that doesn't count on cancellation** is never exceeded by teams that come in under
-  their allowances, with the same kinds and signs.
+  their allowances, with the same kinds and signs. For a draft, that counts what's set aside too.
 
 ## What's checked as it runs
 

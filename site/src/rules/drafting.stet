@@ -1,11 +1,12 @@
 // Drafts revised allowances around the locked ones.
-import ./allowances { Outlook, promised_error }
+import ./allowances { Outlook, error_with, promised_error, promised_term }
 import ./budget { Allowance, Budget, Row }
 import ./editing { keeps_locks }
 import ./meaning { allowance_of, committed, is_holder, is_tree }
 import ./proofs/paths { same_shape }
 import ./proofs/sums
 import ./sharing { Sharing }
+import ./totals
 import ./units { Amount, Id, Nm }
 
 part proofs/drafting
@@ -70,7 +71,12 @@ pub spec fn Draft.fits_groups(self, outlook: Outlook) -> Bool {
 pub fn Draft.worst_error(self) -> Nm {
   claim result.units == committed(@revised, @set_aside, none, :cautious).ceil_div(1000)
 
-  promised_error(@revised, none, :cautious)
+  terms = totals.feeds(@revised, none).map(it => promised_term(@revised, it))
+    + totals.feeds_beside(@revised, @set_aside, none).map(it => it.term())
+  prove terms
+    == meaning.promised_terms(@revised, none) + meaning.terms_beside(@revised, @set_aside, none)
+
+  units.rounded_up(error_with(:cautious, terms, @revised.causes.keys()))
 }
 
 // `delivered` has each contribution's error, and what each group uses of what's set aside for it.

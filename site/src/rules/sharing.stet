@@ -134,7 +134,7 @@ fn Sharing.share_out(edit self, group: Id?, available: Nm) {
   claim if succeeds { is_step(old self, self, group) and @fits(group, available) }
   claim if fails clash { clash.needed > clash.available }
 
-  (own, aside) = (totals.feeds(@budget, group), @feeds_set_aside(group))
+  (own, aside) = (totals.feeds(@budget, group), totals.feeds_beside(@budget, @set_aside, group))
   stakes = own.map(it => @stake_of(it)) + aside.map(it => Stake.settled(it.size))
   pool = Pool {
     feeds: own + aside,
@@ -177,14 +177,6 @@ fn Sharing.stake_of(self, feed: Feed) -> Stake {
   :free(max(weight.units, 1), allowance)
 }
 
-// Nobody knows what kind of error a group will make of what's set aside for it, so that's counted
-// as a fixed one beside the group, which adds the most.
-fn Sharing.feeds_set_aside(self, top: Id?) -> List<Feed> {
-  claim result == meaning.feeds_beside(@budget, @set_aside, top)
-
-  @set_aside.keys().filter_map(group => totals.feed_beside(@budget, group, @set_aside[group], top))
-}
-
 // A group is allowed what its contributions' allowances come to, with what's set aside inside it.
 pub fn Sharing.allowance_for(self, id: Id) -> Allowance {
   proved require @budget.rows.has(id)
@@ -197,7 +189,7 @@ pub fn Sharing.allowance_for(self, id: Id) -> Allowance {
   if not @budget.rows[id].can_hold_rows() { return :open(@settled[id]) }
 
   terms = totals.feeds(@budget, id).map(it => it.term_at(@settled[it.id]))
-    + @feeds_set_aside(id).map(it => it.term())
+    + totals.feeds_beside(@budget, @set_aside, id).map(it => it.term())
   prove terms == @settled_terms(id) + meaning.terms_beside(@budget, @set_aside, id)
   error = units.rounded_up(error_with(@policy.outlook, terms, @budget.causes.keys()))
 

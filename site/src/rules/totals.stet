@@ -46,9 +46,16 @@ pub fn feed(budget: Budget, id: Id, top: Id?) -> Feed? {
   Feed { id, source: it.source, size: it.size, remainder }
 }
 
-// What's set aside for a group, as a fixed error beside it. The group may spend that on any of its
-// own errors, so the stages above leave as much of it as they would of the least corrected one.
-pub fn feed_beside(budget: Budget, group: Id, size: Amount, top: Id?) -> Feed? {
+// What's set aside for the groups in `top`.
+pub fn feeds_beside(budget: Budget, set_aside: Map<Id, Amount>, top: Id?) -> List<Feed> {
+  claim result == meaning.feeds_beside(budget, set_aside, top)
+
+  set_aside.keys().filter_map(group => feed_beside(budget, group, set_aside[group], top))
+}
+
+// Nobody knows which error a group will spend this on. So it counts as a fixed one, which adds the
+// most, and the stages above leave as much of it as they would of the least corrected.
+fn feed_beside(budget: Budget, group: Id, size: Amount, top: Id?) -> Feed? {
   claim result == meaning.feed_beside(budget, group, size, top)
 
   if top == group { return none }
