@@ -50,6 +50,18 @@ test "a row can help even if only an exact cancellation fits" {
   expect [3, 4, 5].map(id => room_in(it, id)) == [:counterweight(2), :excess(2), :excess(2)]
 }
 
+test "a corrected group can help too, though many of its sizes arrive as the same error" {
+  it = budget_of(5, [
+    stage([(:cause(heat), 99.9)]),
+    inside(1, group()),
+    inside(2, plus(heat, 1)),
+    inside(2, plus(heat, 0.5)),
+    inside(1, minus(heat, 1)),
+    fixed(5),
+  ])
+  expect room_in(it, 2) == :excess(0.499)
+}
+
 // The stages leave as little as a hundred-thousandth, so that many sizes arrive as the same error.
 test "if a size would cancel another error exactly, the room reaches that size" (
   floor: Amount,
