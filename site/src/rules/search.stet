@@ -53,8 +53,30 @@ fn lowest_point(low: Int, high: Int, tally_at: pure fn(Int) -> Tally) -> Int {
   while from < to {
     third = (to - from) / 3
     (left, right) = (from + third, to - third)
-    if tally_at(left).rank() <= tally_at(right).rank() { to = right - 1 } else { from = left + 1 }
+    (on_left, on_right) = (tally_at(left), tally_at(right))
+    is_falling = if on_left == on_right {
+      next_step(right, to, tally_at).rank() < on_right.rank()
+    } else {
+      on_right.rank() < on_left.rank()
+    }
+
+    if is_falling { from = left + 1 } else { to = right - 1 }
   }
 
   from
+}
+
+// Under a strong correction, many points in a row have the same tally, which doesn't show the way
+// down. This is the first other tally after `start`, if there's one by `end`.
+fn next_step(start: Int, end: Int, tally_at: pure fn(Int) -> Tally) -> Tally {
+  level = tally_at(start)
+  if tally_at(end) == level { return level }
+
+  var same = start, other = end
+  while other - same > 1 {
+    middle = same + (other - same) / 2
+    if tally_at(middle) == level { same = middle } else { other = middle }
+  }
+
+  tally_at(other)
 }
