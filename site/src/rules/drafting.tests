@@ -108,6 +108,12 @@ test "locks don't clash if a free row can cancel exactly what's over" {
   expect figures(applied(budget_of(5, locks + [minus(heat, 3)]))) == [5, 1, 1]
 }
 
+test "nor do they if several free rows can, with only some of those rounded up" {
+  locks = [allowed(:locked(5), random(5)), allowed(:locked(1.005), plus(heat, 1))]
+  expect figures(applied(budget_of(5, locks + [minus(heat, 1), minus(heat, 1)])))
+    == [5, 1.005, 0.503, 0.502]
+}
+
 test "rows keep allowances that meet their group's lock, and otherwise get the largest that do" {
   for (today, expected) in [(1, 1), (5, 5), (2, 5), (0, 5)] {
     it = budget_of(9, [
