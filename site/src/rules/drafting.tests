@@ -114,6 +114,25 @@ test "nor do they if several free rows can, with only some of those rounded up" 
     == [5, 1.005, 0.503, 0.502]
 }
 
+// The stages leave as little as a hundred-thousandth, so that many sizes arrive as the same error.
+test "free rows of one sign can always cancel a locked error, and then stay as they're locked" (
+  floor: Amount,
+  needed: Amount,
+  first: Amount,
+  others: List<Amount>,
+  basis: Basis,
+) {
+  shares: List<(Share, Share)> = [(0, 0), (50, 0), (99.9, 0), (99.9, 99)]
+  for (outer, inner) in shares {
+    stages = [stage([(:cause(heat), outer)]), inside(1, stage([(:cause(heat), inner)]))]
+    locks = [allowed(:locked(floor), fixed(1)), inside(2, allowed(:locked(needed), plus(heat, 1)))]
+    free = ([first] + others[..min(others.size, 5)]).map(size => inside(2, minus(heat, size)))
+    it = applied(budget_of(floor, stages[..] + locks + free), policy: Policy { basis })
+    expect promised_error(it, none, :signed) == floor
+    expect figures(applied(locking(it, [5]), policy: Policy { basis })) == figures(it)
+  }
+}
+
 test "rows keep allowances that meet their group's lock, and otherwise get the largest that do" {
   for (today, expected) in [(1, 1), (5, 5), (2, 5), (0, 5)] {
     it = budget_of(9, [
