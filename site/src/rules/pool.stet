@@ -29,7 +29,8 @@ pub fn Pool.share(self, limit: Nm) -> Shares? {
   if @already_shared(limit) is some(sizes) { return Shares { sizes } }
 
   (most, largest) = (units.femtometers(limit), units.max_picometers)
-  scale = try search.largest_fitting(0, largest, 0, most, it => @tally(@scaled(it)))
+  scale = search.largest_fitting(0, largest, 0, most, it => @tally(@scaled(it)))
+    else return Shares { sizes: try @between_scales(most) }
   if scale < largest { return Shares { sizes: @topped_up(scale, limit) } }
 
   stays = @ignores_scale() and @error(@as_today()) <= most
@@ -101,6 +102,25 @@ fn Pool.topped_up(self, scale: Int, limit: Nm) -> List<Amount> {
   count = found else panic("the rows fit when they're all rounded down")
 
   up[..count] + down[count..]
+}
+
+// Free rows that have to cancel a settled one can step over all that fits, from one scale to the
+// next. This goes a row at a time instead.
+fn Pool.between_scales(self, most: Int) -> List<Amount>? {
+  claim if result is some(sizes) { @keeps_settled(sizes) and @error_at(sizes) <= most }
+
+  last = units.max_picometers * @feeds.size - 1
+
+  @stepped(try search.largest_fitting(0, last, 0, most, it => @tally(@stepped(it))))
+}
+
+// Each step takes one more row on to the next scale, starting with the first.
+fn Pool.stepped(self, steps: Int) -> List<Amount> {
+  claim @keeps_settled(result)
+
+  (scale, count) = (steps / @feeds.size, steps % @feeds.size)
+
+  @scaled(scale + 1)[..count] + @scaled(scale)[count..]
 }
 
 // Whether the free rows have no effect, as under a perfect correction. There's then nothing to work

@@ -17,7 +17,8 @@ pub fn largest_fitting(
   claim if result is some(top) { low <= top <= high and error_at(top, tally_at) <= limit }
   claim if result is some(top) { top == high or error_at(top + 1, tally_at) > limit }
 
-  // Callers need to know that the point just past the top was really worked out.
+  // Callers need to know that the top, and the point just past it, were really worked out.
+  claim if result is some(top) { error_at(top, tally_at) returns _ }
   claim if result is some(top) and top < high { error_at(top + 1, tally_at) returns _ }
   claim if error_at(guess, tally_at) <= limit { result is some(top) and top >= guess }
 
