@@ -206,6 +206,14 @@ test "no allowance grows past the largest size there is" {
   expect drafted(it) == [:open(10), :open(10_000), :open(10)]
 }
 
+test "a row that cancels a lock isn't taken for one that has no effect" {
+  rows = [stage([(:cause(heat), 99.9)]), inside(1, allowed(:open(150), minus(heat, 100)))]
+  for lock in [4, 5, 7] {
+    it = budget_of(8, rows + [allowed(:locked(Nm.units(lock * 1000)), plus(heat, 1))])
+    expect figures(applied(it))[1] == 10_000
+  }
+}
+
 test "a group whose rows are drafted more than the largest size between them gets no allowance" {
   rows = [
     group(),
