@@ -482,6 +482,29 @@ test "unless it stops short, a draft uses up the limit, in the chosen proportion
   }
 }
 
+test "a draft only stops short at the largest size, or if its free rows come to nothing" (
+  sketches: List<Sketch>,
+  free_size: Amount,
+  share: Share,
+) {
+  // All is locked but one row, which a strong correction keeps from using up the limit.
+  var locks = sketched(70, sketches)
+  for _, edit row in locks.rows {
+    row.allowance = if row.kind is :contribution(own) { :locked(own.size) } else { :unset }
+  }
+
+  for free in [fixed(free_size), random(free_size), plus(heat, free_size), minus(heat, free_size)] {
+    var it = copy locks
+    outer = editing.add_row(edit it, stage([(:fixed, 99.9), (:random, 99.9), (:cause(heat), 99.9)]))
+    inner = editing.add_row(edit it, inside(outer, stage([])))
+    id = editing.add_row(edit it, inside(inner, free))
+    editing.set_share(edit it, inner, :contribution(id), share)
+    revised = draft(it, Policy {}).revised
+    expect promised_error(revised, none, :signed) == 70
+      or revised.rows[id].allowance == :open(if share == 100 { free_size } else { 10_000 })
+  }
+}
+
 fn nearest_lock(it: Budget, id: Id) -> Id? {
   it.groups_above(id).first_where(above => it.rows[above].allowance is :locked(_))
 }
