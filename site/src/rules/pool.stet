@@ -123,10 +123,15 @@ fn Pool.stepped(self, steps: Int) -> List<Amount> {
   @scaled(scale + 1)[..count] + @scaled(scale)[count..]
 }
 
-// Whether the free rows have no effect, as under a perfect correction. There's then nothing to work
-// their allowances out from. Each one may be off by a picometer, from rounding.
+// Whether the free rows come to nothing by themselves, as under a perfect correction. There's then
+// nothing to work their allowances out from. Each one may be off by a picometer, from rounding.
 fn Pool.ignores_scale(self) -> Bool {
-  @error(@scaled(units.max_picometers)) - @error(@scaled(0)) <= @feeds.size * 1000
+  var alone = @scaled(units.max_picometers)
+  for i, stake in @stakes {
+    if stake is :settled(_) { alone[i] = 0 }
+  }
+
+  @error(alone) <= @stakes.count(it => it is :free(_, _)) * 1000
 }
 
 // What the settled contributions come to by themselves.
