@@ -1,4 +1,4 @@
-import ./builders { allowed, budget_of, fixed, group, inside }
+import ./builders { allowed, budget_of, fixed, group, heat, inside, minus, plus }
 
 test "lines follow the tree, and a row takes the nearest team above it" {
   var it =
@@ -24,4 +24,13 @@ test "an allowance is compared with the error first, and then with the room" {
 test "no allowance is passed as sound while the machine is over its limit" {
   it = budget_of(4, [allowed(:open(6), fixed(5)), allowed(:open(0.75), fixed(0.5))])
   expect lines(it).map(line => line.standing) == [:beyond_room(2.5), :no_room(0.25)]
+}
+
+test "nor is that of a row which has to grow, or of a group with no error" {
+  it = budget_of(3, [
+    plus(heat, 6),
+    allowed(:open(1.5), minus(heat, 1)),
+    allowed(:open(2), group()),
+  ])
+  expect lines(it).map(line => line.standing) == [:no_allowance, :no_room(0.5), :no_room(2)]
 }
