@@ -25,9 +25,21 @@ pub spec fn Line.is_true_of(self, budget: Budget) -> Bool {
     and @standing == standing(@error, @row.allowance, @room)
 }
 
+// The machine fits today, and still would if this row, being a contribution, used all its
+// allowance.
+pub spec fn Line.is_safe_in(self, budget: Budget) -> Bool {
+  meaning.error(budget, none) <= budget.limit.units * 1000
+    and if meaning.knows_its_causes(budget) and not meaning.is_holder(@row) {
+      meaning.allowance_of(budget, @id) is some(all) and room.fits_at(budget, @id, all)
+    }
+}
+
 // A line for every row, with each group ahead of what's in it.
 pub fn lines(budget: Budget) -> List<Line> {
   claim every line in result { line.is_true_of(budget) }
+  claim every line in result {
+    if line.standing is :within(_) { line.is_safe_in(budget) }
+  }
 
   all = totals.feeds(budget, none)
 
