@@ -103,6 +103,9 @@ defines each figure with none of the code that it judges. Its rounding is the on
 - **A group's room.** Scaled by its spare room, or cut by what's shown, it fits, and a picometer more
   doesn't. If it has to grow, it fits at the size that's shown. Each answer is also right about
   whether the machine fits today. The sizes in between aren't covered.
+- **Standings.** A row is marked "Over" just when its error is over its allowance. It's only marked
+  plain "Within" if the machine fits today, and for a contribution, would fit with that one at its
+  allowance.
 - **A draft fits.** If every contribution used its allowance, and all that's set aside were used too,
   the machine would be within its limit less the reserve, and each group within its allowance, locked
   or drafted. That holds whatever a saved record of an earlier draft says. When there's no draft, the

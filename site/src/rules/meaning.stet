@@ -243,6 +243,8 @@ pub spec fn error(budget: Budget, top: Id?) -> Int {
   combined(:signed, terms(budget, top), budget.causes.keys())
 }
 
+pub spec fn fits(budget: Budget) -> Bool { error(budget, none) <= budget.limit.units * 1000 }
+
 // The contributions in a row, and those outside it, as the whole machine sees them.
 pub spec fn feeds_inside(budget: Budget, id: Id) -> [Feed] {
   feeds(budget, none).filter(it => is_within(budget, it.id, id))

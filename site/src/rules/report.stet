@@ -3,7 +3,7 @@ import ./budget { Allowance, Budget, Row }
 import ./corrections { Target }
 import ./meaning
 import ./room { Room }
-import ./totals
+import ./totals { Feed }
 import ./units { Id, Nm }
 
 // How a row's allowance compares with its error and with its room.
@@ -13,7 +13,7 @@ pub type Standing =
   | over(by: Nm)
   // The row keeps its allowance, but using all of that would take the machine past its limit.
   | beyond_room(by: Nm)
-  // The row keeps its allowance, but the machine is over its limit whatever this row does.
+  // The row keeps its allowance, but the machine is over its limit, and no cut here would mend it.
   | no_room(margin: Nm)
 
 pub data Line { key id: Id, row: Row, team: Text, error: Nm, room: Room, standing: Standing }
@@ -22,13 +22,13 @@ pub spec fn Line.is_true_of(self, budget: Budget) -> Bool {
   identical(budget.rows.get(@id), some(@row))
     and @error.units == meaning.error(budget, @id).ceil_div(1000)
     and room.is_room(budget, @id, @room)
-    and @standing == standing(@error, @row.allowance, @room)
+    and @standing == standing(@error, @row.allowance, @room, meaning.fits(budget))
 }
 
 // The machine fits today, and still would if this row, being a contribution, used all its
 // allowance.
 pub spec fn Line.is_safe_in(self, budget: Budget) -> Bool {
-  meaning.error(budget, none) <= budget.limit.units * 1000
+  meaning.fits(budget)
     and if meaning.knows_its_causes(budget) and not meaning.is_holder(@row) {
       meaning.allowance_of(budget, @id) is some(all) and room.fits_at(budget, @id, all)
     }
@@ -42,20 +42,31 @@ pub fn lines(budget: Budget) -> List<Line> {
   }
 
   all = totals.feeds(budget, none)
+  machine_fits = totals.overall_error(budget) <= budget.limit
 
-  outline(budget, none).map(id => {
-    row = budget.rows[id]
-    error = totals.error_of(budget, id)
-    room = room.room_of(budget, all, id)
-    Line {
-      id,
-      row,
-      team: team_of(budget, id),
-      error,
-      room,
-      standing: standing(error, row.allowance, room),
-    }
-  })
+  outline(budget, none).map(id => line_for(budget, all, machine_fits, id))
+}
+
+fn line_for(budget: Budget, all: [Feed], machine_fits: Bool, id: Id) -> Line {
+  proved require all == meaning.feeds(budget, none) and machine_fits == meaning.fits(budget)
+  claim result.is_true_of(budget)
+  claim if result.standing is :within(_) { result.is_safe_in(budget) }
+
+  row = budget.rows[id]
+  error = totals.error_of(budget, id)
+  reach = room.room_of(budget, all, id)
+  proof if meaning.knows_its_causes(budget) and row.kind is :contribution(own) {
+    room.fits_within_room(budget, id, own.size, reach, row.allowance.amount() else own.size)
+  }
+
+  Line {
+    id,
+    row,
+    team: team_of(budget, id),
+    error,
+    room: reach,
+    standing: standing(error, row.allowance, reach, machine_fits),
+  }
 }
 
 // The rows inside `parent` at any depth, in reading order.
@@ -97,7 +108,7 @@ pub fn targets_for(budget: Budget, stage: Id) -> List<Target> {
   kinds + beneath.map(id => Target.contribution(id))
 }
 
-pub fn standing(error: Nm, allowance: Allowance, room: Room) -> Standing {
+pub fn standing(error: Nm, allowance: Allowance, room: Room, machine_fits: Bool) -> Standing {
   claim (result is :over(_)) == (allowance.amount() is some(most) and error > most)
   claim if result is :within(margin) and room.change() is some(change) { 0 <= margin <= change }
 
@@ -105,7 +116,7 @@ pub fn standing(error: Nm, allowance: Allowance, room: Room) -> Standing {
   if margin < 0 { return :over(-margin) }
   if room.change() is some(change) and margin > change { return :beyond_room(margin - change) }
 
-  if room is :out_of_reach { :no_room(margin) } else { :within(margin) }
+  if machine_fits { :within(margin) } else { :no_room(margin) }
 }
 
 pub fn Standing.needs_attention(self) -> Bool { self is :over(_) | :beyond_room(_) }

@@ -99,7 +99,7 @@ proof fn scaled_as_sized(it: Feed, size: Amount, to: Int, from: Int) {
   prove arriving * from / from == arriving
 }
 
-spec fn is_contribution(budget: Budget, id: Id, size: Amount) -> Bool {
+pub spec fn is_contribution(budget: Budget, id: Id, size: Amount) -> Bool {
   meaning.knows_its_causes(budget)
     and budget.rows.get(id) is some(row)
     and row.kind is :contribution(own)
@@ -145,6 +145,23 @@ proof fn grown_as_resized(budget: Budget, id: Id, today: Amount, growth: Growth,
   scaled_as_sized(growth.inside[0], size, size.units * 1000, growth.basis)
   prove growth.terms_after(size.units - today.units)
     == feeds_inside(budget, id).map(it => meaning.term(it, size))
+}
+
+// A contribution can grow to any size that its room doesn't rule out, if the machine fits today.
+pub proof fn fits_within_room(budget: Budget, id: Id, today: Amount, room: Room, size: Amount) {
+  require is_contribution(budget, id, today) and is_room(budget, id, room)
+
+  claim meaning.error(budget, id) == today.units * 1000
+  claim if meaning.fits(budget) and size >= today {
+    fits_at(budget, id, size) or (room.change() is some(change) and size > today + change)
+  }
+
+  own_error_is_its_size(budget, id, today)
+  resizing.stands_alone(budget, id)
+  resizing.parts_make_the_whole(budget, id)
+  prove feeds_inside(budget, id).map(it => meaning.term(it, today))
+    == feeds_inside(budget, id).map(it => meaning.term(it, it.size))
+  prove fits_at(budget, id, today) == meaning.fits(budget)
 }
 
 proof fn own_error_is_its_size(budget: Budget, id: Id, size: Amount) {
