@@ -78,7 +78,7 @@ pub fn about_room(line: Line) -> Text {
       "It could grow until a contribution reached 10,000 nm, and the machine would still fit."
     :excess(less) =>
       "Cutting it by {less} nm, to {line.error - less}, would bring the machine within its limit."
-    :counterweight(more) => "It cancels other errors, so the machine would fit if it grew, to at most {line.error + more} nm."
+    :counterweight(more) => "It cancels other errors, so the machine would fit if it grew far enough, to at most {line.error + more} nm."
     :out_of_reach =>
       "The machine is over its limit, and no change to this row alone would mend that."
     :nothing_to_scale => "It hands up no error, so there’s nothing to scale."

@@ -45,7 +45,7 @@ test "over the limit, each row says whether it could help" {
   expect said(tab, ".about-room")
     == "Cutting it by 2.500 nm, to 3.500, would bring the machine within its limit."
   select(tab, "Row 2")
-  expect said(tab, ".about-room").ends_with("if it grew, to at most 8.500 nm.")
+  expect said(tab, ".about-room").ends_with("if it grew far enough, to at most 8.500 nm.")
   select(tab, "Row 4")
   expect tab.count(css("polyline")) == 0
 }
