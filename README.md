@@ -108,8 +108,9 @@ defines each figure with none of the code that it judges. Its rounding is the on
   allowance.
 - **A draft fits.** If every contribution used its allowance, and all that's set aside were used too,
   the machine would be within its limit less the reserve, and each group within its allowance, locked
-  or drafted. That holds whatever a saved record of an earlier draft says. When there's no draft, the
-  clash needs more than there is.
+  or drafted. That holds whatever a saved record of an earlier draft says.
+- **There's a draft if nothing is locked.** A clash names the machine or a locked group, gives its true
+  limit or lock, and reports a larger need. That this is what the locks come to is only tested.
 - **A draft changes only allowances,** and the record of those that it replaced. It either leaves the
   whole budget alone, or drops that record, or saves just the allowances that it replaced.
 - **The figure that doesn't count on cancellation** is never exceeded by teams that come in under
@@ -126,8 +127,8 @@ defines each figure with none of the code that it judges. Its rounding is the on
 - That no size would help a row whose room is "None", that a group with ample room can grow all the
   way, and that a group which has to grow can grow no further than is shown. These are tried against
   a plain model in floats, which shares none of the code, as are each row's error and room.
-- That there's a draft when nothing is locked, or when a free row can cancel what's over. That it uses
-  up the limit and each lock, and keeps its proportions.
+- That there's a draft when the free rows all cancel the one locked error that's over. That a draft
+  uses up the limit and each lock unless it has to stop short, and keeps its proportions.
 - That an applied draft keeps every figure, and never clashes, as its rows are locked in any order.
   That's tried on generated budgets and settings.
 - That every row is listed, and the figures for teams and causes, the parts of the overall error, the

@@ -22,6 +22,18 @@ pub data Policy { basis: Basis = :errors, reserve: Reserve = 0, outlook: Outlook
 // What's locked inside `group` needs more than it has. A group of none is the whole machine.
 pub data Conflict { group: Id?, needed: Nm, available: Nm }
 
+// It needs more than there is, out of the limit or the lock that it names, and there's a lock to
+// blame.
+pub spec fn Conflict.is_true_of(self, budget: Budget, policy: Policy) -> Bool {
+  @needed > @available
+    and sharing.has_locks(budget)
+    and if @group is some(id) {
+      sharing.lock_on_group(budget, id) is some(lock) and @available == lock
+    } else {
+      @available == policy.available(budget.limit)
+    }
+}
+
 pub fn Policy.available(self, limit: Amount) -> Nm {
   claim result.units == limit.units * (100 - @reserve) / 100 and result <= limit
 
@@ -33,7 +45,7 @@ pub fn Policy.available(self, limit: Amount) -> Nm {
 pub data Draft { revised: Budget, set_aside: Map<Id, Amount> }
 
 pub fn draft(budget: Budget, policy: Policy) -> Draft fails Conflict {
-  claim if fails clash { clash.needed > clash.available }
+  claim if fails clash { clash.is_true_of(budget, policy) }
   claim if succeeds { keeps_locks(budget, result.revised) }
   claim if succeeds { differs_only_in_allowances(budget, result.revised) }
   claim if succeeds {
@@ -100,7 +112,7 @@ pub proof fn no_delivery_exceeds_the_worst_error(made: Draft, delivered: Map<Id,
 }
 
 fn new_draft(budget: Budget, policy: Policy) -> Draft fails Conflict {
-  claim if fails clash { clash.needed > clash.available }
+  claim if fails clash { clash.is_true_of(budget, policy) }
   claim if succeeds { keeps_locks(budget, result.revised) }
   claim if succeeds { differs_only_in_allowances(budget, result.revised) }
   claim if succeeds { records_truly(budget, result.revised) }

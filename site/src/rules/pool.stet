@@ -2,6 +2,7 @@
 import ./allowances { Outlook, tally_with }
 import ./combining { Tally, Term }
 import ./meaning
+import ./proofs/sums
 import ./search
 import ./totals { Feed }
 import ./units { Amount, Id, Nm }
@@ -135,7 +136,17 @@ fn Pool.ignores_scale(self) -> Bool {
 }
 
 // What the settled contributions come to by themselves.
-pub fn Pool.settled_error(self) -> Nm { units.rounded_up(@error(@scaled(0))) }
+pub fn Pool.settled_error(self) -> Nm {
+  spec is_all_free = every it in @stakes { it is :free(_, _) }
+  claim if is_all_free { result == 0 }
+
+  sizes = @scaled(0)
+  proof if is_all_free {
+    sums.nothing_comes_to_nothing(@outlook, @terms_at(sizes), @causes)
+  }
+
+  units.rounded_up(@error(sizes))
+}
 
 // The allowances when the heaviest free contribution gets this many picometers.
 fn Pool.scaled(self, picometers: Int) -> List<Amount> {

@@ -45,7 +45,7 @@ pub spec fn Sharing.committed(self, top: Id?) -> Int {
 
 // Settles every contribution's allowance.
 pub fn share_all(budget: Budget, policy: Policy) -> Sharing fails Conflict {
-  claim if fails clash { clash.needed > clash.available }
+  claim if fails clash { clash.is_true_of(budget, policy) }
   claim if succeeds { identical(result.budget, budget) and result.policy == policy }
   claim if succeeds { result.fits(none, policy.available(budget.limit)) }
   claim if succeeds {
@@ -68,11 +68,14 @@ pub fn share_all(budget: Budget, policy: Policy) -> Sharing fails Conflict {
 
   var sharing = Sharing { budget, policy }
   for id, row in budget.rows {
+    invariant has_locks(budget) or sharing.settled.is_empty()
+
     if row.allowance is :locked(amount) and not row.can_hold_rows() { sharing.settled[id] = amount }
   }
 
   groups = locked_groups(budget)
   for done, (id, amount) in groups {
+    invariant has_locks(budget) or (sharing.settled.is_empty() and sharing.set_aside.is_empty())
     invariant every other, _ in sharing.set_aside { lock_on_group(budget, other) is not none }
     invariant every i in done..groups.size { not sharing.set_aside.has(groups[i].0) }
 
@@ -97,6 +100,10 @@ pub fn share_all(budget: Budget, policy: Policy) -> Sharing fails Conflict {
   }
 
   sharing
+}
+
+pub spec fn has_locks(budget: Budget) -> Bool {
+  any _, row in budget.rows { row.allowance is :locked(_) }
 }
 
 pub spec fn lock_on_group(budget: Budget, id: Id) -> Amount? {
@@ -132,7 +139,11 @@ fn locked_groups(budget: Budget) -> List<(Id, Amount)> {
 fn Sharing.share_out(edit self, group: Id?, available: Nm) {
   proved require if group is some(id) { not @set_aside.has(id) }
   claim if succeeds { is_step(old self, self, group) and @fits(group, available) }
-  claim if fails clash { clash.needed > clash.available }
+  claim if fails clash {
+    clash.group == group and clash.needed > clash.available and clash.available == available
+  }
+
+  claim if old @settled.is_empty() and old @set_aside.is_empty() and available >= 0 { succeeds }
 
   (own, aside) = (totals.feeds(@budget, group), totals.feeds_beside(@budget, @set_aside, group))
   stakes = own.map(it => @stake_of(it)) + aside.map(it => Stake.settled(it.size))

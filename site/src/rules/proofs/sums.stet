@@ -107,3 +107,11 @@ pub proof fn fixed_terms_only_add(outlook: Outlook, terms: [Term], more: [Term],
     net(outlook, terms + more, cause) == net(outlook, terms, cause)
   }
 }
+
+pub proof fn nothing_comes_to_nothing(outlook: Outlook, terms: [Term], causes: [Id]) {
+  require every it in terms { it.size == 0 }
+
+  claim combined(outlook, terms, causes) == 0
+
+  prove every cause in causes { net(outlook, terms, cause) == 0 }
+}
