@@ -11,6 +11,25 @@ It's written in Stet, whose pages are experimental. It has only been tried in Ch
     stet test           # runs the tests, which need Chromium
     stet release        # writes the site to site/dist
 
+## Questions for the owner
+
+1. **Should a draft give up its proportions to avoid a clash?** With a limit of 2, a lock of +3, a free
+   −1 from that cause and a free random 2, it reports a clash, though raising only the −1 would fit.
+   It also does if a locked group's largest way clashes outside the group, and a smaller one wouldn't.
+2. **Should drafted allowances have a cap?** Rows of about 2 nm that nearly cancel can be drafted
+   6,000 nm each. Their group is then past 10,000 nm, and loses the allowance that it had.
+3. **Should "1.650" be read as 1.65 in a Dutch browser?** It's how the page writes a length, but there
+   it's refused as it could mean 1650, and a notice says what to type. And if an allowance is refused
+   and its lock is then clicked, the earlier figure is locked. The click could be refused too.
+4. **Should more be kept?** A reload forgets the draft's settings, the reserve among them. New and Open
+   replace the only saved budget without asking, and Undo ends at a reload. Saved data that can't be
+   read is kept in the browser as "budget.unread", but the page offers no way to get it.
+5. **What room should a group with no error have?** It has none to compare its allowance with, so an
+   empty group that's allowed 100 nm is "Within" in a machine whose limit is 1.
+6. **Is a femtometer fine enough?** See the cuts under "Rounding". A group is also scaled in whole
+   picometers, with each row cut to femtometers. So its room can be "None" where only an exact
+   cancellation would fit, or "Ample" where it would fit until its last picometer of growth.
+
 ## Using it
 
 - **Budget** is the tree. Add contributions, groups and corrections, select a row to edit it, and
@@ -58,13 +77,15 @@ total can be many picometers of a row's own allowance.
 
 **Once a draft is applied, locking its figures moves nothing,** not even by rounding, so long as the
 numbers and the draft's settings are the same. A draft can stop short of a lock or the limit, if its
-free rows cancel exactly, are corrected away or reach 10,000 nm. The budget then also saves the
-allowances that the draft replaced, and the draft stands for as long as those still lead to it.
+free rows reach 10,000 nm, or if they cancel exactly or are corrected away, when they get today's
+errors. The budget then also saves the allowances that the draft replaced, and the draft stands for as
+long as those still lead to it.
 
 Lengths go from 0 to 10,000 nm, to the picometer, and a finer entry is refused rather than rounded.
 Errors are rounded up, and room down. Before that, what a correction leaves of a contribution is cut to
-whole femtometers, and past three stages in a row, to billionths of the contribution. So a figure can
-pass the limit by that much unseen. A budget holds 300 rows, nested 12 deep, and 12 causes.
+whole femtometers, and past three stages in a row, to billionths of the contribution. Those cuts add up,
+so a figure can pass the limit unseen: by 0.3 pm with 300 rows, or by some 20 pm if they're all
+10,000 nm under 12 stages. A budget holds 300 rows, nested 12 deep, and 12 causes.
 
 ### Where the brief was open
 
@@ -129,6 +150,7 @@ defines each figure with none of the code that it judges. Its rounding is the on
   a plain model in floats, which shares none of the code, as are each row's error and room.
 - That there's a draft when the free rows all cancel the one locked error that's over. That a draft
   uses up the limit and each lock unless it has to stop short, and keeps its proportions.
+- That the machine fits if a locked group spends what's set aside for it on one of its own errors.
 - That an applied draft keeps every figure, and never clashes, as its rows are locked in any order.
   That's tried on generated budgets and settings.
 - That every row is listed, and the figures for teams and causes, the parts of the overall error, the

@@ -24,7 +24,7 @@ pub type Id = Int
 
 pub fn femtometers(length: Nm) -> Int { length.units * femtometers_per_picometer }
 
-// Errors are rounded up, so one that's shown as within a limit really is.
+// Errors are rounded up, so that this step never brings one within a limit.
 pub fn rounded_up(error: Int) -> Nm {
   claim (result.units - 1) * 1000 < error <= result.units * 1000
 
