@@ -128,6 +128,7 @@ fn new_draft(budget: Budget, policy: Policy) -> Draft fails Conflict {
     none
   }
 
+  // Each contribution is allowed what was settled for it, so the sharing's fit carries over.
   prove every id, row in budget.rows {
     is_holder(row) or allowance_of(revised, id) == shared.settled.get(id)
   }
@@ -163,6 +164,7 @@ fn applied_draft(budget: Budget, policy: Policy) -> Draft? {
     }
   }
 
+  // Locking changes no amount, so the budget fits wherever the draft made again does.
   prove same_shape(again.revised, budget)
   prove every id, _ in again.revised.rows {
     allowance_of(budget, id) == allowance_of(again.revised, id)

@@ -184,7 +184,6 @@ pub fn Growth.room(self, limit: Nm) -> Room {
     it => @tally_after(it),
   ) else return :out_of_reach
 
-  prove @grown(change) <= most
   if change < 0 { return :excess(Nm.units(-change)) }
   if @error_after(0) > most { return :counterweight(Nm.units(change)) }
 

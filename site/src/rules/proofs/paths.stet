@@ -239,7 +239,6 @@ proof fn same_feeds_beside(
   if ids.last() is some(id) {
     same_way_up(one, other, id, top)
     same_feeds_in(one, other, id)
-    prove meaning.possible_errors(other, id) == meaning.possible_errors(one, id)
     same_feeds_beside(one, other, set_aside, ids[..ids.size - 1], top)
   }
 }

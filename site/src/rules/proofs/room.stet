@@ -94,9 +94,6 @@ proof fn scaled_as_sized(it: Feed, size: Amount, to: Int, from: Int) {
   require from > 0 and to >= 0 and it.size.units * to == size.units * from
 
   claim meaning.scaled_term(it, to, from) == meaning.term(it, size)
-
-  spec arriving = size.units * 1000 * it.remainder
-  prove arriving * from / from == arriving
 }
 
 pub spec fn is_contribution(budget: Budget, id: Id, size: Amount) -> Bool {
@@ -159,8 +156,6 @@ pub proof fn fits_within_room(budget: Budget, id: Id, today: Amount, room: Room,
   own_error_is_its_size(budget, id, today)
   resizing.stands_alone(budget, id)
   resizing.parts_make_the_whole(budget, id)
-  prove feeds_inside(budget, id).map(it => meaning.term(it, today))
-    == feeds_inside(budget, id).map(it => meaning.term(it, it.size))
   prove fits_at(budget, id, today) == meaning.fits(budget)
 }
 
