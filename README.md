@@ -11,25 +11,6 @@ It's written in Stet, whose pages are experimental. It has only been tried in Ch
     stet test           # runs the tests, which need Chromium
     stet release        # writes the site to site/dist
 
-## Questions for the owner
-
-1. **Should a draft give up its proportions to avoid a clash?** With a limit of 2, a lock of +3, a free
-   −1 from that cause and a free random 2, it reports a clash, though raising only the −1 would fit.
-   It also does if a locked group's largest way clashes outside the group, and a smaller one wouldn't.
-2. **Should drafted allowances have a cap?** Rows of about 2 nm that nearly cancel can be drafted
-   6,000 nm each. Their group is then past 10,000 nm, and loses the allowance that it had.
-3. **Should "1.650" be read as 1.65 in a Dutch browser?** It's how the page writes a length, but there
-   it's refused as it could mean 1650, and a notice says what to type. And if an allowance is refused
-   and its lock is then clicked, the earlier figure is locked. The click could be refused too.
-4. **Should more be kept?** A reload forgets the draft's settings, the reserve among them. New and Open
-   replace the only saved budget without asking, and Undo ends at a reload. Saved data that can't be
-   read is kept in the browser as "budget.unread", but the page offers no way to get it.
-5. **What room should a group with no error have?** It has none to compare its allowance with, so an
-   empty group that's allowed 100 nm is "Within" in a machine whose limit is 1.
-6. **Is a femtometer fine enough?** See the cuts under "Rounding". A group is also scaled in whole
-   picometers, with each row cut to femtometers. So its room can be "None" where only an exact
-   cancellation would fit, or "Ample" where it would fit until its last picometer of growth.
-
 ## Using it
 
 - **Budget** is the tree. Add contributions, groups and corrections, select a row to edit it, and
@@ -64,6 +45,11 @@ fixed error beside the group. The stages above correct that no more than they do
 contributions, or any kind of error if it has none. An open group gets what its rows come to, or no
 allowance if that's over 10,000 nm. If the locks clash, there's no draft, and the page says where.
 
+A draft keeps its proportions, and a locked group its largest way (see below), even where another
+choice would avoid a clash. With a limit of 2, a lock of +3, a free −1 from that cause and a free
+random 2, it reports a clash, though raising only the −1 would fit. Drafted allowances have no cap
+below 10,000 nm, so rows of about 2 nm that nearly cancel can be drafted 6,000 nm each.
+
 **Where a locked group's rows could meet its lock in more than one way,** they keep the allowances
 that they have if those are one of the ways, and otherwise they get the largest. A way is any set of
 allowances in the chosen proportions that comes to exactly the lock. The whole machine meets its limit
@@ -85,7 +71,9 @@ Lengths go from 0 to 10,000 nm, to the picometer, and a finer entry is refused r
 Errors are rounded up, and room down. Before that, what a correction leaves of a contribution is cut to
 whole femtometers, and past three stages in a row, to billionths of the contribution. Those cuts add up,
 so a figure can pass the limit unseen: by 0.3 pm with 300 rows, or by some 20 pm if they're all
-10,000 nm under 12 stages. A budget holds 300 rows, nested 12 deep, and 12 causes.
+10,000 nm under 12 stages. A group is also scaled in whole picometers, with each row cut to
+femtometers. So its room can be "None" where only an exact cancellation would fit, or "Ample" where it
+would fit until its last picometer of growth. A budget holds 300 rows, nested 12 deep, and 12 causes.
 
 ### Where the brief was open
 
