@@ -4,8 +4,9 @@ import ./rules/budget { Budget }
 import ./rules/files
 
 // The window is tall, since the tree only draws the rows that are near the screen.
-pub fn open_budget(it: Budget) -> BrowserTab {
+pub fn open_budget(it: Budget, language: Str = "en-US") -> BrowserTab {
   tab = open_blank_tab()
+  tab.set_language(language)
   tab.resize(1400, 1400)
   tab.visit("/")
   tab.store(:local, "budget", files.write(it))

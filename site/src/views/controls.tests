@@ -1,0 +1,38 @@
+import test_tabs { css }
+import ../pages { enter, open_budget, select, total }
+import ../rules/example
+
+with test_tabs
+
+test "a Dutch browser takes a point or a comma as the decimal mark, but not both" {
+  tab = open_budget(example.scanner(), language: "nl")
+  for limit in ["1.650", "1,650"] {
+    enter(tab, "Limit", "2")
+    enter(tab, "Limit", limit)
+    expect tab.texts(css(".verdict")) == ["0.224 nm to spare"]
+  }
+
+  select(tab, "Load offset")
+  enter(tab, "Allowance, nm", "135.428")
+  expect tab.texts(css("[data-row='15'] .allowance")) == ["135.428"]
+  select(tab, "Table expansion")
+  enter(tab, "Signed error, nm", "-0,460")
+  expect total(tab) == "1.552 nm"
+  enter(tab, "Limit", "1.650,5")
+  expect tab.texts(css(".verdict")) == ["0.098 nm to spare"]
+  expect tab.is_visible(
+    "Limit: Enter a number from 0 to 10000, with up to three decimals after a point or a comma."
+  )
+}
+
+test "a refused limit changes nothing, and the notice says what to type" {
+  tab = open_budget(example.scanner())
+  enter(tab, "Limit", each("1,650", "0.0001", "10000.001"))
+  expect tab.is_visible(
+    "Limit: Enter a number from 0 to 10000, with up to three decimals after a point."
+  )
+  tab.press("tab")
+  expect tab.value("Limit") == "1.600" and tab.is_disabled("Undo")
+  enter(tab, "Limit", "10000")
+  expect tab.texts(css(".verdict")) == ["9998.574 nm to spare"]
+}
