@@ -1,6 +1,9 @@
-import test_tabs { css }
+import test_tabs { BrowserTab, css }
 import ../pages { enter, open_budget, select, total }
+import ../rules/builders { allowed, budget_of, fixed, heat, minus, plus, stage }
 import ../rules/example
+import ../rules/files
+import ../rules/units { Amount }
 
 with test_tabs
 
@@ -35,4 +38,36 @@ test "a refused limit changes nothing, and the notice says what to type" {
   expect tab.value("Limit") == "1.600" and tab.is_disabled("Undo")
   enter(tab, "Limit", "10000")
   expect tab.texts(css(".verdict")) == ["9998.574 nm to spare"]
+}
+
+test "each figure that's shown for a field can be typed back into it, in any language" {
+  set_time_limit(5m)
+
+  // These languages write 1,234.5 and 1.234,5 and 1’234.5 and ١٬٢٣٤٫٥.
+  language = each("en-US", "nl", "de-CH", "ar-EG")
+  size: Amount = each(1.234, 10_000)
+  it = budget_of(size, [
+    allowed(:open(size), fixed(size)),
+    minus(heat, size),
+    plus(heat, size),
+    stage([(:fixed, 99.9)]),
+  ])
+  fields = [
+    (1, "Limit", ".nowhere"),
+    (1, "Error, nm", ".error"),
+    (1, "Allowance, nm", ".allowance"),
+    (2, "Signed error, nm", ".error"),
+    (3, "Signed error, nm", ".error"),
+    (4, "Share removed from Fixed errors", ".nowhere"),
+  ]
+  tab = open_budget(it, language: language)
+  for (id, field, column) in fields {
+    select(tab, "Row {id}")
+    for shown in Set.of([tab.value(field)] + tab.texts(css("[data-row='{id}'] {column}"))) {
+      // The field is given another figure first, so that a refusal would show.
+      enter(tab, field, "7")
+      enter(tab, field, shown)
+      expect files.try_read(tab.stored(:local, "budget") else "") == it
+    }
+  }
 }
