@@ -20,6 +20,11 @@ It's written in Stet, whose pages are experimental. It has only been tried in Ch
 - **Teams** gathers each team's rows. A row with no team belongs to the team above it.
 - **Draft allowances** shares out whatever isn't locked. Nothing changes until you apply the draft.
 
+In every number field and every language, a point is the decimal mark. So is a comma, where the
+browser's language uses one. Nothing is read as a thousands separator, so any figure that the page
+shows for a field can be typed back into it. A refused entry changes nothing, and its notice gives the
+field's range and decimals. It stays in the field until you leave.
+
 The budget is kept in the browser, and every change can be undone until you reload or another tab
 changes it. Download gives a JSON file that Open reads back, or a spreadsheet.
 

@@ -2,6 +2,7 @@
 import ./rules/budget { Budget, Kind }
 import ./rules/combining { Source }
 import ./rules/corrections { Target }
+import ./rules/entries { Bounds }
 import ./rules/report { Line, Standing }
 import ./rules/room { Room }
 import ./rules/units { Nm }
@@ -75,7 +76,7 @@ pub fn about_room(line: Line) -> Text {
     :spare(more) =>
       "It can grow by {more} nm, to {line.error + more}, before the machine reaches its limit."
     :ample =>
-      "It could grow until a contribution reached 10,000 nm, and the machine would still fit."
+      "It could grow until a contribution reached 10000 nm, and the machine would still fit."
     :excess(less) =>
       "Cutting it by {less} nm, to {line.error - less}, would bring the machine within its limit."
     :counterweight(more) => "It cancels other errors, so the machine would fit if it grew far enough, to at most {line.error + more} nm."
@@ -92,4 +93,18 @@ pub fn about_standing(line: Line) -> Text? {
     :over(by) => "It’s {by} nm over its allowance."
     :beyond_room(by) => "Its allowance is {by} nm more than the machine has room for."
   }
+}
+
+pub fn what_to_enter<D: Decimal>(bounds: Bounds<D>, takes_comma: Bool) -> Text {
+  low = bounds.low.text().without_trailing_zeros()
+  high = bounds.high.text().without_trailing_zeros()
+  decimals = match D.places {
+    1 => "one decimal"
+    3 => "three decimals"
+    else => "{D.places} decimals"
+  }
+
+  mark = if takes_comma { "a point or a comma" } else { "a point" }
+
+  "Enter a number from {low} to {high}, with up to {decimals} after {mark}."
 }

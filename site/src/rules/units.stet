@@ -5,13 +5,12 @@ pub type Nm = Decimal(3)
 
 // A length that someone enters. Ten micrometers is far beyond any lithography budget, and having a
 // limit keeps every square within an i128.
-pub type Amount = Nm where 0 <= it <= 10_000, "Enter a length from 0 to 10,000 nm."
+pub type Amount = Nm where 0 <= it <= 10_000
 
-pub type SignedAmount = Nm
-  where -10_000 <= it <= 10_000, "Enter a length from -10,000 to 10,000 nm."
+pub type SignedAmount = Nm where -10_000 <= it <= 10_000
 
 pub type Percent = Decimal(1)
-pub type Share = Percent where 0 <= it <= 100, "Enter a share from 0 to 100%."
+pub type Share = Percent where 0 <= it <= 100
 
 // What's left of an Amount after corrections is counted in femtometers, a thousand times finer.
 pub type Femtometers = Int where -10_000_000_000 <= it <= 10_000_000_000

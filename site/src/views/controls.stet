@@ -1,9 +1,12 @@
 // Fields that several parts of the page use.
 import browser
 import icons { Icon }
+import widgets/toasts
 import ../rules/budget { Allowance }
 import ../rules/editing
+import ../rules/entries { Bounds }
 import ../rules/units { Id }
+import ../wording
 import ../workspace
 
 // A name can't be blank, so clearing the field brings back the name that it had.
@@ -28,6 +31,66 @@ pub action start_naming(field_id: Text) {
   field.select()
 }
 
+// Every number is typed into one of these. `subject` names the field in a notice. A refused entry
+// stays until the field is left, so that it can be corrected.
+pub view NumberField<D: Decimal>(
+  subject: Str,
+  number: D?,
+  bounds: Bounds<D>,
+  can_clear: Bool = false,
+  on.enter: D,
+  on.clear,
+  ...input,
+) {
+  var refused: Text? = none
+
+  // A number keeps the spelling that it was typed in.
+  var accepted: (Text, D)? = none
+  live figure = if @accepted is some((typed, it)) and number?.units == it.units {
+    copy typed
+  } else {
+    number?.text() else ""
+  }
+
+  fn enter(typed: Str) {
+    @refused = none
+    if can_clear and typed.is_blank() { return on.clear() }
+    takes_comma = uses_decimal_comma()
+    if entries.read(typed, bounds, takes_comma) is some(entered) {
+      @accepted = (typed, entered)
+      return on.enter(entered)
+    }
+
+    @refused = typed
+    toasts.show(
+      "{subject}: {wording.what_to_enter(bounds, takes_comma)}",
+      kind: :error,
+      duration: 10s,
+    )
+  }
+
+  task follow_number {
+    restart on number
+
+    @refused = none
+  }
+
+  <input
+    value={@refused else @figure}
+    aria-invalid={@refused is not none}
+    on.change={enter(value)}
+    on.blur={@refused = none}
+    ...
+  />
+}
+
+// locale.decimal_mark would go by the page's language, which is always English.
+fn uses_decimal_comma() -> Bool {
+  numbers = NumberFormat(window.navigator.language) catch _ { return false }
+
+  numbers.format(0.5).has(',')
+}
+
 // This stays enabled with no allowance, since one may have been typed and not yet entered.
 pub view LockButton(id: Id, name: Str, allowance: Allowance) {
   is_locked = allowance is :locked(_)
@@ -44,12 +107,16 @@ pub view LockButton(id: Id, name: Str, allowance: Allowance) {
 }
 
 pub view AllowanceInput(row_id: Id, allowance: Allowance, ...input) {
-  <input
+  <NumberField
+    subject="Allowance"
     inputmode="decimal"
     placeholder="None"
     disabled={allowance is :locked(_)}
-    value={allowance.amount()}
-    on.change={workspace.change(it => editing.set_allowance(edit it, row_id, value))}
+    number={allowance.amount()}
+    bounds={entries.amounts}
+    can_clear={true}
+    on.enter={workspace.change(it => editing.set_allowance(edit it, row_id, value))}
+    on.clear={workspace.change(it => editing.set_allowance(edit it, row_id, none))}
     ...
   />
 }

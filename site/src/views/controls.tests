@@ -40,6 +40,31 @@ test "a refused limit changes nothing, and the notice says what to type" {
   expect tab.texts(css(".verdict")) == ["9998.574 nm to spare"]
 }
 
+test "each field's notice has its own range and decimals" {
+  tab = open_budget(budget_of(9, [fixed(1), plus(heat, 1), stage([(:fixed, 50)])]))
+  notices = [
+    (1, "Error, nm", "Error: Enter a number from 0 to 10000, with up to three decimals"),
+    (1, "Allowance, nm", "Allowance: Enter a number from 0 to 10000, with up to three decimals"),
+    (
+      2,
+      "Signed error, nm",
+      "Signed error: Enter a number from -10000 to 10000, with up to three decimals",
+    ),
+    (
+      3,
+      "Share removed from Fixed errors",
+      "Share: Enter a number from 0 to 100, with up to one decimal",
+    ),
+  ]
+  for (id, field, notice) in notices {
+    select(tab, "Row {id}")
+    enter(tab, field, "1,5")
+    expect tab.is_visible("{notice} after a point.") and tab.value(field) == "1,5"
+  }
+
+  expect tab.is_disabled("Undo")
+}
+
 test "each figure that's shown for a field can be typed back into it, in any language" {
   set_time_limit(5m)
 

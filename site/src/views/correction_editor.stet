@@ -3,10 +3,12 @@ import icons { Icon }
 import ../rules/budget { Kind }
 import ../rules/corrections { Correction, Target }
 import ../rules/editing
+import ../rules/entries
 import ../rules/report
 import ../rules/units { Id, Share }
 import ../wording
 import ../workspace
+import ./controls { NumberField }
 
 const first_share = 50
 
@@ -41,11 +43,13 @@ view ShareField(stage: Id, target: Target, share: Share) {
       }
     </span>
     <span class="input">
-      <input
+      <NumberField
+        subject="Share"
         inputmode="decimal"
         aria-label="Share removed from {name}"
-        value={share}
-        on.change={set_share(stage, target, value)}
+        number={share}
+        bounds={entries.shares}
+        on.enter={set_share(stage, target, value)}
       />
       <span>"% off"</span>
     </span>

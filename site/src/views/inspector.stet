@@ -6,12 +6,13 @@ import widgets/toasts
 import ../moving
 import ../rules/budget { Contribution, Kind }
 import ../rules/editing
+import ../rules/entries
 import ../rules/report { Line }
-import ../rules/units { Id, SignedAmount }
+import ../rules/units { Id }
 import ../wording
 import ../workspace
 import ./correction_editor { CorrectionEditor }
-import ./controls { AllowanceInput, LockButton, NameField }
+import ./controls { AllowanceInput, LockButton, NameField, NumberField }
 import ./marks { KindIcon }
 import ./room_chart { RoomChart }
 
@@ -80,18 +81,24 @@ view ContributionFields(id: Id, own: Contribution) {
     </select>
   </label>
   if own.source is :shared(_, _) {
-    signed: SignedAmount = own.signed_size()
     <label>
       "Signed error, nm"
-      <input value={signed} on.change={set_kind(id, :contribution(own.with_signed_size(value)))}/>
+      <NumberField
+        subject="Signed error"
+        number={own.signed_size()}
+        bounds={entries.signed_amounts}
+        on.enter={set_kind(id, :contribution(own.with_signed_size(value)))}
+      />
     </label>
   } else {
     <label>
       "Error, nm"
-      <input
+      <NumberField
+        subject="Error"
         inputmode="decimal"
-        value={own.size}
-        on.change={set_kind(id, :contribution(Contribution { ..own, size: value }))}
+        number={own.size}
+        bounds={entries.amounts}
+        on.enter={set_kind(id, :contribution(Contribution { ..own, size: value }))}
       />
     </label>
   }

@@ -1,10 +1,11 @@
 // The overall error against its limit, and what it's made of.
 import ../rules/breakdown { Breakdown }
+import ../rules/entries
 import ../rules/units { Nm }
 import ../wording
 import ../workspace
 import ./error_figure { ErrorFigure }
-import ./controls { NameField }
+import ./controls { NameField, NumberField }
 import ./marks
 
 pub view Summary() {
@@ -40,11 +41,13 @@ view Headline(total: Nm) {
     <label class="limit">
       "Limit"
       <span class="input">
-        <input
+        <NumberField
+          subject="Limit"
           inputmode="decimal"
           aria-label="Limit"
-          value={limit}
-          on.change={workspace.change(it => it.limit = value)}
+          number={limit}
+          bounds={entries.amounts}
+          on.enter={workspace.change(it => it.limit = value)}
         />
         <span>"nm"</span>
       </span>
