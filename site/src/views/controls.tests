@@ -96,3 +96,15 @@ test "each figure that's shown for a field can be typed back into it, in any lan
     }
   }
 }
+
+test "a click on the lock takes a good entry, and locks nothing after a refused one" {
+  tab = open_budget(example.scanner())
+  select(tab, "Servo error")
+  tab.type("Allowance, nm", "0.4755")
+  tab.click("Lock the allowance of Servo error")
+  expect tab.texts(css("[data-row='2'] .allowance")) == ["0.450"]
+  expect tab.value("Allowance, nm") == "0.450"
+  tab.type("Allowance, nm", "0.475")
+  tab.click("Lock the allowance of Servo error")
+  expect tab.texts(css("[data-row='2'] .allowance")) == ["locked at 0.475"]
+}
