@@ -24,3 +24,5 @@ pub fn enter(tab: BrowserTab, field: Str, text: Str) {
 pub fn select(tab: BrowserTab, name: Str) { tab.click(css(".cells .title", text: name)) }
 
 pub fn total(tab: BrowserTab) -> Text { tab.texts(css(".total")).join("") }
+
+pub fn saved(tab: BrowserTab) -> Budget? { files.try_read(try tab.stored(:local, "budget")) }

@@ -1,8 +1,8 @@
-import test_tabs { BrowserTab, css }
-import ../pages { enter, open_budget, select, total }
+import test_tabs { BrowserTab, css, wait }
+import ../pages { enter, open_budget, saved, select, total }
+import ../rules/budget { Budget }
 import ../rules/builders { allowed, budget_of, fixed, heat, minus, plus, stage }
 import ../rules/example
-import ../rules/files
 import ../rules/units { Amount }
 
 with test_tabs
@@ -92,7 +92,7 @@ test "each figure that's shown for a field can be typed back into it, in any lan
       // The field is given another figure first, so that a refusal would show.
       enter(tab, field, "7")
       enter(tab, field, shown)
-      expect files.try_read(tab.stored(:local, "budget") else "") == it
+      expect saved(tab) == it
     }
   }
 }
@@ -107,4 +107,64 @@ test "a click on the lock takes a good entry, and locks nothing after a refused 
   tab.type("Allowance, nm", "0.475")
   tab.click("Lock the allowance of Servo error")
   expect tab.texts(css("[data-row='2'] .allowance")) == ["locked at 0.475"]
+}
+
+type Press = click | slow_click | tap | click_after_enter | keys
+
+test "however a lock is pressed, and on either tab, it locks what its field holds or nothing" {
+  set_time_limit(5m)
+  press = each(Press.click, :slow_click, :tap, :click_after_enter, :keys)
+  (screen, field) = each(("Budget", "Allowance, nm"), ("Draft allowances", "Allowance of Row 1"))
+  tab = open_budget(allowing(:open(2)))
+  select(tab, "Row 1")
+  tab.click(screen)
+  for refused in ["0.4755", "1,5", "-1"] {
+    tab.type(field, refused)
+    press_lock(tab, press)
+    expect saved(tab) == allowing(:open(2)) and tab.value(field) == "2.000"
+  }
+
+  // The field now shows its old figure, so that can be locked.
+  tab.click("Lock the allowance of Row 1")
+  expect saved(tab) == allowing(:locked(2))
+  tab.click("Lock the allowance of Row 1")
+  enter(tab, field, "six")
+  tab.type(field, "6")
+  press_lock(tab, press)
+  expect saved(tab) == allowing(:locked(6))
+}
+
+test "a refused entry holds up no other lock, nor its own once it has gone" {
+  tab = open_budget(budget_of(9, List.filled(2, allowed(:open(2), fixed(1)))))
+  tab.click("Draft allowances")
+  tab.type("Allowance of Row 1", "six")
+  if each(false, true) { tab.press("tab") }
+  tab.click("Lock the allowance of Row 2")
+  expect tab.value("Allowance of Row 1") == "2.000"
+  tab.click("Lock the allowance of Row 1")
+  expect tab.texts(css(".change")) == ["Locked", "Locked"]
+}
+
+fn allowing(allowance: Allowance) -> Budget { budget_of(9, [allowed(allowance, fixed(1))]) }
+
+fn press_lock(tab: BrowserTab, press: Press) {
+  lock = "Lock the allowance of Row 1"
+  match press {
+    :click => tab.click(lock)
+    :tap => tab.tap(lock)
+    :slow_click => {
+      tab.point_at(lock, 12.0, 12.0)
+      tab.pointer_down()
+      wait(2s)
+      tab.pointer_up()
+    }
+    :click_after_enter => {
+      tab.press("enter")
+      tab.click(lock)
+    }
+    :keys => {
+      tab.press("tab")
+      tab.press("space")
+    }
+  }
 }
