@@ -23,7 +23,8 @@ It's written in Stet, whose pages are experimental. It has only been tried in Ch
 In every number field and every language, a point is the decimal mark. So is a comma, where the
 browser's language uses one. Nothing is read as a thousands separator, so any figure that the page
 shows for a field can be typed back into it. A refused entry changes nothing, and its notice gives the
-field's range and decimals. It stays in the field until you leave.
+field's range and decimals. It stays in the field until you leave. If you go straight to its lock, by
+pointer or by Tab, that press locks nothing, and the field goes back to its old figure.
 
 The budget is kept in the browser, and every change can be undone until you reload or another tab
 changes it. Download gives a JSON file that Open reads back, or a spreadsheet.

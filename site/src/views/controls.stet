@@ -32,18 +32,19 @@ pub action start_naming(field_id: Text) {
 }
 
 // Every number is typed into one of these. `subject` names the field in a notice. A refused entry
-// stays until the field is left, so that it can be corrected.
+// stays until the field is left, so that it can be corrected. If it's left for the button
+// `lock_id`, that button gets to see the entry, and then drops it.
 pub view NumberField<D: Decimal>(
   subject: Str,
   number: D?,
   bounds: Bounds<D>,
   can_clear: Bool = false,
+  lock_id: Str? = none,
+  edit refused: Text? = none,
   on.enter: D,
   on.clear,
   ...input,
 ) {
-  var refused: Text? = none
-
   // A number keeps the spelling that it was typed in.
   var accepted: (Text, D)? = none
   live figure = if @accepted is some((typed, it)) and number?.units == it.units {
@@ -79,7 +80,10 @@ pub view NumberField<D: Decimal>(
     value={@refused else @figure}
     aria-invalid={@refused is not none}
     on.change={enter(value)}
-    on.blur={@refused = none}
+    on.blur={
+      next = browser.event_of(event.handle)?.as<FocusEvent>()?.related_target?.as<HTMLElement>()
+      if lock_id is none or next?.id != lock_id { @refused = none }
+    }
     ...
   />
 }
@@ -91,22 +95,29 @@ fn uses_decimal_comma() -> Bool {
   numbers.format(0.5).has(',')
 }
 
-// This stays enabled with no allowance, since one may have been typed and not yet entered.
-pub view LockButton(id: Id, name: Str, allowance: Allowance) {
+// This stays enabled with no allowance, since one may have been typed and not yet entered. Safari
+// only gives the focus to a button that has a tabindex.
+pub view LockButton(id: Id, name: Str, allowance: Allowance, edit refused: Text?) {
   is_locked = allowance is :locked(_)
 
   <button
+    id="lock-{id}"
+    tabindex="0"
     class="ghost icon"
     aria-label="Lock the allowance of {name}"
     data-tip={if is_locked { "Locked. A draft leaves it as it is." } else { "Lock this allowance" }}
     aria-pressed={is_locked}
-    on.click={workspace.set_locked(id, not is_locked)}
+    on.click={
+      if @refused is none { workspace.set_locked(id, not is_locked) }
+      @refused = none
+    }
+    on.blur={@refused = none}
   >
     <Icon name={if is_locked { icons.lock } else { icons.lock_open }}/>
   </button>
 }
 
-pub view AllowanceInput(row_id: Id, allowance: Allowance, ...input) {
+pub view AllowanceInput(row_id: Id, allowance: Allowance, edit refused: Text?, ...input) {
   <NumberField
     subject="Allowance"
     inputmode="decimal"
@@ -115,6 +126,8 @@ pub view AllowanceInput(row_id: Id, allowance: Allowance, ...input) {
     number={allowance.amount()}
     bounds={entries.amounts}
     can_clear={true}
+    lock_id="lock-{row_id}"
+    refused={edit @refused}
     on.enter={workspace.change(it => editing.set_allowance(edit it, row_id, value))}
     on.clear={workspace.change(it => editing.set_allowance(edit it, row_id, none))}
     ...

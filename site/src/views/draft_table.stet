@@ -65,6 +65,8 @@ pub view DraftTable(draft: Draft?) {
 }
 
 view Cell(revision: Revision, field: Str) {
+  var refused: Text? = none
+
   row = workspace.budget.rows.get(revision.id) else return
 
   match field {
@@ -88,8 +90,9 @@ view Cell(revision: Revision, field: Str) {
           aria-label="Allowance of {row.name}"
           row_id={revision.id}
           allowance={row.allowance}
+          refused={edit @refused}
         />
-        <controls.LockButton id={revision.id} name={row.name} allowance={row.allowance}/>
+        <controls.LockButton id={revision.id} name={row.name} allowance={row.allowance} refused={edit @refused}/>
       </span>
     }
     "draft" => {
