@@ -1,5 +1,5 @@
 // Helpers for the tests that open the page.
-import test_tabs { BrowserTab, css, open_blank_tab }
+import test_tabs { BrowserTab, css, open_blank_tab, role }
 import ./rules/budget { Budget }
 import ./rules/files
 
@@ -26,3 +26,13 @@ pub fn select(tab: BrowserTab, name: Str) { tab.click(css(".cells .title", text:
 pub fn total(tab: BrowserTab) -> Text { tab.texts(css(".total")).join("") }
 
 pub fn saved(tab: BrowserTab) -> Budget? { files.try_read(try tab.stored(:local, "budget")) }
+
+pub fn choose_new(tab: BrowserTab, item: Str) {
+  tab.click("New")
+  tab.click(role(:menuitem, item))
+}
+
+pub fn open_file(tab: BrowserTab, text: Str) {
+  tab.add_file("opened.json", "application/json", text.bytes)
+  tab.type(css("input[type=file]"), "opened.json")
+}

@@ -1,5 +1,5 @@
 import test_tabs { BrowserTab, css, open_tab }
-import ../pages { enter, open_budget, total }
+import ../pages { choose_new, enter, open_budget, open_file, total }
 import ../rules/budget { Row }
 import ../rules/builders { allowed, budget_of, fixed, group, heat, inside, minus, plus, random }
 import ../rules/example
@@ -188,4 +188,37 @@ test "a draft that stops short of its limit still stands after a lock and a relo
   tab.reload()
   tab.click("Draft allowances")
   expect drafts(tab) == ["1.000", "1.000"] and tab.is_disabled("Apply this draft")
+}
+
+fn settings(tab: BrowserTab) -> Text {
+  switch = if tab.is_checked("Count on shared errors canceling") { "on" } else { "off" }
+
+  "{tab.value("Proportions")} {tab.value("Reserve")}% {switch}"
+}
+
+test "a draft that doesn't count on cancellation still stands after a reload" {
+  tab = open_draft(example.scanner())
+  tab.click("Count on shared errors canceling")
+  tab.click("Apply this draft")
+  tab.reload()
+  tab.click("Draft allowances")
+  expect drafts(tab)[1] == "0.380" and settings(tab) == "errors 0% off"
+  expect tab.is_disabled("Apply this draft")
+}
+
+test "the draft's settings travel in the budget's file, and an older file has the defaults" {
+  tab = open_draft(example.scanner())
+  enter(tab, "Reserve", "10")
+  tab.type("Proportions", "The same for every contribution")
+  tab.click("Download")
+  tab.click("Budget file (JSON)")
+  choose_new(tab, "Empty budget")
+  expect settings(tab) == "errors 0% on"
+  open_file(tab, tab.downloads()[0].text())
+  expect settings(tab) == "equal 10% on" and tab.is_visible("Hold back 10%, leaving 1.440 nm")
+  open_file(
+    tab,
+    `{"title": "Old", "limit": "2.000", "causes": {}, "rows": {}, "order": [], "next_id": 1}`,
+  )
+  expect tab.value("Budget title") == "Old" and settings(tab) == "errors 0% on"
 }
