@@ -222,3 +222,60 @@ test "the draft's settings travel in the budget's file, and an older file has th
   )
   expect tab.value("Budget title") == "Old" and settings(tab) == "errors 0% on"
 }
+
+// The controls are found on the page, so that a setting which is added later is tried too.
+test "changing any setting is one step of Undo, and a reload then changes nothing that's shown" {
+  set_time_limit(120s)
+  tab = open_draft(budget_of(6, [plus(heat, 3), minus(heat, 1), random(2)]))
+  labels = List.filled_by(tab.count(css("aside > *")), i => "aside > :nth-child({i + 1})")
+  controls = labels.map(it => css("{it}:is(select, input), {it} :is(select, input)"))
+  for control in controls.filter(it => tab.count(it) > 0) {
+    before = all_shown(tab)
+    tab.press_in(
+      control,
+      if tab.attribute(control, "type") == "checkbox" { "space" } else { "end" },
+    )
+    after = all_shown(tab)
+    expect after != before and tab.is_enabled("Undo")
+    tab.click("Undo")
+    expect all_shown(tab) == before and tab.is_disabled("Undo")
+    tab.click("Redo")
+    tab.reload()
+    tab.click("Draft allowances")
+    expect all_shown(tab) == after
+  }
+
+  expect settings(tab) == "equal 50% off"
+}
+
+fn all_shown(tab: BrowserTab) -> List<Text> {
+  tab.texts(css(".summary, .with-panel")) + [settings(tab)]
+}
+
+test "the draft follows a drag of the slider, and the whole drag is one step of Undo" {
+  tab = open_draft(budget_of(10, [fixed(1)]))
+  width = tab.bounding_box("Reserve").width
+  tab.point_at("Reserve", 4.0, 8.0)
+  tab.pointer_down()
+  for part in [0.3, 0.6, 1.0] { tab.point_at("Reserve", width * part, 8.0) }
+  expect drafts(tab) == ["5.000"]
+  tab.pointer_up()
+
+  // A drag that ends where it began is no step at all.
+  tab.point_at("Reserve", width - 4.0, 8.0)
+  tab.pointer_down()
+  for part in [0.5, 1.0] { tab.point_at("Reserve", width * part, 8.0) }
+  tab.pointer_up()
+  tab.click("Undo")
+  expect drafts(tab) == ["10.000"] and settings(tab) == "errors 0% on" and tab.is_disabled("Undo")
+}
+
+test "a drag by finger leaves a reserve that's saved, even if it's interrupted" {
+  tab = open_draft(budget_of(10, [fixed(1)]))
+  tab.finger_down("Reserve", 4.0, 8.0)
+  tab.finger_move("Reserve", tab.bounding_box("Reserve").width, 8.0)
+  if each(false, true) { tab.cancel_touch() } else { tab.finger_up() }
+  expect settings(tab) == "errors 50% on"
+  tab.click("Undo")
+  expect settings(tab) == "errors 0% on" and tab.is_disabled("Undo")
+}
