@@ -18,7 +18,11 @@ It's written in Stet, whose pages are experimental. It has only been tried in Ch
   change with the selected row.
 - **Shared causes** shows each cause's contributions adding head to tail.
 - **Teams** gathers each team's rows. A row with no team belongs to the team above it.
-- **Draft allowances** shares out whatever isn't locked. Nothing changes until you apply the draft.
+- **Draft allowances** shares out whatever isn't locked. No allowance changes until you apply the
+  draft. Its settings (the proportions, the reserve and "Count on shared errors canceling") belong to
+  the budget, so they survive a reload and travel in its file. Changing one is a step of Undo, as is a
+  whole drag of the slider. A new budget, or one saved without them, goes by today's errors, holds back
+  0% and counts on canceling.
 
 In every number field and every language, a point is the decimal mark. So is a comma, where the
 browser's language uses one. Nothing is read as a thousands separator, so any figure that the page

@@ -1,9 +1,10 @@
 // A budget is a limit, and a tree of rows whose errors have to fit within it.
 import json { Json }
+import ./allowances { Outlook }
 import ./combining { Sign, Source }
 import ./corrections { Correction, Target }
 import ./meaning
-import ./units { Amount, Id, SignedAmount }
+import ./units { Amount, Id, Nm, SignedAmount }
 
 pub data Contribution { source: Source, size: Amount }
 
@@ -22,6 +23,14 @@ pub data Row {
   allowance: Allowance = :unset,
 }
 
+// What the free allowances are made proportional to.
+pub type Basis = errors | allowances | equal
+
+pub type Reserve = Int where 0 <= it <= 50
+
+// `reserve` is the percentage of the limit that's held back from the teams.
+pub data Policy { basis: Basis = :errors, reserve: Reserve = 0, outlook: Outlook = :signed }
+
 pub data Budget {
   title: Text,
   limit: Amount,
@@ -33,9 +42,16 @@ pub data Budget {
   // The allowances that the last applied draft replaced. They're only kept if that draft stopped
   // short of a lock or the limit, since it can't then be recognized by its figures.
   drafted_from: Map<Id, Allowance>? = none,
+  policy: Policy = Policy {},
 }
 
 pub Budget is Json
+
+pub fn Policy.available(self, limit: Amount) -> Nm {
+  claim result.units == limit.units * (100 - @reserve) / 100 and result <= limit
+
+  Nm.units(limit.units * (100 - @reserve) / 100)
+}
 
 pub fn Allowance.amount(self) -> Amount? {
   match self {

@@ -1,6 +1,6 @@
 // Drafts revised allowances around the locked ones.
 import ./allowances { Outlook, error_with, promised_error, promised_term }
-import ./budget { Allowance, Budget, Row }
+import ./budget { Allowance, Budget, Policy, Row }
 import ./editing { keeps_locks }
 import ./meaning { allowance_of, committed, is_holder, is_tree }
 import ./proofs/paths { same_shape }
@@ -10,14 +10,6 @@ import ./totals
 import ./units { Amount, Id, Nm }
 
 part proofs/drafting
-
-// What the free allowances are made proportional to.
-pub type Basis = errors | allowances | equal
-
-pub type Reserve = Int where 0 <= it <= 50
-
-// `reserve` is the percentage of the limit that's held back from the teams.
-pub data Policy { basis: Basis = :errors, reserve: Reserve = 0, outlook: Outlook = :signed }
 
 // What's locked inside `group` needs more than it has. A group of none is the whole machine.
 pub data Conflict { group: Id?, needed: Nm, available: Nm }
@@ -34,33 +26,29 @@ pub spec fn Conflict.is_true_of(self, budget: Budget, policy: Policy) -> Bool {
     }
 }
 
-pub fn Policy.available(self, limit: Amount) -> Nm {
-  claim result.units == limit.units * (100 - @reserve) / 100 and result <= limit
-
-  Nm.units(limit.units * (100 - @reserve) / 100)
-}
-
 // `revised` is the same budget, with a new allowance for every row that isn't locked. `set_aside`
 // has what's kept for each locked group whose own rows can't take up its whole allowance.
 pub data Draft { revised: Budget, set_aside: Map<Id, Amount> }
 
-pub fn draft(budget: Budget, policy: Policy) -> Draft fails Conflict {
-  claim if fails clash { clash.is_true_of(budget, policy) }
+// A draft depends on nothing but the budget, so it's the same wherever that's next opened.
+pub fn draft(budget: Budget) -> Draft fails Conflict {
+  claim if fails clash { clash.is_true_of(budget, budget.policy) }
   claim if succeeds { keeps_locks(budget, result.revised) }
   claim if succeeds { differs_only_in_allowances(budget, result.revised) }
   claim if succeeds {
     identical(result.revised, budget) or records_truly(budget, result.revised)
   }
 
-  claim if succeeds { result.fits_machine(policy) }
-  claim if succeeds and is_tree(budget) { result.fits_groups(policy.outlook) }
+  claim if succeeds { result.fits_machine(budget.policy) }
+  claim if succeeds and is_tree(budget) { result.fits_groups(budget.policy.outlook) }
   claim if succeeds {
-    promised_error(result.revised, none, policy.outlook) <= policy.available(budget.limit)
+    promised_error(result.revised, none, budget.policy.outlook)
+      <= budget.policy.available(budget.limit)
   } by {
-    set_aside_only_adds(result, policy.outlook)
+    set_aside_only_adds(result, budget.policy.outlook)
   }
 
-  applied_draft(budget, policy) else new_draft(budget, policy)
+  applied_draft(budget, budget.policy) else new_draft(budget, budget.policy)
 }
 
 // If every contribution used its allowance, and all that's set aside were used too, the machine

@@ -1,4 +1,4 @@
-import ./budget { Row }
+import ./budget { Basis, Row }
 import ./builders {
   Sketch, allowed, budget_of, fixed, group, heat, inside, minus, plus, pressure, random, sketched,
   stage,
@@ -11,10 +11,12 @@ import ./totals
 import ./units { Share }
 
 fn drafted(it: Budget, policy: Policy = Policy {}) -> List<Allowance> {
-  draft(it, policy).revised.rows.values().map(row => row.allowance)
+  draft(Budget { ..it, policy }).revised.rows.values().map(row => row.allowance)
 }
 
-fn applied(it: Budget, policy: Policy = Policy {}) -> Budget { draft(it, policy).revised }
+fn applied(it: Budget, policy: Policy = Policy {}) -> Budget {
+  draft(Budget { ..it, policy }).revised
+}
 
 fn locking(take it: Budget, ids: [Id]) -> Budget {
   for id in ids { editing.set_locked(edit it, id, true) }
@@ -64,7 +66,7 @@ test "what a locked group's rows can't take up isn't given to others" {
     fixed(1),
   ])
   expect drafted(it) == [:locked(3), :locked(4), :locked(1), :open(3)]
-  expect draft(it, Policy {}).set_aside.values() == [3, 3]
+  expect draft(it).set_aside.values() == [3, 3]
 }
 
 test "what's set aside gets no credit from a stage that wouldn't correct the group's errors" {
@@ -152,7 +154,8 @@ test "allowances that meet a lock in other proportions are drafted again" {
   ])
   expect figures(applied(it)) == [4, 3, 1]
   expect figures(applied(it, policy: Policy { basis: :equal })) == [4, 2, 2]
-  expect applied(it, policy: Policy { basis: :allowances }) == it
+  policy = Policy { basis: :allowances }
+  expect applied(it, policy: policy) == Budget { ..it, policy }
 }
 
 test "allowances count as in proportion if each is a picometer off, and no further" {
@@ -317,7 +320,7 @@ test "a record that was written by hand is ignored, unless it leads to the figur
   records: List<List<Allowance>> = [[], [:open(9), :open(1)], [:locked(9), :locked(1)]]
   for record in records {
     drafted_from = Map.of(it.order[..record.size], id => (id, record[id - 1]))
-    expect draft(Budget { ..it, drafted_from }, Policy {}) == draft(it, Policy {})
+    expect draft(Budget { ..it, drafted_from }) == draft(it)
   }
 }
 
@@ -352,7 +355,7 @@ test "if teams deliver their drafts, every group and the machine fit" (
   policy: Policy,
   shortfall: u8,
 ) {
-  made = draft(sketched(6, sketches), policy) catch _ { return }
+  made = draft(Budget { ..sketched(6, sketches), policy }) catch _ { return }
 
   // A cautious draft also has to hold when some teams deliver nothing at all.
   built = as_delivered(made.revised, if policy.outlook is :cautious { shortfall } else { 0 })
@@ -371,7 +374,7 @@ test "the machine still fits if locked groups go on to use what's set aside for 
   shares: (Share, Share, Share),
 ) {
   it = corrected_by(sketched(6, sketches), shares)
-  made = draft(it, policy) catch _ { return }
+  made = draft(Budget { ..it, policy }) catch _ { return }
   delivered = model.parts_of(as_delivered(made.revised, 0), none)
   for pick in 0..4 {
     expect model.combined(delivered + late_parts(made, pick))
@@ -424,7 +427,7 @@ test "all of a group's lock goes to its rows or is set aside, and the whole stil
   sketches: List<Sketch>,
   policy: Policy,
 ) {
-  made = draft(sketched(6, sketches), policy) catch _ { return }
+  made = draft(Budget { ..sketched(6, sketches), policy }) catch _ { return }
   expect_fits(made, policy)
 }
 
@@ -464,7 +467,7 @@ test "unless it stops short, a draft uses up the limit, in the chosen proportion
   policy: Policy,
 ) {
   it = sketched(6, sketches)
-  made = draft(it, policy) catch _ { return }
+  made = draft(Budget { ..it, policy }) catch _ { return }
   if made.revised.drafted_from is not none { return }
 
   free = it.order.filter(
@@ -499,7 +502,7 @@ test "a draft only stops short at the largest size, or if its free rows come to 
     inner = editing.add_row(edit it, inside(outer, stage([])))
     id = editing.add_row(edit it, inside(inner, free))
     editing.set_share(edit it, inner, :contribution(id), share)
-    revised = draft(it, Policy {}).revised
+    revised = draft(it).revised
     expect promised_error(revised, none, :signed) == 70
       or revised.rows[id].allowance == :open(if share == 100 { free_size } else { 10_000 })
   }
@@ -531,14 +534,14 @@ test "an applied draft stays as it is, whichever rows are then locked, in any or
   picks: List<u8>,
 ) {
   before = if is_round { in_round_numbers(sketched(6, sketches)) } else { sketched(6, sketches) }
-  made = draft(before, policy) catch _ { return }
+  made = draft(Budget { ..before, policy }) catch _ { return }
   var it = files.read(files.write(made.revised))
-  expect draft(it, policy) == made
+  expect draft(it) == made
   for pick in picks + List.filled(it.rows.size, u8(0)) {
     open = it.order.filter(id => it.rows[id].allowance is :open(_))
     if open.is_empty() { break }
     editing.set_locked(edit it, open[pick % open.size], true)
-    expect draft(it, policy) == Draft { revised: it, set_aside: made.set_aside }
+    expect draft(it) == Draft { revised: it, set_aside: made.set_aside }
   }
 }
 

@@ -1,8 +1,9 @@
+import ./budget { Policy }
 import ./builders { Sketch, budget_of, fixed, group, inside, sketched }
 import ./example
 
-test "a budget reads back as it was written" (sketches: List<Sketch>) {
-  it = sketched(2, sketches)
+test "a budget reads back as it was written" (sketches: List<Sketch>, policy: Policy) {
+  it = Budget { ..sketched(2, sketches), policy }
   expect read(write(it)) == it
 }
 

@@ -4,9 +4,9 @@
 // Each time, the contributions that are still free are scaled together, as far as the limit allows,
 // unless the allowances that they have are already a way to meet it.
 import ./allowances { error_with }
-import ./budget { Allowance, Budget }
+import ./budget { Allowance, Budget, Policy }
 import ./combining { Term }
-import ./drafting { Conflict, Policy }
+import ./drafting { Conflict }
 import ./meaning { groups_above, is_holder, is_tree }
 import ./pool { Pool, Stake }
 import ./proofs/paths

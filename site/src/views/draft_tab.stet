@@ -1,22 +1,12 @@
-// Drafts revised allowances. The draft follows the budget and the policy, so it's never stale.
+// Drafts revised allowances. The draft follows the budget, so it's never stale.
 import widgets/toasts
-import ../rules/allowances { Outlook, promised_error }
-import ../rules/budget { Budget }
-import ../rules/drafting { Basis, Conflict, Draft, Policy, Reserve }
+import ../rules/allowances { promised_error }
+import ../rules/budget { Basis, Budget, Policy, Reserve }
+import ../rules/drafting { Conflict, Draft }
 import ../workspace
 import ./draft_table { DraftTable }
 
 type Outcome = drafted(Draft) | stuck(Conflict)
-
-var basis = Basis.errors
-var reserve: Reserve = 0
-var counts_on_cancellation = true
-
-live policy = Policy {
-  basis: @basis,
-  reserve: @reserve,
-  outlook: if @counts_on_cancellation { Outlook.signed } else { Outlook.cautious },
-}
 
 table basis_label(it: Basis) -> Str {
   :errors     => "In proportion to today’s errors"
@@ -24,19 +14,26 @@ table basis_label(it: Basis) -> Str {
   :equal      => "The same for every contribution"
 }
 
-fn attempt(budget: Budget, chosen: Policy) -> Outcome {
-  :drafted(drafting.draft(budget, chosen) catch conflict { return :stuck(conflict) })
+fn attempt(budget: Budget) -> Outcome {
+  :drafted(drafting.draft(budget) catch conflict { return :stuck(conflict) })
 }
 
 pub view DraftTab() {
-  live outcome = attempt(workspace.budget, @policy)
+  // The draft follows the slider, but the budget only changes when that's let go.
+  var dragged: Reserve? = none
+  live policy = Policy {
+    ..workspace.budget.policy,
+    reserve: @dragged else workspace.budget.policy.reserve,
+  }
+
+  live outcome = attempt(Budget { ..workspace.budget, policy: @policy })
   live draft: Draft? = if @outcome is :drafted(it) { copy it } else { none }
 
   <div class="with-panel">
     <div class="sheet tabled"><DraftTable draft={@draft}/></div>
     <aside class="sheet panel" aria-label="Draft">
       <h2>"Share out what isn’t locked"</h2>
-      <PolicyFields/>
+      <PolicyFields policy={@policy} dragged={edit @dragged}/>
       match @outcome {
         :drafted(it) => <Result draft={it}/>
         :stuck(conflict) => <p class="alert danger conflict" role="alert">{explain(conflict)}</p>
@@ -45,20 +42,46 @@ pub view DraftTab() {
   </div>
 }
 
-view PolicyFields() {
-  <select aria-label="Proportions" value={edit @basis}>
+view PolicyFields(policy: Policy, edit dragged: Reserve?) {
+  fn let_go() {
+    reserve = @dragged.take() else return
+    workspace.change(it => it.policy.reserve = reserve)
+  }
+
+  <select
+    aria-label="Proportions"
+    value={policy.basis}
+    on.change={workspace.change(it => it.policy.basis = value)}
+  >
     for choice in Basis.all {
       <option value={choice.name}>{basis_label(choice)}</option>
     }
   </select>
   <label>
     <span class="reserve">
-      "Hold back {@reserve}%, leaving {@policy.available(workspace.budget.limit)} nm"
+      "Hold back {policy.reserve}%, leaving {policy.available(workspace.budget.limit)} nm"
     </span>
-    <input type="range" aria-label="Reserve" min="0" max="50" value={edit @reserve}/>
+    // The browser reports no change for a drag that ends where it began.
+    <input
+      type="range"
+      aria-label="Reserve"
+      min="0"
+      max="50"
+      value={policy.reserve}
+      on.input={@dragged = if value == workspace.budget.policy.reserve { none } else { value }}
+      on.change={let_go()}
+      on.pointercancel={let_go()}
+    />
   </label>
   <label>
-    <input type="checkbox" role="switch" checked={edit @counts_on_cancellation}/>
+    <input
+      type="checkbox"
+      role="switch"
+      checked={policy.outlook is :signed}
+      on.change={workspace.change(
+        it => it.policy.outlook = if checked { :signed } else { :cautious }
+      )}
+    />
     "Count on shared errors canceling"
   </label>
 }
@@ -101,10 +124,9 @@ view Result(draft: Draft) {
 
 // The draft is made again from the newest budget, in case another tab has just locked something.
 fn apply() {
-  chosen = @policy
   var is_applied = false
   workspace.change(it => {
-    :drafted(draft) = attempt(it, chosen) else return
+    :drafted(draft) = attempt(it) else return
     it = copy draft.revised
     is_applied = true
   })

@@ -164,7 +164,6 @@ test "nor does it in a draft that doesn't count on cancellation, even after a re
 
   tab.reload()
   tab.click("Draft allowances")
-  tab.click("Count on shared errors canceling")
   expect drafts(tab) == agreed
 }
 
@@ -218,7 +217,7 @@ test "the draft's settings travel in the budget's file, and an older file has th
   expect settings(tab) == "equal 10% on" and tab.is_visible("Hold back 10%, leaving 1.440 nm")
   open_file(
     tab,
-    `{"title": "Old", "limit": "2.000", "causes": {}, "rows": {}, "order": [], "next_id": 1}`,
+    `{"title": "Old", "limit": 2.000, "causes": [], "rows": [], "order": [], "next_id": 1}`,
   )
   expect tab.value("Budget title") == "Old" and settings(tab) == "errors 0% on"
 }
