@@ -1,5 +1,5 @@
-import test_tabs { css, open_tab, role }
-import ../pages { names, open_budget }
+import test_tabs { BrowserTab, css, open_tab, role }
+import ../pages { choose_new, enter, names, open_budget, saved }
 import ../rules/builders { budget_of, fixed, group, inside }
 
 with test_tabs
@@ -55,4 +55,34 @@ test "two tabs show the same budget, and neither can undo the other's work" {
   second.click("New")
   second.click("Example scanner")
   expect names(first)[0] == "Wafer stage" and first.is_disabled("Undo")
+}
+
+// What the New menu offers, after the empty budget and the example.
+fn offered(tab: BrowserTab) -> List<Text> {
+  tab.click("New")
+  items = tab.texts(role(:menuitem))
+  tab.press("escape")
+  items[2..]
+}
+
+test "my budget outlasts an empty one, the example and a reload" {
+  tab = open_tab("/")
+  enter(tab, "Budget title", "Mine")
+  enter(tab, "Limit", "1.7")
+  choose_new(tab, "Empty budget")
+  choose_new(tab, "Example scanner")
+  tab.reload()
+  expect offered(tab) == ["Mine"]
+  choose_new(tab, "Mine")
+  expect tab.value("Limit") == "1.700"
+  expect saved(tab) == Budget { ..example.scanner(), title: "Mine", limit: 1.7 }
+}
+
+test "saved data that can't be read can be downloaded as it is" {
+  tab = open_tab("/")
+  damaged = " \{\"title\": \"Café\n"
+  tab.store(:local, each("budget", "kept-budget"), damaged)
+  tab.reload()
+  tab.click("Download the saved data")
+  expect tab.downloads().map(file => file.text()) == [damaged]
 }
