@@ -86,3 +86,87 @@ test "saved data that can't be read can be downloaded as it is" {
   tab.click("Download the saved data")
   expect tab.downloads().map(file => file.text()) == [damaged]
 }
+
+fn titled(title: Str) -> Budget { Budget { ..budget_of(5, [fixed(1)]), title } }
+
+// "Mine" is open, and "Earlier" is the budget that it replaced.
+fn open_two() -> BrowserTab {
+  tab = open_budget(titled("Earlier"))
+  pages.open_file(tab, files.write(titled("Mine")))
+  tab
+}
+
+fn replace_with(tab: BrowserTab, choice: Str) {
+  if choice == "A file" {
+    pages.open_file(tab, files.write(titled(choice)))
+  } else {
+    choose_new(tab, choice)
+  }
+}
+
+test "whatever replaces my budget, the two can be swapped back and forth across reloads" {
+  set_time_limit(120s)
+  tab = open_two()
+  (choice, title, left) = each(
+    ("Empty budget", "New budget", List<Text>()),
+    ("Example scanner", "Scanner overlay", []),
+    ("A file", "A file", ["A file"]),
+    ("Earlier", "Earlier", ["Earlier"]),
+  )
+  replace_with(tab, choice)
+  tab.reload()
+  expect tab.value("Budget title") == title and offered(tab) == ["Mine"]
+  choose_new(tab, "Mine")
+  tab.reload()
+  expect saved(tab) == titled("Mine") and offered(tab) == left
+}
+
+test "undoing or redoing a replacement loses neither budget" {
+  set_time_limit(120s)
+  tab = open_two()
+  replace_with(tab, each("Empty budget", "A file", "Earlier"))
+  tab.click("Undo")
+  tab.click("Redo")
+  expect offered(tab) == ["Mine"]
+  tab.click("Undo")
+  tab.reload()
+  expect saved(tab) == titled("Mine") and offered(tab) == ["Earlier"]
+}
+
+test "a budget that can't be kept stays open, whatever would have replaced it" {
+  set_time_limit(120s)
+  tab = open_two()
+  tab.set_storage_full(true)
+  choice = each("Empty budget", "A file", "Earlier", "Undo")
+  if choice == "Undo" { tab.click(choice) } else { replace_with(tab, choice) }
+  expect tab.value("Budget title") == "Mine" and offered(tab) == ["Earlier"]
+  expect tab.is_visible("This browser can't keep a copy of “Mine”, so it's still open.")
+  expect tab.is_enabled("Undo") and tab.is_disabled("Redo")
+  tab.reload()
+  expect saved(tab) == titled("Mine") and offered(tab) == ["Earlier"]
+}
+
+test "a kept budget that's brought back stays kept until it has been saved" {
+  tab = open_budget(titled("Mine"))
+  choose_new(tab, "Empty budget")
+  tab.set_storage_full(true)
+  choose_new(tab, "Mine")
+  expect tab.value("Budget title") == "Mine"
+  tab.reload()
+  expect offered(tab) == ["Mine"]
+}
+
+test "opening the budget that's already open displaces nothing" {
+  tab = open_two()
+  pages.open_file(tab, files.write(titled("Mine")))
+  expect offered(tab) == ["Earlier"]
+}
+
+test "a swap takes what another tab has just saved, even before this one has heard of it" {
+  tab = open_two()
+  other = open_tab("/")
+  tab.store(:local, "budget", files.write(titled("Mine, revised")), is_heard: false)
+  tab.store(:local, "kept-budget", files.write(titled("Theirs")), is_heard: false)
+  choose_new(tab, "Earlier")
+  expect other.value("Budget title") == "Theirs" and offered(other) == ["Mine, revised"]
+}
