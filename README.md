@@ -33,6 +33,14 @@ pointer or by Tab, that press locks nothing, and the field goes back to its old 
 The budget is kept in the browser, and every change can be undone until you reload or another tab
 changes it. Download gives a JSON file that Open reads back, or a spreadsheet.
 
+The last budget that New or Open replaced is kept too, across reloads, and the New menu offers it by its
+title. Choosing it swaps the two. An untouched example or empty budget is never kept, so it displaces
+nothing, and a swap with one leaves nothing to offer. Undo and Redo put back both budgets. If the
+replaced budget can't be kept, the page says so and leaves it open.
+
+If saved data can't be read, a warning offers to download it as it is, until something is saved in its
+place.
+
 ## The rules
 
     overall error = Σ fixed + √( Σ random² + Σ over causes of (Σ signed errors of that cause)² )

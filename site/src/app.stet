@@ -1,3 +1,4 @@
+import browser
 import site
 import widgets/shortcuts { Command }
 import widgets/tabs
@@ -36,9 +37,15 @@ view Page() {
   >
     <TopBar/>
     if workspace.is_unreadable {
-      <p class="alert warning" role="alert">
-        "The budget that this browser had saved can't be read, so this is the example."
-      </p>
+      <Unreadable storage_key={workspace.budget_key}>
+        "The budget that this browser had saved can't be read, so this is the example. "
+        "Your next change will replace it."
+      </Unreadable>
+    }
+    if workspace.is_kept_unreadable {
+      <Unreadable storage_key={workspace.kept_key}>
+        "The earlier budget that this browser had kept can't be read, so it isn't in the New menu."
+      </Unreadable>
     }
     <Summary/>
     <tabs.Tabs
@@ -61,4 +68,19 @@ view Page() {
     <toasts.ToastList/>
     <tooltips.Tooltips/>
   </main>
+}
+
+view Unreadable(storage_key: Str, children: view()) {
+  fn download() {
+    text = Storage.get(:local, storage_key) else return
+    Files.download(File([text], "unreadable-{storage_key}.json"))
+  }
+
+  <div class="alert warning" role="alert">
+    <p>
+      children()
+      " "
+      <button class="link" on.click={download()}>"Download the saved data"</button>
+    </p>
+  </div>
 }

@@ -36,6 +36,12 @@ pub view TopBar() {
         view label() { "New" <Icon name={icons.chevron_down}/> }
         <MenuItem on.click={start(example.blank())}>"Empty budget"</MenuItem>
         <MenuItem on.click={start(example.scanner())}>"Example scanner"</MenuItem>
+        if workspace.kept is some(kept) {
+          <hr/>
+          <MenuItem on.click={if workspace.swap() { say_opened() }}>
+            {kept.title}
+          </MenuItem>
+        }
       </Menu>
       <uploads.FileButton
         class="ghost"
@@ -59,8 +65,11 @@ pub view TopBar() {
 }
 
 fn start(budget: Budget) {
-  workspace.open(budget)
-  toasts.show("Opened “{budget.title}”. Undo brings back the budget that you had.")
+  if workspace.open(budget) { say_opened() }
+}
+
+fn say_opened() {
+  toasts.show("Opened “{workspace.budget.title}”. Undo brings back the budget that you had.")
 }
 
 action open_file(file: File) {

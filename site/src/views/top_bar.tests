@@ -136,6 +136,9 @@ test "undoing or redoing a replacement loses neither budget" {
 test "a budget that can't be kept stays open, whatever would have replaced it" {
   set_time_limit(120s)
   tab = open_two()
+
+  // Undoing a swap has to put a budget away too.
+  for title in ["Earlier", "Mine"] { choose_new(tab, title) }
   tab.set_storage_full(true)
   choice = each("Empty budget", "A file", "Earlier", "Undo")
   if choice == "Undo" { tab.click(choice) } else { replace_with(tab, choice) }
@@ -169,4 +172,25 @@ test "a swap takes what another tab has just saved, even before this one has hea
   tab.store(:local, "kept-budget", files.write(titled("Theirs")), is_heard: false)
   choose_new(tab, "Earlier")
   expect other.value("Budget title") == "Theirs" and offered(other) == ["Mine, revised"]
+}
+
+test "if there's room to keep my budget but not to save the next, neither is lost" {
+  set_time_limit(120s)
+  tab = open_two()
+
+  // This is more than a browser stores for a site.
+  var large = titled("Large")
+  large.causes[builders.heat] = "x".repeat(5_300_000)
+  pages.open_file(tab, files.write(large))
+  expect tab.is_visible("This browser can't keep a copy of “Mine”, so it's still open.")
+  expect tab.value("Budget title") == "Mine"
+  tab.reload()
+  expect saved(tab) == titled("Mine") and offered(tab) == ["Earlier"]
+}
+
+test "Undo can't erase a budget that another tab has put away" {
+  tab = open_two()
+  tab.store(:local, "kept-budget", files.write(titled("Theirs")), is_heard: false)
+  tab.click("Undo")
+  expect offered(tab) == ["Theirs"] and tab.is_disabled("Undo")
 }

@@ -1,0 +1,27 @@
+// The budget that's open, and the last one that was put away to make room for another.
+import ./budget { Budget }
+import ./example
+
+pub data Desk { open: Budget, kept: Budget? }
+
+// Such a budget can always be had again from the New menu.
+fn is_untouched(it: Budget) -> Bool { it == example.blank() or it == example.scanner() }
+
+pub fn Desk.replace(edit self, other: Budget) {
+  claim @open == other
+  claim if is_untouched(old @open) or old @open == other { @kept == old @kept } else { @kept == old @open }
+
+  if @open != other and not is_untouched(@open) { @kept = @open }
+  @open = other
+}
+
+pub fn Desk.swap(edit self) {
+  claim if old @kept is some(earlier) { @open == earlier } else { self == old self }
+
+  // Nobody's work is lost, and an untouched budget isn't kept.
+  claim is_untouched(old @open) or @open == old @open or @kept == old @open
+  claim if @kept is some(it) { not is_untouched(it) }
+
+  earlier = @kept.take() else return
+  @replace(earlier)
+}
