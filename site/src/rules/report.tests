@@ -1,4 +1,4 @@
-import ./builders { allowed, budget_of, fixed, group, heat, inside, minus, plus }
+import ./builders { allowed, budget_of, fixed, group, heat, inside, minus, plus, random, stage }
 
 test "lines follow the tree, and a row takes the nearest team above it" {
   var it =
@@ -33,4 +33,15 @@ test "nor is that of a row which has to grow, or of a group with no error" {
     allowed(:open(2), group()),
   ])
   expect lines(it).map(line => line.standing) == [:no_allowance, :no_room(0.5), :no_room(2)]
+}
+
+test "a stage that removes all fixed errors makes no more room for an empty group" {
+  cases: List<(Nm, Standing)> = [(2, :within(2)), (2.001, :beyond_room(0.001))]
+  (allowance, expected) = cases[each(0..2)]
+  it = budget_of(5, [
+    random(3),
+    stage([(:fixed, 100)]),
+    inside(2, allowed(:open(allowance), group())),
+  ])
+  expect lines(it)[2].standing == expected
 }

@@ -1,4 +1,7 @@
 import test_tabs { css, open_tab }
+import ../pages { enter, open_budget, select, total }
+import ../rules/budget { Row }
+import ../rules/builders { budget_of, group, random }
 
 with test_tabs
 
@@ -24,4 +27,23 @@ test "a row's gauge is drawn from its error, its room and its allowance" {
   expect tab.attribute(css("[data-row='7'] .used"), "style") == "width: 38%;"
   expect tab.attribute(css("[data-row='7'] .reach"), "style") == "width: 90%;"
   expect tab.attribute(css("[data-row='7'] .tick"), "style") == "left: 100%;"
+}
+
+test "an empty group needs attention if the machine has no room for its allowance" {
+  tab = open_budget(budget_of(1, [random(0.6), Row { ..group(), name: "Optics" }]))
+  for (allowance, standing, flagged) in [
+    ("0.4", "Within", ""), ("0.401", "Exceeds room", "Optics"), ("100", "Exceeds room", "Optics"),
+  ] {
+    select(tab, "Optics")
+    enter(tab, "Allowance, nm", allowance)
+    tab.click("Close")
+    expect tab.texts(css(".holder .standing")) == [standing]
+    expect tab.texts(css(".flagged > :first-child")).join("") == flagged
+    expect tab.texts(css(".cells .room")) == ["0.400", "—"] and total(tab) == "0.600 nm"
+  }
+
+  select(tab, "Optics")
+  expect tab.is_visible("Its allowance is 99.600 nm more than the machine has room for.")
+  enter(tab, "Limit", "0.5")
+  expect tab.texts(css(".holder .standing")) == ["Within, no room"]
 }
