@@ -30,6 +30,7 @@ live saved = storage.slot(
 
 // This slot takes what `keep` writes for an outside change too, so that has to be told apart.
 var kept_here: Text? = none
+
 live saved_kept = storage.slot(
   kept_key,
   example.blank(),
@@ -135,7 +136,10 @@ fn save(next: Desk) -> Bool {
   if next.kept != before.kept and next.kept is some(put_away) {
     if save_both(next.open, put_away) { return true }
 
-    toasts.show("This browser can't keep a copy of “{before.open.title}”, so it's still open.", kind: :error)
+    toasts.show(
+      "This browser can't keep a copy of “{before.open.title}”, so it's still open.",
+      kind: :error,
+    )
     return false
   }
 

@@ -9,7 +9,11 @@ fn is_untouched(it: Budget) -> Bool { it == example.blank() or it == example.sca
 
 pub fn Desk.replace(edit self, other: Budget) {
   claim @open == other
-  claim if is_untouched(old @open) or old @open == other { @kept == old @kept } else { @kept == old @open }
+  claim if is_untouched(old @open) or old @open == other {
+    @kept == old @kept
+  } else {
+    @kept == old @open
+  }
 
   if @open != other and not is_untouched(@open) { @kept = @open }
   @open = other

@@ -92,7 +92,12 @@ view Cell(revision: Revision, field: Str) {
           allowance={row.allowance}
           refused={edit @refused}
         />
-        <controls.LockButton id={revision.id} name={row.name} allowance={row.allowance} refused={edit @refused}/>
+        <controls.LockButton
+          id={revision.id}
+          name={row.name}
+          allowance={row.allowance}
+          refused={edit @refused}
+        />
       </span>
     }
     "draft" => {

@@ -151,7 +151,15 @@ view AllowanceField(line: Line) {
   var refused: Text? = none
 
   <div class="with-button">
-    <label>"Allowance, nm" <AllowanceInput row_id={line.id} allowance={line.row.allowance} refused={edit @refused}/></label>
-    <LockButton id={line.id} name={line.row.name} allowance={line.row.allowance} refused={edit @refused}/>
+    <label>
+      "Allowance, nm"
+      <AllowanceInput row_id={line.id} allowance={line.row.allowance} refused={edit @refused}/>
+    </label>
+    <LockButton
+      id={line.id}
+      name={line.row.name}
+      allowance={line.row.allowance}
+      refused={edit @refused}
+    />
   </div>
 }
