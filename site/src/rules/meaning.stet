@@ -261,6 +261,13 @@ pub spec fn error_if_resized(budget: Budget, id: Id, size: Amount) -> Int {
   combined(:signed, terms_outside(budget, id) + inside, budget.causes.keys())
 }
 
+// The overall error if this much were set aside for a group and used, on top of today's errors.
+pub spec fn error_if_used(budget: Budget, group: Id, size: Amount) -> Int {
+  beside = feed_beside(budget, group, size, none) else return error(budget, none)
+
+  combined(:signed, terms(budget, none) + [term(beside, size)], budget.causes.keys())
+}
+
 // The overall error if a row's own error changed by this many picometers, with all that's in it
 // scaled alike.
 pub spec fn error_if_grown(budget: Budget, id: Id, change: Int) -> Int {

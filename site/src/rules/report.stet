@@ -25,12 +25,15 @@ pub spec fn Line.is_true_of(self, budget: Budget) -> Bool {
     and @standing == standing(@error, @row.allowance, @room, meaning.fits(budget))
 }
 
-// The machine fits today, and still would if this row, being a contribution, used all its
-// allowance.
+// The machine fits today, and still would if this row, being a contribution or a group with no
+// error, used all its allowance.
 pub spec fn Line.is_safe_in(self, budget: Budget) -> Bool {
   meaning.fits(budget)
     and if meaning.knows_its_causes(budget) and not meaning.is_holder(@row) {
       meaning.allowance_of(budget, @id) is some(all) and room.fits_at(budget, @id, all)
+    }
+    and if meaning.is_holder(@row) and meaning.error(budget, @id) == 0 {
+      meaning.allowance_of(budget, @id) is some(all) and room.fits_using(budget, @id, all)
     }
 }
 

@@ -92,6 +92,10 @@ pub spec fn fits_at(budget: Budget, id: Id, size: Amount) -> Bool {
   meaning.error_if_resized(budget, id, size) <= budget.limit.units * 1000
 }
 
+pub spec fn fits_using(budget: Budget, group: Id, size: Amount) -> Bool {
+  meaning.error_if_used(budget, group, size) <= budget.limit.units * 1000
+}
+
 // How the machine's error depends on one row. Both `own` and `basis` are in femtometers.
 pub type Growth {
   others: Tally,
