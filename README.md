@@ -57,6 +57,10 @@ A row's **error** is what it hands upward: after its own correction, and before 
 **allowance** limits that same figure. Its **room to grow** is how far the figure can rise, with all
 other rows unchanged, before the machine reaches its limit. A group grows by scaling all that's in it.
 
+A group or stage with **no error,** empty or not, has no room to show. Its allowance is judged as a draft
+counts what's set aside for it, with every other row at today's error. If the machine fits today and
+wouldn't then, the group reads "Exceeds room" and needs attention.
+
 A **draft** scales the free contributions together until the limit is reached, less any reserve. A
 locked group is shared out first among its own rows. Whatever they can't take up is set aside, as a
 fixed error beside the group. The stages above correct that no more than they do any of the group's
@@ -132,7 +136,8 @@ defines each figure with none of the code that it judges. Its rounding is the on
   whether the machine fits today. The sizes in between aren't covered.
 - **Standings.** A row is marked "Over" just when its error is over its allowance. It's only marked
   plain "Within" if the machine fits today, and for a contribution, would fit with that one at its
-  allowance.
+  allowance. In a machine that fits, a group with no error is "Within" just when the machine would fit
+  with its whole allowance used, counted as above. Otherwise it exceeds its room by the part that wouldn't.
 - **A draft fits.** If every contribution used its allowance, and all that's set aside were used too,
   the machine would be within its limit less the reserve, and each group within its allowance, locked
   or drafted. That holds whatever a saved record of an earlier draft says.

@@ -4,7 +4,7 @@ import ./corrections { Target }
 import ./meaning
 import ./room { Room }
 import ./totals { Feed }
-import ./units { Id, Nm }
+import ./units { Amount, Id, Nm }
 
 // How a row's allowance compares with its error and with its room.
 pub type Standing =
@@ -22,7 +22,29 @@ pub spec fn Line.is_true_of(self, budget: Budget) -> Bool {
   identical(budget.rows.get(@id), some(@row))
     and @error.units == meaning.error(budget, @id).ceil_div(1000)
     and room.is_room(budget, @id, @room)
-    and @standing == standing(@error, @row.allowance, @room, meaning.fits(budget))
+    and if @room is :nothing_to_scale
+        and meaning.fits(budget)
+        and meaning.allowance_of(budget, @id) is some(all) {
+          @standing.is_right_with_no_error(budget, @id, all)
+        } else {
+          @standing == standing(@error, @row.allowance, @room, meaning.fits(budget))
+        }
+}
+
+// A group with no error exceeds its room by just the part of its allowance that wouldn't fit.
+pub spec fn Standing.is_right_with_no_error(
+  self,
+  budget: Budget,
+  id: Id,
+  allowance: Amount,
+) -> Bool {
+  match self {
+    :within(margin) => margin == allowance and room.fits_using(budget, id, allowance)
+    :beyond_room(by) => 0 < by <= allowance and every size: Amount {
+      room.fits_using(budget, id, size) == (size <= allowance - by)
+    }
+    else => false
+  }
 }
 
 // The machine fits today, and still would if this row, being a contribution or a group with no
@@ -45,13 +67,15 @@ pub fn lines(budget: Budget) -> List<Line> {
   }
 
   all = totals.feeds(budget, none)
-  machine_fits = totals.overall_error(budget) <= budget.limit
+  spare = units.femtometers(budget.limit) - totals.femtometers_of(budget, none)
 
-  outline(budget, none).map(id => line_for(budget, all, machine_fits, id))
+  outline(budget, none).map(id => line_for(budget, all, spare, id))
 }
 
-fn line_for(budget: Budget, all: [Feed], machine_fits: Bool, id: Id) -> Line {
-  proved require all == meaning.feeds(budget, none) and machine_fits == meaning.fits(budget)
+// `spare` is the femtometers that the machine has left.
+fn line_for(budget: Budget, all: [Feed], spare: Int, id: Id) -> Line {
+  proved require all == meaning.feeds(budget, none)
+  proved require spare == budget.limit.units * 1000 - meaning.error(budget, none)
   claim result.is_true_of(budget)
   claim if result.standing is :within(_) { result.is_safe_in(budget) }
 
@@ -62,13 +86,20 @@ fn line_for(budget: Budget, all: [Feed], machine_fits: Bool, id: Id) -> Line {
     room.fits_within_room(budget, id, own.size, reach, row.allowance.amount() else own.size)
   }
 
+  // A group with no error shows no room, but its allowance still has to fit.
+  usable: Room = if reach is :nothing_to_scale and spare >= 0 {
+    :spare(room.most_to_set_aside(budget, id, spare))
+  } else {
+    reach
+  }
+
   Line {
     id,
     row,
     team: team_of(budget, id),
     error,
     room: reach,
-    standing: standing(error, row.allowance, reach, machine_fits),
+    standing: standing(error, row.allowance, usable, spare >= 0),
   }
 }
 

@@ -45,3 +45,31 @@ test "a stage that removes all fixed errors makes no more room for an empty grou
   ])
   expect lines(it)[2].standing == expected
 }
+
+test "rows that are zero, cancel or are corrected away leave their group's allowance to be judged" {
+  it = budget_of(5, [
+    allowed(:open(2.5), group()),
+    inside(1, random(0)),
+    allowed(:locked(2.5), group()),
+    inside(3, plus(heat, 1)),
+    inside(3, minus(heat, 1)),
+    allowed(:open(2.5), stage([(:fixed, 100)])),
+    inside(6, fixed(9)),
+    random(3),
+  ])
+  expect lines(it).filter(line => line.room is :nothing_to_scale).map(line => line.standing)
+    == List.filled(3, Standing.beyond_room(0.5))
+}
+
+test "a stage above makes room for a group with no error, if it corrects all that the group has" {
+  cases: List<(units.Share, Standing)> = [(75, :beyond_room(9992)), (100, :within(10_000))]
+  for (share, expected) in cases {
+    it = budget_of(5, [
+      random(3),
+      stage([(:fixed, share)]),
+      inside(2, allowed(:open(10_000), group())),
+      inside(3, fixed(0)),
+    ])
+    expect lines(it)[2].standing == expected
+  }
+}

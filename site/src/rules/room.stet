@@ -208,6 +208,20 @@ pub fn room_of(budget: Budget, all: [Feed], id: Id) -> Room {
   room
 }
 
+// The most that could be set aside for a group, in a machine that has `spare` femtometers left.
+pub fn most_to_set_aside(budget: Budget, group: Id, spare: Int) -> Amount {
+  proved require spare >= 0 and spare == budget.limit.units * 1000 - meaning.error(budget, none)
+  claim every size: Amount { fits_using(budget, group, size) == (size <= result) } by {
+    using_adds_directly(budget, group, size)
+  }
+
+  beside = totals.feed_beside(budget, group, 0, none) else panic("every group is in the machine")
+  if beside.remainder == 0 { return 10_000 }
+
+  // What arrives is cut to whole femtometers, so it only has to stay short of the next one.
+  Nm.units(min(((spare + 1) * 1_000_000 - 1) / beside.remainder, units.max_picometers))
+}
+
 // The largest change in the row's error at which the machine fits, where there is one.
 pub fn Room.change(self) -> Nm? {
   match self {

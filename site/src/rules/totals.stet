@@ -55,7 +55,7 @@ pub fn feeds_beside(budget: Budget, set_aside: Map<Id, Amount>, top: Id?) -> Lis
 
 // Nobody knows which error a group will spend this on. So it counts as a fixed one, which adds the
 // most, and the stages above leave as much of it as they would of the least corrected.
-fn feed_beside(budget: Budget, group: Id, size: Amount, top: Id?) -> Feed? {
+pub fn feed_beside(budget: Budget, group: Id, size: Amount, top: Id?) -> Feed? {
   claim result == meaning.feed_beside(budget, group, size, top)
 
   if top == group { return none }
@@ -101,10 +101,16 @@ pub fn tally(budget: Budget, top: Id?) -> Tally {
 pub fn error_of(budget: Budget, top: Id?) -> Nm {
   claim result.units == meaning.error(budget, top).ceil_div(1000)
 
+  units.rounded_up(femtometers_of(budget, top))
+}
+
+pub fn femtometers_of(budget: Budget, top: Id?) -> Int {
+  claim result == meaning.error(budget, top)
+
   whole = tally(budget, top)
   proof sums.tally_gives_error(whole, :signed, meaning.terms(budget, top), budget.causes.keys())
 
-  units.rounded_up(whole.error())
+  whole.error()
 }
 
 pub fn overall_error(budget: Budget) -> Nm { error_of(budget, none) }

@@ -208,3 +208,17 @@ proof fn fits_in_between(budget: Budget, id: Id, low: Amount, size: Amount, high
     budget.causes.keys(),
   )
 }
+
+proof fn using_adds_directly(budget: Budget, group: Id, size: Amount) {
+  claim meaning.feed_beside(budget, group, 0, none) is some(it)
+    and meaning.error_if_used(budget, group, size)
+      == meaning.error(budget, none) + meaning.term(it, size).size
+
+  if meaning.feed_beside(budget, group, size, none) is some(it) {
+    sums.fixed_term_adds_directly(
+      meaning.terms(budget, none),
+      meaning.term(it, size),
+      budget.causes.keys(),
+    )
+  }
+}

@@ -108,6 +108,16 @@ pub proof fn fixed_terms_only_add(outlook: Outlook, terms: [Term], more: [Term],
   }
 }
 
+pub proof fn fixed_term_adds_directly(terms: [Term], it: Term, causes: [Id]) {
+  require it.source is :fixed
+
+  claim combined(:signed, terms + [it], causes) == combined(:signed, terms, causes) + it.size
+
+  prove every cause in causes {
+    net(:signed, terms + [it], cause) == net(:signed, terms, cause)
+  }
+}
+
 pub proof fn nothing_comes_to_nothing(outlook: Outlook, terms: [Term], causes: [Id]) {
   require every it in terms { it.size == 0 }
 
