@@ -147,6 +147,9 @@ defines each figure with none of the code that it judges. Its rounding is the on
   whole budget alone, or drops that record, or saves just the allowances that it replaced.
 - **The figure that doesn't count on cancellation** is never exceeded by teams that come in under
   their allowances, with the same kinds and signs. For a draft, that counts what's set aside too.
+- **Entries.** What a number field takes is within its bounds, and those are just what a budget can hold.
+- **Replacing a budget.** New, Open and a swap choose the replaced budget as the one to keep, unless
+  it's untouched or is the one being opened. Saving it in the browser is only tested.
 
 ## What's checked as it runs
 
@@ -166,6 +169,8 @@ defines each figure with none of the code that it judges. Its rounding is the on
   That's tried on generated budgets and settings.
 - That every row is listed, and the figures for teams and causes, the parts of the overall error, the
   charts and the spreadsheet.
+- That a figure can be typed back as it's shown, and that a lock takes no figure after a refused entry.
+- That a reload changes no figure and no draft, and loses neither budget, even if storage is full.
 - Everything on the screen. Page tests read back the figures and drawings, and try mistyped entries,
   canceled drags, damaged files, two tabs, a phone's width and the largest budget.
 

@@ -8,11 +8,11 @@ pub data Desk { open: Budget, kept: Budget? }
 fn is_untouched(it: Budget) -> Bool { it == example.blank() or it == example.scanner() }
 
 pub fn Desk.replace(edit self, other: Budget) {
-  claim @open == other
+  claim identical(@open, other)
   claim if is_untouched(old @open) or old @open == other {
-    @kept == old @kept
+    identical(@kept, old @kept)
   } else {
-    @kept == old @open
+    identical(@kept, some(old @open))
   }
 
   if @open != other and not is_untouched(@open) { @kept = @open }
@@ -20,11 +20,15 @@ pub fn Desk.replace(edit self, other: Budget) {
 }
 
 pub fn Desk.swap(edit self) {
-  claim if old @kept is some(earlier) { @open == earlier } else { self == old self }
+  claim if old @kept is some(earlier) {
+    identical(@open, earlier)
+  } else {
+    identical(self, old self)
+  }
 
   // Nobody's work is lost, and an untouched budget isn't kept.
-  claim is_untouched(old @open) or @open == old @open or @kept == old @open
-  claim if @kept is some(it) { not is_untouched(it) }
+  claim is_untouched(old @open) or old @open == @open or identical(@kept, some(old @open))
+  claim if is_untouched(old @open) { @kept is none }
 
   earlier = @kept.take() else return
   @replace(earlier)
