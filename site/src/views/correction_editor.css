@@ -2,5 +2,5 @@ section { display: grid; grid-template-columns: minmax(0, 1fr); gap: 0.4rem; pad
 .share { display: flex; align-items: center; gap: 0.25rem }
 .target { display: grid; flex: 1; min-width: 0; overflow-wrap: anywhere }
 .input { flex: none; width: 7rem; background: var(--card); white-space: nowrap }
-.input input { min-width: 0 }
+.input :global(input) { min-width: 0 }
 select { width: 100%; background-color: var(--card) }

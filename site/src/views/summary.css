@@ -22,7 +22,7 @@
 .verdict.over { color: var(--over) }
 .limit { display: flex; align-items: center; gap: 0.6rem; margin-top: 0.6rem; color: var(--muted-foreground) }
 .limit .input { width: 8rem; background: #ffffff10 }
-.limit input { min-width: 0; color: var(--foreground) }
+.limit :global(input) { min-width: 0; color: var(--foreground) }
 
 .ledger { display: grid; grid-template-columns: minmax(0, 1fr); gap: 0.2rem; margin: 0; font-size: 0.85rem }
 .ledger div { display: flex; justify-content: space-between; gap: 1rem }
