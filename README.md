@@ -31,7 +31,8 @@ field's range and decimals. It stays in the field until you leave. If you go str
 pointer or by Tab, that press locks nothing, and the field goes back to its old figure.
 
 The budget is kept in the browser, and every change can be undone until you reload or another tab
-changes it. Download gives a JSON file that Open reads back, or a spreadsheet.
+changes it. Download gives a JSON file that Open reads back, or a spreadsheet that Import reads back. Where
+the browser's language uses a decimal comma, the spreadsheet has that, and semicolons between its cells.
 
 The last budget that New or Open replaced is kept too, across reloads, and the New menu offers it by its
 title. Choosing it swaps the two. An untouched example or empty budget is never kept, so it displaces
@@ -40,6 +41,54 @@ replaced budget can't be kept, the page says so and leaves it open.
 
 If saved data can't be read, a warning offers to download it as it is, until something is saved in its
 place.
+
+## Importing a spreadsheet
+
+**Import** reads a CSV file into the open budget. Nothing changes until you apply its preview, which is
+one step of Undo. **A row that was renamed or moved since the download isn't recognized.** Its line
+counts as a new row, or as a fault if its Inside is gone.
+
+**The sheet** is UTF-8, and starts with the download's headings in any order. Only Row is required.
+Inside, Team, Kind, Error (nm) and Allowance (nm) are read too. Other columns, blank lines and the "Whole
+machine" line are ignored. Headings, names and kinds are compared without case or outer spaces. Commas
+or semicolons separate cells. A point is the decimal mark, and with semicolons so is a comma, in any
+browser.
+
+**A line belongs to the row with the same Row and Inside.** Inside is the whole path, as in `Lens model /
+Mirrors`, and is empty at the top level. An empty cell changes nothing. A contribution takes its Error
+and its Kind, which is Fixed, Random or an existing cause. An error finer than a picometer goes to the
+nearest, halves away from zero, and is marked as rounded. The Error of a group or correction is ignored.
+Existing rows keep their names and teams.
+
+**Any other line adds a row,** last in its group, in the sheet's order. Its group can be in the budget or
+anywhere in the sheet. It needs a Kind, and a contribution needs an Error. It takes its Team, or else
+inherits one. A new correction removes nothing yet. The preview warns if the budget has the name elsewhere.
+
+**The preview** follows the budget. It shows each change and new row, the overall error before and after,
+the rows that would newly need attention, and how many contributions the sheet doesn't mention.
+
+- **Rows of** takes all teams' rows, or one's. An existing row goes by its team in the budget, and a new
+  row brings any new groups that it needs.
+- **Take allowances too** gives open and unset allowances the sheet's figure, and lists a locked one that
+  differs as kept. While it's off, that column is ignored.
+
+**A fault in any team's line stops the whole import,** and every faulty line is listed by its spreadsheet
+row number. These are the faults:
+
+- a bad or out-of-range number, a negative Fixed or Random error, or an allowance finer than a picometer
+- an unknown Kind or Inside, or an empty cell that's needed
+- a Kind that would turn a contribution, group or correction into another of those three
+- a name that fits several rows, groups or causes, or two lines for one row.
+
+A file is also refused if it can't be read, has no Row heading, or would pass 300 rows or 12 deep.
+
+These always hold:
+
+1. Importing a budget's own download changes nothing, whatever its names or the browser's language. Nor
+   does repeating an import.
+2. Apply makes exactly the changes that the preview lists, and gives the overall error that it showed.
+3. An import never deletes or moves a row, locks or unlocks one, or changes a locked allowance, a
+   correction's shares or the limit.
 
 ## The rules
 
