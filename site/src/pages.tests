@@ -32,6 +32,12 @@ pub fn choose_new(tab: BrowserTab, item: Str) {
   tab.click(role(:menuitem, item))
 }
 
+pub fn download_sheet(tab: BrowserTab) -> Text {
+  tab.click("Download")
+  tab.click("Spreadsheet (CSV)")
+  tab.downloads().last()?.text() else panic("nothing was downloaded")
+}
+
 pub fn open_file(tab: BrowserTab, text: Str) {
   tab.add_file("opened.json", "application/json", text.bytes)
   tab.type(css("input[type=file]"), "opened.json")

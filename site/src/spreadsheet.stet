@@ -11,14 +11,33 @@ const headings: List<Text> = [
   "Standing",
 ]
 
-pub fn write(budget: Budget) -> Text {
-  var out = csv.Writer.for_people(',')
-  out.write_row(headings)
-  out.write_row(machine_cells(budget))
-  for line in report.lines(budget) { out.write_row(cells(budget, line)) }
+// The columns ahead of the figures hold names, in which a point stays a point.
+const name_columns = 4
+
+pub fn write(budget: Budget, uses_comma: Bool) -> Text {
+  rows = [headings, machine_cells(budget)] + report.lines(budget).map(line => cells(budget, line))
+  lines = rows.map(row => if uses_comma { with_decimal_commas(row) } else { guarded(row, ',') })
 
   // Without this mark, Excel doesn't read the file as UTF-8.
-  "\u{feff}{out.take_text()}"
+  "\u{feff}{lines.join("")}"
+}
+
+// A line in which no cell can run as a formula.
+fn guarded(row: [Text], separator: csv.Separator) -> Text {
+  var out = csv.Writer.for_people(separator)
+  out.write_row(row)
+  out.take_text()
+}
+
+// A spreadsheet that writes a decimal comma expects semicolons between the cells.
+fn with_decimal_commas(row: [Text]) -> Text {
+  names = row[..name_columns]
+  respelled = names + row[name_columns..].map(cell => cell.replace(".", ","))
+
+  // The writer quotes a whole line if it has a comma anywhere, which the figures don't call for.
+  are_plain = guarded(names, ';') == "{names.join(";")}\r\n"
+
+  if are_plain { "{respelled.join(";")}\r\n" } else { guarded(respelled, ';') }
 }
 
 fn machine_cells(budget: Budget) -> List<Text> {

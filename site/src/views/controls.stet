@@ -89,7 +89,7 @@ pub view NumberField<D: Decimal>(
 }
 
 // locale.decimal_mark would go by the page's language, which is always English.
-fn uses_decimal_comma() -> Bool {
+pub fn uses_decimal_comma() -> Bool {
   numbers = NumberFormat(window.navigator.language) catch _ { return false }
 
   numbers.format(0.5).has(',')

@@ -9,6 +9,7 @@ import ../rules/example
 import ../rules/files
 import ../spreadsheet
 import ../workspace
+import ./controls
 
 pub view TopBar() {
   <header>
@@ -56,7 +57,7 @@ pub view TopBar() {
         <MenuItem on.click={download(files.write(workspace.budget), "json")}>
           "Budget file (JSON)"
         </MenuItem>
-        <MenuItem on.click={download(spreadsheet.write(workspace.budget), "csv")}>
+        <MenuItem on.click={download_spreadsheet()}>
           "Spreadsheet (CSV)"
         </MenuItem>
       </Menu>
@@ -82,6 +83,10 @@ action open_file(file: File) {
   }
 
   start(budget)
+}
+
+fn download_spreadsheet() {
+  download(spreadsheet.write(workspace.budget, controls.uses_decimal_comma()), "csv")
 }
 
 fn download(text: Str, extension: Str) {
