@@ -1,0 +1,109 @@
+// Reads a CSV file into lines of cells. What those mean depends on the budget, and is left open.
+import csv
+import unicode
+import ../rules/files { Unreadable }
+
+// `number` is the one that a spreadsheet shows beside the line. A cell that's missing is empty.
+pub data Line {
+  number: Int,
+  name: Text,
+  inside: Text,
+  team: Text,
+  kind: Text,
+  error: Text,
+  allowance: Text,
+}
+
+pub data Sheet { lines: List<Line>, takes_comma: Bool, has_kinds: Bool }
+
+table Column | heading: Str {
+  row        | "Row"
+  inside     | "Inside"
+  team       | "Team"
+  kind       | "Kind"
+  error      | "Error (nm)"
+  allowance  | "Allowance (nm)"
+}
+
+// A sheet that's typed by hand may have a name such as 12" wafer, or a space after each comma.
+const leniency = csv.Leniency { quotes: :allow_bare, trim_around_quotes: true }
+
+pub fn read(text: Str) -> Sheet fails Unreadable {
+  unmarked = text.strip_prefix("\u{feff}") else text
+  takes_comma = known_headings(unmarked, ';') > known_headings(unmarked, ',')
+  separator: csv.Separator = if takes_comma { ';' } else { ',' }
+  repaired = csv.repair(unmarked, separator, leniency)
+  var reader = csv.reader(repaired, separator)
+
+  headings = read_headings(edit reader)
+  if not headings.has(Column.row) { fail Unreadable { reason: "It has no “Row” heading." } }
+  for column in Column.all {
+    if headings.count(it => it == column) > 1 {
+      fail Unreadable { reason: "It has more than one “{column.heading}” heading." }
+    }
+  }
+
+  var lines = List<Line>()
+  while read_row(edit reader) {
+    lines.push(line_of(reader.row_number, reader.row, headings, takes_comma))
+  }
+
+  Sheet { lines, takes_comma, has_kinds: headings.has(Column.kind) }
+}
+
+// Only the headings decide on the separator, since names and figures can hold either one.
+fn known_headings(text: Str, separator: csv.Separator) -> Int {
+  repaired = csv.repair(text, separator, leniency)
+  var reader = csv.reader(repaired, separator)
+  headings = read_headings(edit reader) catch _ { return 0 }
+
+  headings.count(it => it is not none)
+}
+
+// The column that each cell of the first row heads, if it's one that's read.
+fn read_headings(edit reader: csv.Reader) -> List<Column?> fails Unreadable {
+  if not read_row(edit reader) { return [] }
+
+  reader.row.map(cell => {
+    Column.all.first_where(it => unicode.name_key(it.heading) == unicode.name_key(cell))
+  })
+}
+
+// Goes on to the next row that has anything in it, or gives false if there's none.
+fn read_row(edit reader: csv.Reader) -> Bool fails Unreadable {
+  loop {
+    has_row = reader.next() catch problem {
+      fail Unreadable { reason: "On line {problem.line} of the file, {problem.kind.message()}." }
+    }
+
+    if not has_row { return false }
+    if reader.row.any(cell => not unicode.trim(cell).is_empty()) { return true }
+  }
+}
+
+fn line_of(number: Int, row: [Text], headings: [Column?], takes_comma: Bool) -> Line {
+  cells = row.map(cell => Text(unicode.trim(csv.unescape_formula(cell))))
+  may_be_split = not takes_comma and cells.size > headings.size
+
+  Line {
+    number,
+    name: cell_at(cells, headings.find(Column.row)),
+    inside: cell_at(cells, headings.find(Column.inside)),
+    team: cell_at(cells, headings.find(Column.team)),
+    kind: cell_at(cells, headings.find(Column.kind)),
+    error: figure_at(cells, headings.find(Column.error), may_be_split),
+    allowance: figure_at(cells, headings.find(Column.allowance), may_be_split),
+  }
+}
+
+fn cell_at(cells: [Text], position: Size?) -> Text { cells.get(position else return "") else "" }
+
+// Between commas, a 0,3 with no quotes falls into two cells, and makes its line too long. It's put
+// together again, so that it's refused as a bad number and not taken for 0.
+fn figure_at(cells: [Text], position: Size?, may_be_split: Bool) -> Text {
+  at = position else return ""
+  (cell, next) = (cell_at(cells, at), cell_at(cells, at + 1))
+  is_split = may_be_split and cell.to_int() is not none and next.first_bytes(1).to_int() is not none
+
+  if is_split { "{cell},{next}" } else { cell }
+}
