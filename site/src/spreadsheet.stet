@@ -45,7 +45,7 @@ fn machine_cells(budget: Budget) -> List<Text> {
   spare = budget.limit - error
   standing = wording.standing(if spare < 0 { :over(-spare) } else { :within(spare) })
 
-  [budget.title, "", "", "Whole machine", "{error}", "{spare}", "{budget.limit}", "", standing]
+  [budget.title, "", "", wording.whole_machine, "{error}", "{spare}", "{budget.limit}", "", standing]
 }
 
 fn cells(budget: Budget, line: Line) -> List<Text> {
@@ -60,7 +60,7 @@ fn cells(budget: Budget, line: Line) -> List<Text> {
 
   [
     line.row.name,
-    budget.groups_above(line.id).reversed().map(id => budget.rows[id].name).join(" / "),
+    wording.path(budget, line.row.parent),
     line.team,
     wording.kind(budget, line.row.kind),
     "{error}",

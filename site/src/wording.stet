@@ -5,7 +5,10 @@ import ./rules/corrections { Target }
 import ./rules/entries { Bounds }
 import ./rules/report { Line, Standing }
 import ./rules/room { Room }
-import ./rules/units { Nm }
+import ./rules/units { Id, Nm }
+
+// The Kind of the spreadsheet's line for the overall error.
+pub const whole_machine = "Whole machine"
 
 // Always has a sign, unless it's zero.
 pub fn signed(length: Nm) -> Text {
@@ -39,6 +42,11 @@ pub fn kind(budget: Budget, it: Kind) -> Text {
     :group => "Group"
     :stage(_) => "Correction"
   }
+}
+
+// A group's name after those of the groups round it. It's empty for the top level.
+pub fn path(budget: Budget, group: Id?) -> Text {
+  budget.groups_from(group).reversed().map(id => budget.rows[id].name).join(" / ")
 }
 
 pub fn target(budget: Budget, it: Target) -> Text {

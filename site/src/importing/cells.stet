@@ -18,7 +18,7 @@ pub data Values {
 data Flaw { reason: Text }
 
 // `current` is what the line's row is today, or none for a new row.
-pub fn read(budget: Budget, line: Line, current: Kind?, takes_comma: Bool) -> Values {
+pub fn read(budget: Budget, line: Line, current: read Kind?, takes_comma: Bool) -> Values {
   var values = Values {}
   take_kind(edit values, budget, line, current, takes_comma) catch flaw {
     values.flaws.push(flaw.reason)
@@ -32,7 +32,13 @@ pub fn read(budget: Budget, line: Line, current: Kind?, takes_comma: Bool) -> Va
   values
 }
 
-fn take_kind(edit values: Values, budget: Budget, line: Line, current: Kind?, takes_comma: Bool) {
+fn take_kind(
+  edit values: Values,
+  budget: Budget,
+  line: Line,
+  current: read Kind?,
+  takes_comma: Bool,
+) {
   kind = kind_named(budget, line.kind, current)
   values.kind = kind
   :contribution(own) = kind else return
@@ -56,7 +62,7 @@ fn take_kind(edit values: Values, budget: Budget, line: Line, current: Kind?, ta
 }
 
 // A contribution keeps the size that it has, and its sign if the new kind has one.
-fn kind_named(budget: Budget, written: Str, current: Kind?) -> Kind {
+fn kind_named(budget: Budget, written: Str, current: read Kind?) -> Kind {
   if written.is_empty() { return current else fail flaw("A new row needs a Kind.") }
 
   key = name_key(written)
@@ -82,7 +88,7 @@ fn kind_named(budget: Budget, written: Str, current: Kind?) -> Kind {
   named
 }
 
-fn kinds_for(budget: Budget, current: Kind?) -> List<Kind> {
+fn kinds_for(budget: Budget, current: read Kind?) -> List<Kind> {
   own = if current is some(:contribution(it)) {
     it
   } else {
