@@ -40,5 +40,10 @@ pub fn download_sheet(tab: BrowserTab) -> Text {
 
 pub fn open_file(tab: BrowserTab, text: Str) {
   tab.add_file("opened.json", "application/json", text.bytes)
-  tab.type(css("input[type=file]"), "opened.json")
+  tab.type(css("input[accept*=json]"), "opened.json")
+}
+
+pub fn import_file(tab: BrowserTab, contents: [u8]) {
+  tab.add_file("sheet.csv", "text/csv", contents)
+  tab.type(css("input[accept*=csv]"), "sheet.csv")
 }

@@ -45,7 +45,17 @@ fn machine_cells(budget: Budget) -> List<Text> {
   spare = budget.limit - error
   standing = wording.standing(if spare < 0 { :over(-spare) } else { :within(spare) })
 
-  [budget.title, "", "", wording.whole_machine, "{error}", "{spare}", "{budget.limit}", "", standing]
+  [
+    budget.title,
+    "",
+    "",
+    wording.whole_machine,
+    "{error}",
+    "{spare}",
+    "{budget.limit}",
+    "",
+    standing,
+  ]
 }
 
 fn cells(budget: Budget, line: Line) -> List<Text> {

@@ -58,6 +58,10 @@ pub fn target(budget: Budget, it: Target) -> Text {
   }
 }
 
+pub fn verdict(total: Nm, limit: Nm) -> Text {
+  if total > limit { "{total - limit} nm over the limit" } else { "{limit - total} nm to spare" }
+}
+
 pub fn room(it: Room) -> Text {
   match it {
     :spare(more) => "{more}"

@@ -31,13 +31,7 @@ view Headline(total: Nm) {
       on.rename={workspace.change(it => it.title = copy value)}
     />
     <p class="total">"{total}" <small>" nm"</small></p>
-    <p class="verdict" class.over={total > limit} role="status">
-      if total > limit {
-        "{total - limit} nm over the limit"
-      } else {
-        "{limit - total} nm to spare"
-      }
-    </p>
+    <p class="verdict" class.over={total > limit} role="status">{wording.verdict(total, limit)}</p>
     <label class="limit">
       "Limit"
       <span class="input">

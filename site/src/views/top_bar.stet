@@ -10,6 +10,7 @@ import ../rules/files
 import ../spreadsheet
 import ../workspace
 import ./controls
+import ./import_dialog { ImportButton }
 
 pub view TopBar() {
   <header>
@@ -52,14 +53,13 @@ pub view TopBar() {
       >
         "Open"
       </uploads.FileButton>
+      <ImportButton/>
       <Menu class="ghost">
         view label() { "Download" <Icon name={icons.chevron_down}/> }
         <MenuItem on.click={download(files.write(workspace.budget), "json")}>
           "Budget file (JSON)"
         </MenuItem>
-        <MenuItem on.click={download_spreadsheet()}>
-          "Spreadsheet (CSV)"
-        </MenuItem>
+        <MenuItem on.click={download_spreadsheet()}>"Spreadsheet (CSV)"</MenuItem>
       </Menu>
     </div>
   </header>

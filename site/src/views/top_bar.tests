@@ -22,7 +22,7 @@ test "a file is opened and downloaded again unchanged" {
   tab = open_tab("/")
   text = files.write(budget_of(5, [fixed(1), fixed(2)]))
   tab.add_file("mine.json", "application/json", text.bytes)
-  tab.type(css("input[type=file]"), "mine.json")
+  tab.type(css("input[accept*=json]"), "mine.json")
   expect names(tab) == ["Row 1", "Row 2"]
   tab.click("Download")
   tab.click("Budget file (JSON)")
@@ -36,7 +36,7 @@ test "a damaged file leaves the budget alone" {
     "application/json",
     files.write(budget_of(1, [inside(1, group())])).bytes,
   )
-  tab.type(css("input[type=file]"), "loop.json")
+  tab.type(css("input[accept*=json]"), "loop.json")
   expect tab.is_visible("That file can't be opened. “Row 1” is inside itself.")
   expect names(tab) == ["Row 1"] and tab.is_disabled("Undo")
 }
