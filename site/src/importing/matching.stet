@@ -39,10 +39,12 @@ pub fn matches(budget: Budget, from: Sheet, takes_allowances: Bool) -> List<Matc
 
 fn address(inside: Str, name: Str) -> Address { (path(inside), name_key(name)) }
 
-// A name can have " / " in it too, so a path is cut at every slash that stands alone. Doubling the
+// A name can have " / " in it too, so a path is cut at every slash between any spaces. Doubling the
 // space lets two such slashes share one, so a path's parts are always those of its names in turn.
 fn path(written: Str) -> Path {
-  " {written} ".replace("/ ", "/  ").split_text(" / ").list().map(name_key)
+  spaced = unicode.split_where(written, char => char.is_space() or char == '\u{feff}').join(" ")
+
+  " {spaced} ".replace("/ ", "/  ").split_text(" / ").list().map(name_key)
 }
 
 fn lines_to_read(budget: Budget, from: Sheet, takes_allowances: Bool) -> List<Line> {
