@@ -1,6 +1,6 @@
 // What an import would do to a budget. The claims here hold whatever is asked for, so they don't
 // rely on how a sheet was read.
-import ./budget { Budget, Contribution, Kind, Row }
+import ./budget { Allowance, Budget, Contribution, Kind, Row }
 import ./combining { Source }
 import ./corrections { target_for }
 import ./editing
@@ -108,6 +108,24 @@ pub spec fn signed(it: Contribution) -> Int {
   if it.source is :shared(_, :minus) { -it.size.units } else { it.size.units }
 }
 
+// A row takes what's asked of it, apart from a locked allowance, and nothing else changes.
+pub spec fn is_as_asked(was: Row, now: Row, request: Request) -> Bool {
+  allowance: Allowance = if request.allowance is some(amount) and was.allowance is not :locked(_) {
+    :open(amount)
+  } else {
+    was.allowance
+  }
+
+  now.allowance == allowance
+    and if request.own is some(asked) and was.kind is :contribution(_) {
+      now.kind is :contribution(own)
+        and not is_other_kind(own.source, asked.source)
+        and signed(own) == signed(asked)
+    } else {
+      identical(now.kind, was.kind)
+    }
+}
+
 // The new rows are numbered in order from `before.next_id`, so one can name another as its parent.
 pub fn plan(before: Budget, requests: Map<Id, Request>, new_rows: [NewRow]) -> Plan fails Unfit {
   claim if succeeds {
@@ -115,6 +133,12 @@ pub fn plan(before: Budget, requests: Map<Id, Request>, new_rows: [NewRow]) -> P
   }
 
   claim if succeeds { result.added.size == new_rows.size }
+  claim if succeeds and meaning.is_numbered(before) {
+    every id, was in before.rows {
+      result.after.rows.get(id) is some(now)
+        and is_as_asked(was, now, requests.get(id) else Request {})
+    }
+  }
 
   if before.rows.size + new_rows.size > editing.max_rows {
     fail Unfit {
@@ -122,26 +146,39 @@ pub fn plan(before: Budget, requests: Map<Id, Request>, new_rows: [NewRow]) -> P
     }
   }
 
-  var after = copy before
-  for id, edit row in after.rows {
-    if requests.get(id) is some(request) { row = revised(row, request) }
-  }
-
+  var after = with_requests(before, requests)
   added = add_rows(edit after, new_rows)
   if soundness.fault(after) is some(reason) { fail Unfit { reason } }
 
   Plan {
     before,
     after,
-    changes: requests.keys().flat_map(id => changes_to(id, before, after)),
+    changes: changes_among(requests.keys(), before, after),
     added,
     kept: requests.keys().filter_map(id => kept_lock(before, id, requests[id])),
     error: totals.overall_error(after),
   }
 }
 
+fn with_requests(before: Budget, requests: Map<Id, Request>) -> Budget {
+  claim identical(result, Budget { ..before, rows: result.rows })
+  claim result.rows.keys() == before.rows.keys()
+  claim every id, was in before.rows {
+    result.rows.get(id) is some(now)
+      and is_revision(was, now)
+      and is_as_asked(was, now, requests.get(id) else Request {})
+  }
+
+  var after = copy before
+  for id, edit row in after.rows {
+    if requests.get(id) is some(request) { row = revised(row, request) }
+  }
+
+  after
+}
+
 fn revised(row: Row, request: Request) -> Row {
-  claim is_revision(row, result)
+  claim is_revision(row, result) and is_as_asked(row, result, request)
 
   var now = copy row
   if request.allowance is some(amount) and row.allowance is not :locked(_) {
@@ -157,6 +194,16 @@ fn revised(row: Row, request: Request) -> Row {
 }
 
 fn add_rows(edit it: Budget, new_rows: [NewRow]) -> List<Id> {
+  claim result.size == new_rows.size and it.order == old it.order + result
+  claim identical(it, Budget { ..old it, rows: it.rows, order: it.order, next_id: it.next_id })
+  claim every id in result {
+    id >= old it.next_id and it.rows.get(id) is some(row) and row.allowance is not :locked(_)
+  }
+
+  claim every id: Id {
+    result.has(id) or identical(it.rows.get(id), (old it).rows.get(id))
+  }
+
   var added = List<Id>()
   for new in new_rows {
     it.rows[it.next_id] = Row {
@@ -175,7 +222,32 @@ fn add_rows(edit it: Budget, new_rows: [NewRow]) -> List<Id> {
   added
 }
 
+fn changes_among(ids: [Id], before: Budget, after: Budget) -> List<(Id, Change)> {
+  claim every id: Id {
+    every change: Change {
+      result.has((id, change))
+        == (ids.has(id)
+          and before.rows.get(id) is some(was)
+          and after.rows.get(id) is some(now)
+          and change.is_true_of(was, now))
+    }
+  }
+
+  var changes = List<(Id, Change)>()
+  for id in ids { changes.extend(changes_to(id, before, after)) }
+
+  changes
+}
+
 fn changes_to(id: Id, before: Budget, after: Budget) -> List<(Id, Change)> {
+  claim every listed in result { listed.0 == id }
+  claim every change: Change {
+    result.has((id, change))
+      == (before.rows.get(id) is some(was)
+        and after.rows.get(id) is some(now)
+        and change.is_true_of(was, now))
+  }
+
   was = before.rows.get(id) else return []
   now = after.rows[id]
   var changes = List<Change>()
