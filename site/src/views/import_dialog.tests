@@ -247,6 +247,17 @@ test "a sheet can add 300 rows, but not 301" {
   expect total(tab) == "0.174 nm"
 }
 
+test "every row of the largest budget can be changed, and the keys undo that" {
+  set_time_limit(120s)
+  tab = open_budget(builders.budget_of(9, List.filled(editing.max_rows, fixed(0.011))))
+  import_file(tab, download_sheet(tab).replace("Fixed,0.011", "Fixed,0.02"))
+  expect tab.is_visible("300 changes") and foreseen(tab) == "6.000 nm, 3.000 nm to spare"
+  tab.click("Apply")
+  expect total(tab) == "6.000 nm"
+  tab.press("control+z")
+  expect total(tab) == "3.300 nm"
+}
+
 test "the preview fits a phone, with its buttons on the screen" {
   tab = open_budget(example.scanner())
   tab.resize(390, 600)
