@@ -31,8 +31,9 @@ field's range and decimals. It stays in the field until you leave. If you go str
 pointer or by Tab, that press locks nothing, and the field goes back to its old figure.
 
 The budget is kept in the browser, and every change can be undone until you reload or another tab
-changes it. Download gives a JSON file that Open reads back, or a spreadsheet that Import reads back. Where
-the browser's language uses a decimal comma, the spreadsheet has that, and semicolons between its cells.
+changes it. Download gives a JSON file that Open reads back, or a spreadsheet that Import reads back.
+Where the browser's language uses a decimal comma, the spreadsheet has that, and semicolons between
+cells.
 
 The last budget that New or Open replaced is kept too, across reloads, and the New menu offers it by its
 title. Choosing it swaps the two. An untouched example or empty budget is never kept, so it displaces
@@ -90,6 +91,24 @@ These always hold:
 3. An import never deletes or moves a row, locks or unlocks one, or changes a locked allowance, a
    correction's shares or the limit.
 
+And these settle the odd cases:
+
+- **Names that are alike.** If two rows in a group or two causes share a name, the lines that fit both
+  are faults even in the budget's own download. It changes nothing, but has to wait for a new name.
+- **A cause that's called Fixed, Random, Group or Correction.** That Kind leaves a row alone if it
+  already reads so, and is a fault for any other. If a cause is called "Whole machine", the machine's
+  line is the first of that Kind with the budget's title. With no Kind column, it goes by the title too.
+- **A negative shared error that becomes Fixed or Random** needs an Error, since an empty cell would
+  leave it negative.
+- **Between commas, a 0,3 with no quotes** is a bad number if it gives its line more cells than there are
+  headings. A file with the same heading twice, among those that are read, is refused.
+- **A new row's team** is spelled as the budget has it, so "optics" joins Optics. "Rows of" also offers
+  the teams that the sheet adds, and "No team" if a row has none.
+- **With one team chosen,** the limits of 300 rows and 12 deep count only the rows that would be added.
+  The count of contributions that aren't mentioned is still for the whole sheet.
+- **If another tab saves a change just before you press Apply,** nothing is applied, and the preview is
+  brought up to date and says so.
+
 ## The rules
 
     overall error = Σ fixed + √( Σ random² + Σ over causes of (Σ signed errors of that cause)² )
@@ -138,13 +157,14 @@ free rows reach 10,000 nm, or if they cancel exactly or are corrected away, when
 errors. The budget then also saves the allowances that the draft replaced, and the draft stands for as
 long as those still lead to it.
 
-Lengths go from 0 to 10,000 nm, to the picometer, and a finer entry is refused rather than rounded.
-Errors are rounded up, and room down. Before that, what a correction leaves of a contribution is cut to
-whole femtometers, and past three stages in a row, to billionths of the contribution. Those cuts add up,
-so a figure can pass the limit unseen: by 0.3 pm with 300 rows, or by some 20 pm if they're all
-10,000 nm under 12 stages. A group is also scaled in whole picometers, with each row cut to
-femtometers. So its room can be "None" where only an exact cancellation would fit, or "Ample" where it
-would fit until its last picometer of growth. A budget holds 300 rows, nested 12 deep, and 12 causes.
+Lengths go from 0 to 10,000 nm, to the picometer, and a finer entry is refused rather than rounded,
+unless it's an imported error. Errors are rounded up, and room down. Before that, what a correction
+leaves of a contribution is cut to whole femtometers, and past three stages in a row, to billionths of
+the contribution. Those cuts add up, so a figure can pass the limit unseen: by 0.3 pm with 300 rows, or
+by some 20 pm if they're all 10,000 nm under 12 stages. A group is also scaled in whole picometers, with
+each row cut to femtometers. So its room can be "None" where only an exact cancellation would fit, or
+"Ample" where it would fit until its last picometer of growth. A budget holds 300 rows, nested 12 deep,
+and 12 causes.
 
 ### Where the brief was open
 
@@ -197,12 +217,19 @@ defines each figure with none of the code that it judges. Its rounding is the on
 - **The figure that doesn't count on cancellation** is never exceeded by teams that come in under
   their allowances, with the same kinds and signs. For a draft, that counts what's set aside too.
 - **Entries.** What a number field takes is within its bounds, and those are just what a budget can hold.
+- **An import does no harm,** whatever its sheet says. It deletes, moves and renames no row, and locks or
+  unlocks none. It leaves alone locked allowances, existing rows' teams, corrections' shares, the causes,
+  the limit and the draft's settings.
+- **Apply does what the preview lists.** An existing row's kind, error or allowance changes just when
+  that's in the preview's list, from and to the values there, and the rows that are added are just those
+  listed. The overall error is the one that was foreseen. A preview is applied just when the budget is
+  still the one that it was made for. Reading the sheet and drawing the lists are only tested.
 - **Replacing a budget.** New, Open and a swap choose the replaced budget as the one to keep, unless
   it's untouched or is the one being opened. Saving it in the browser is only tested.
 
 ## What's checked as it runs
 
-- A file, saved data and each change are checked for loops, missing rows or causes, and a record of a
+- A file, saved data, an import and each change are checked for loops, missing rows or causes, and a record of a
   draft that names rows which the budget never had. What passes is proved to be a tree. That a fair
   budget passes, and that each edit leaves one that does, is only tested.
 
@@ -219,17 +246,23 @@ defines each figure with none of the code that it judges. Its rounding is the on
 - That every row is listed, and the figures for teams and causes, the parts of the overall error, the
   charts and the spreadsheet.
 - That a figure can be typed back as it's shown, and that a lock takes no figure after a refused entry.
+- How a sheet is read: which row a line belongs to, its figures and their rounding, its faults, and the
+  rows of one team. Generated imports are compared with a plain model.
+- That importing a budget's own download changes nothing, and nor does repeating an import. That's tried
+  on generated budgets, with names made of slashes, quotes, separators and the sheet's own words.
+- The rest of a preview: the locks that are kept, the warnings, the rows that would need attention and
+  the count of those that aren't mentioned.
 - That a reload changes no figure and no draft, and loses neither budget, even if storage is full.
 - Everything on the screen. Page tests read back the figures and drawings, and try mistyped entries,
   canceled drags, damaged files, two tabs, a phone's width and the largest budget.
 
 ## Stet's parts
 
-The page uses the starter's look, tree_view, data_table, undo, tabs, menus, combobox, toasts,
-tooltips, shortcuts, uploads and icons. These were left:
+The page uses the starter's look, tree_view, data_table, undo, tabs, menus, combobox, dialog,
+toasts, tooltips, shortcuts, uploads and icons. These were left:
 
 - data_table and sortable for the budget itself, since neither nests rows. It's a tree_view.
-- dialog, since Undo reverses a deletion and nothing needs confirming.
+- diff_view for an import's preview, since it compares text and not figures. That has data_tables.
 - panes, since the side panel has one good width, and the whole page scrolls.
 
 The drawings are by hand, as there's no part for charts.
