@@ -22,7 +22,7 @@ It's written in Stet, whose pages are experimental. It has only been tried in Ch
   draft. Its settings (the proportions, the reserve and "Count on shared errors canceling") belong to
   the budget, so they survive a reload and travel in its file. Changing one is a step of Undo, as is a
   whole drag of the slider. A new budget, or one saved without them, goes by today's errors, holds back
-  0% and counts on canceling.
+  0% and counts on canceling. **Round allowances** is on this tab too.
 
 In every number field and every language, a point is the decimal mark. So is a comma, where the
 browser's language uses one. Nothing is read as a thousands separator, so any figure that the page
@@ -42,6 +42,30 @@ replaced budget can't be kept, the page says so and leaves it open.
 
 If saved data can't be read, a warning offers to download it as it is, until something is saved in its
 place.
+
+## Rounding the allowances
+
+**Round allowances** takes the allowances that the budget has now, and never an unapplied draft's, to two
+significant figures. A contribution's goes down, so 135.428 becomes 130.000. A group's or a correction's
+goes up, so 0.945 becomes 0.950. One that has two figures or fewer stays, as does zero, and a row with no
+allowance gets none. It takes effect at once, as one step of Undo, and the button is disabled when it
+would change nothing. Drafts, typed entries and imports still go to the picometer.
+
+**A locked allowance isn't rounded.** The request was to round every allowance, but the brief says that a
+locked one stays exactly as entered (rule 4), and that wins. To round one, unlock it first.
+
+A notice says how many allowances changed, how many locked ones were left unrounded, if any, and what the
+overall error would be if every contribution used its allowance. That's the figure that the tab shows as
+"Today", so shared errors cancel in it whatever the draft's settings are. If it's over the limit itself,
+with no reserve taken off, the notice is a warning and says by how much. The rounding still stands then,
+as it does when it leaves a row over its allowance.
+
+These always hold:
+
+1. Rounding changes nothing but allowances, so every error and the limit stay as they were.
+2. It never raises a contribution's allowance or takes it to zero, and never lowers a group's or a
+   correction's.
+3. Rounding a second time changes nothing.
 
 ## Importing a spreadsheet
 
@@ -145,7 +169,7 @@ that they have if those are one of the ways, and otherwise they get the largest.
 allowances in the chosen proportions that comes to exactly the lock. The whole machine meets its limit
 by the same rule.
 
-**Rounding** can move a drafted contribution a picometer off its proportion. They're rounded down, and
+**A draft's own rounding** can move a contribution a picometer off its proportion. They're rounded down, and
 then the oldest are rounded up instead, until the rows come to exactly their lock or limit. So three
 equal rows share 1.000 as 0.334, 0.333 and 0.333. Allowances that are that close to their proportions
 count as being in them. Under a strong correction, or in a small part of a root sum, a picometer of the
