@@ -5,6 +5,7 @@ import ../rules/budget { Basis, Budget, Policy, Reserve }
 import ../rules/drafting { Conflict, Draft }
 import ../workspace
 import ./draft_table { DraftTable }
+import ./round_button { RoundButton }
 
 type Outcome = drafted(Draft) | stuck(Conflict)
 
@@ -30,7 +31,10 @@ pub view DraftTab() {
   live draft: Draft? = if @outcome is :drafted(it) { copy it } else { none }
 
   <div class="with-panel">
-    <div class="sheet tabled"><DraftTable draft={@draft}/></div>
+    <div class="sheet tabled">
+      <RoundButton/>
+      <DraftTable draft={@draft}/>
+    </div>
     <aside class="sheet panel" aria-label="Draft">
       <h2>"Share out what isn’t locked"</h2>
       <PolicyFields policy={@policy} dragged={edit @dragged}/>
