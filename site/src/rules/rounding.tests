@@ -1,3 +1,4 @@
+import ./budget { Allowance }
 import ./builders {
   Sketch, allowed, budget_of, fixed, group, heat, inside, minus, plus, sketched, stage,
 }
