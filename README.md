@@ -240,6 +240,10 @@ defines each figure with none of the code that it judges. Its rounding is the on
   whole budget alone, or drops that record, or saves just the allowances that it replaced.
 - **The figure that doesn't count on cancellation** is never exceeded by teams that come in under
   their allowances, with the same kinds and signs. For a draft, that counts what's set aside too.
+- **Rounding the allowances** gives each open one the nearest figure with two significant digits or fewer:
+  at or below it for a contribution, and at or above it for a group or correction. A contribution's never
+  becomes zero. Nothing else changes, so neither does a locked or missing allowance, any error or the
+  limit. The count is of just those that change, and a second rounding changes nothing.
 - **Entries.** What a number field takes is within its bounds, and those are just what a budget can hold.
 - **An import does no harm,** whatever its sheet says. It deletes, moves and renames no row, and locks or
   unlocks none. It leaves alone locked allowances, existing rows' teams, corrections' shares, the causes,
@@ -276,6 +280,8 @@ defines each figure with none of the code that it judges. Its rounding is the on
   on generated budgets, with names made of slashes, quotes, separators and the sheet's own words.
 - The rest of a preview: the locks that are kept, the warnings, the rows that would need attention and
   the count of those that aren't mentioned.
+- When Round allowances is disabled, and its notice: the figures that it's given, when it warns, and the
+  count of locked allowances that were left unrounded.
 - That a reload changes no figure and no draft, and loses neither budget, even if storage is full.
 - Everything on the screen. Page tests read back the figures and drawings, and try mistyped entries,
   canceled drags, damaged files, two tabs, a phone's width and the largest budget.
