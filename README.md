@@ -204,16 +204,17 @@ and 12 causes.
 ## What's proved
 
 These hold for every budget that passes the check in the next section, for calculations that finish
-without a panic. The claims are in site/src/rules. They're stated in the words of meaning.stet, which
-defines each figure with none of the code that it judges. Its rounding is the one described above.
+without a panic. A machine "fits" if its overall error, rounded as described above, is within its limit.
+The claims are in site/src/rules, where meaning.stet defines each figure with none of the code that it
+judges.
 
 - **Errors.** The overall error and each row's error follow the formula, with each contribution
   counted once, and the right share taken off by each stage that it passes. So does the figure for
-  every allowance being used.
-- **Moves.** A move changes only that row's place, and leaves a tree. It's refused only if the row is
-  gone, its new place isn't a group, or a group would go inside itself. If a contribution or a whole
-  group has the same corrections above it as before, or only plain groups both before and after, the
-  overall error is unchanged.
+  every allowance being used, in which a contribution with no allowance counts at today's error.
+- **Moves.** A move changes only that row's place, and leaves a tree. The overall error is unchanged if
+  the row or group has the same corrections above it as before, or none both before and after. A move
+  is refused if the row is gone, its new place isn't a group, or a group would go inside itself. The
+  check in the next section also refuses one that would nest rows more than 12 deep.
 - **Corrections.** Changing a stage's correction leaves every contribution outside it as it was, and
   no correction enlarges an error or flips its sign. Setting a share, or deleting a row or a cause,
   leaves a stage's other shares alone.
@@ -224,27 +225,35 @@ defines each figure with none of the code that it judges. Its rounding is the on
 - **A contribution's room.** Every size from today's up to its room fits the limit, and no larger one
   does. If it's ample, every size up to 10,000 nm fits. If the row has to shrink or grow, the machine
   is over its limit today, and the size that's shown is the largest that fits.
-- **A group's room.** Scaled by its spare room, or cut by what's shown, it fits, and a picometer more
-  doesn't. If it has to grow, it fits at the size that's shown. Each answer is also right about
-  whether the machine fits today. The sizes in between aren't covered.
+- **A group's room.** With the group grown or cut by what's shown, the machine fits, and a picometer
+  more wouldn't. If the group has to grow, only the first half of that is proved. Each answer is also
+  right about whether the machine fits today. There are three gaps:
+  - The proof scales the group from its error rounded up to a femtometer. So a group whose error is a
+    few picometers or less can be shown more room than it has (REVIEWS.md, bug 2).
+  - For "Ample", it's only proved that the machine fits today. The group may have little room
+    (REVIEWS.md, bug 1).
+  - The sizes between today's and the one that's shown aren't covered.
 - **Standings.** A row is marked "Over" just when its error is over its allowance. It's only marked
-  plain "Within" if the machine fits today, and for a contribution, would fit with that one at its
-  allowance. In a machine that fits, a group with no error is "Within" just when the machine would fit
-  with its whole allowance used, counted as above. Otherwise it exceeds its room by the part that wouldn't.
-- **A draft fits.** If every contribution used its allowance, and all that's set aside were used too,
-  the machine would be within its limit less the reserve, and each group within its allowance, locked
-  or drafted. That holds whatever a saved record of an earlier draft says.
+  plain "Within" if the machine fits today. For a contribution, or a group with no error, "Within" also
+  means that the machine would fit if that one row used its whole allowance. **For any other group,
+  that isn't proved,** and is false in the two bugs above. In a machine that fits, a group with no error
+  that isn't "Within" exceeds its room by just the part of its allowance that wouldn't fit.
+- **A draft fits.** If every contribution used its allowance in full, and all that's set aside were used
+  too, the machine would be within its limit less the reserve, and each group within its allowance,
+  locked or drafted. That all the unused part of a group's lock gets set aside is only tested.
 - **There's a draft if nothing is locked.** A clash names the machine or a locked group, gives its true
   limit or lock, and reports a larger need. That this is what the locks come to is only tested.
-- **A draft changes only allowances,** and the record of those that it replaced. It either leaves the
-  whole budget alone, or drops that record, or saves just the allowances that it replaced.
-- **The figure that doesn't count on cancellation** is never exceeded by teams that come in under
-  their allowances, with the same kinds and signs. For a draft, that counts what's set aside too.
+- **A draft changes only allowances,** and the budget's record of those that the last draft replaced.
+  When it saves that record, it has just the allowances that were there before.
+- **A draft's worst case,** the figure that "the machine could reach", is never exceeded while every
+  contribution stays at or under its allowance, with the same kind and sign. It counts what's set aside
+  too.
 - **Rounding the allowances** gives each open one the nearest figure with two significant digits or fewer:
   at or below it for a contribution, and at or above it for a group or correction. A contribution's never
   becomes zero. Nothing else changes, so neither does a locked or missing allowance, any error or the
   limit. The count is of just those that change, and a second rounding changes nothing.
 - **Entries.** What a number field takes is within its bounds, and those are just what a budget can hold.
+  That it's the number you typed is only tested.
 - **An import does no harm,** whatever its sheet says. It deletes, moves and renames no row, and locks or
   unlocks none. It leaves alone locked allowances, existing rows' teams, corrections' shares, the causes,
   the limit and the draft's settings.
@@ -253,7 +262,8 @@ defines each figure with none of the code that it judges. Its rounding is the on
   listed. The overall error is the one that was foreseen. A preview is applied just when the budget is
   still the one that it was made for. Reading the sheet and drawing the lists are only tested.
 - **Replacing a budget.** New, Open and a swap choose the replaced budget as the one to keep, unless
-  it's untouched or is the one being opened. Saving it in the browser is only tested.
+  it's untouched or is the one being opened. Which budgets count as untouched, and saving the kept one in
+  the browser, are only tested.
 
 ## What's checked as it runs
 
@@ -263,9 +273,10 @@ defines each figure with none of the code that it judges. Its rounding is the on
 
 ## What's only tested
 
-- That no size would help a row whose room is "None", that a group with ample room can grow all the
-  way, and that a group which has to grow can grow no further than is shown. These are tried against
-  a plain model in floats, which shares none of the code, as are each row's error and room.
+- That no size would help a row whose room is "None", that a group with ample room can grow until one of
+  its contributions is 10,000 nm, and that a group which has to grow can grow no further than is shown.
+  These are tried against a plain model in floats, which shares none of the code, as are each row's error
+  and room.
 - That there's a draft when the free rows all cancel the one locked error that's over. That a draft
   uses up the limit and each lock unless it has to stop short, and keeps its proportions.
 - That the machine fits if a locked group spends what's set aside for it on one of its own errors.
