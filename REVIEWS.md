@@ -83,3 +83,65 @@ The page does as README.md says in each of these, but they could hurt a user.
 
 I also saw the two limits that the owner has already accepted: a clash that other proportions would
 avoid, and canceling rows that are drafted up to 10,000 nm.
+
+## 2027-01-09, again, at 0c50d8d
+
+I drove the built page in Chromium, where the review above hadn't looked, and found two more bugs.
+Neither is in the arithmetic. The numbers go on from that review's, whose bugs I didn't try again.
+
+**What I tried.** Some 7,800 random clicks, keys, entries and imports in two tabs, checking the overall
+error, the limit and the allowance fields against the saved budget. 600 generated budgets, with sizes
+from 0 to 10,000 nm, against a model in floats for errors, teams, causes and a room of "None". In those,
+up to three rounds of applying a draft, locking some of it, and then rounding or changing the limit or
+the proportions. None of that found a fault or a panic. Also Ctrl+Z from many places, lists worked by
+keyboard, touch at a phone's width, dragging, the Team field, 22 spellings of a number, 11 hand-edited
+budget files, some 20 more odd sheets, and tabbing and scrolling through 300 rows with a half-typed entry.
+
+### Bugs, worst first
+
+**5. Ctrl+Z after adding a row keeps the row, and takes back an earlier entry instead.**
+
+- *Input.* In the example, enter a limit of 1.7. Click "+ Contribution", press Ctrl+Z, and click any row.
+- *Right answer.* The new row is gone and the limit is still 1.700. Ctrl+Z is the page's Undo, and adding
+  the row was the last change. Even if the key did nothing there, the limit shouldn't change.
+- *What it did.* The row stayed. The Limit field took the focus and went back to 1.600, and the click
+  saved that with no notice. A reload has the new row and a limit of 1.600. The Undo button brings back
+  1.7, for someone who has noticed.
+- *Other ways.* It happens with "+ Group" too, even with two edits and an applied draft since the limit
+  was entered. Rename the budget "Mine", click "Add cause" and press Ctrl+Z, and the cause stays while
+  the title goes back to "Scanner overlay".
+
+**6. Import takes the "Whole machine" line for a row, if the two share a name and there's no Kind column.**
+
+- *Input.* Give the example the title "Wafer stage", as when a budget is named after its top group.
+  Download the spreadsheet, delete its Kind column, and import it.
+- *Right answer.* "There's nothing to change", as with the Kind column or the example's own title.
+  README.md says that only Row is required, and that the machine's line is ignored, going by the title
+  if there's no Kind column.
+- *What it did.* It refused the sheet: "Line 2: Line 3 is for the same row", and the reverse. If a team
+  keeps only the machine's line and its own, as Optics might, there's no fault. "Take allowances too"
+  then offers to raise Wafer stage's allowance from 0.900 to 1.600, which is the machine's limit.
+
+### For the owner to decide
+
+None of these goes against README.md, but they could hurt a user.
+
+7. **Should "The machine fits, however far under its allowance any team comes" mention signs?** In the
+   example, turn off "Count on shared errors canceling" and apply the draft, which says that. With every
+   contribution at its allowance, the machine is at 1.420. Turn Reticle heating from −0.281 to +0.281,
+   which is still not over its allowance, and it's at 1.800 against 1.600. Only README.md says "with the
+   same signs".
+8. **Should the panel drop a sign without a word?** Select Reticle heating, and in "Adds as" press Up and
+   then Down. It's back at Temperature, but −0.310 is now +0.310, and the machine has gone from 1.426 to
+   1.856. Import refuses the first of those steps unless it's given an Error.
+9. **Should a team's "Allowed" count its groups' allowances?** If Optics has only an empty group that's
+   locked at 0.400, Teams says that it's allowed 0.000. Put in a fixed 0.5 with no allowance of its own,
+   and it's allowed 0.500, though the group is listed as "Over by 0.100".
+10. **Are "optics" and "Optics" one team?** Type "optics" as Table expansion's team. Teams lists two, each
+    with its own figures. Import's "Rows of" offers only "optics", and that takes the rows of both.
+11. **Should "Inside" give a group's path?** With a group called Thermal in each of two stages, the list
+    has "Thermal" twice, and only their order tells which one is under a correction.
+12. **Should a draft say when it stops short?** In the example, set the limit to 3, and correct Load
+    offset wholly. Servo error is drafted 1.175. Make Load offset 10000, which changes no other error,
+    and Servo error is drafted 0.420, a cut from its 0.450. The draft comes to 1.486 of 3.000, and
+    nothing says that one row's reaching 10,000 nm held back the rest.
