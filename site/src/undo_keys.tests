@@ -1,7 +1,8 @@
-import test_tabs { css, open_tab }
-import ./pages { enter, names, saved, select }
+import test_tabs { BrowserTab, css, open_tab }
+import ./pages { enter, names, open_budget, saved, select }
 import ./rules/budget { Budget }
 import ./rules/example
+import ./rules/units { Amount }
 
 with test_tabs
 
@@ -43,4 +44,87 @@ test "Ctrl+Z takes back a new cause, and typing before the row that it's in" {
   select(tab, "Servo error")
   expect saved(tab) == Budget { ..example.scanner(), title: "Mine", limit: 1.7 }
   expect tab.value("Limit") == "1.7" and tab.value("Budget title") == "Mine"
+}
+
+// Each kind of field, by its tab and its label, with something that it would take.
+const fields: List<(Text, Text, Text)> = [
+  ("Budget", "Budget title", "Ours"),
+  ("Budget", "Limit", "1.8"),
+  ("Budget", "Name", "Warp"),
+  ("Budget", "Team", "Op"),
+  ("Budget", "Allowance, nm", "0.5"),
+  ("Budget", "Share removed from Fixed errors", "80"),
+  ("Shared causes", "Name of Temperature", "Heat"),
+  ("Draft allowances", "Allowance of Servo error", "0.5"),
+]
+
+// There's a step to undo and one to redo, and both were typed, so the browser has steps of its own.
+fn open_with_history() -> BrowserTab {
+  tab = open_budget(example.scanner())
+  enter(tab, "Budget title", "Mine")
+  enter(tab, "Limit", "1.7")
+  tab.click("Undo")
+  select(tab, "Wafer alignment")
+  tab
+}
+
+fn mine(limit: Amount) -> Budget { Budget { ..example.scanner(), title: "Mine", limit } }
+
+test "wherever the focus is, with nothing typed, each key takes one step of the history" {
+  set_time_limit(3m)
+  tab = open_with_history()
+  others: List<(Text, Text)> = [
+    ("Budget", "Inside"),
+    ("Budget", "Corrects errors beneath it"),
+    ("Budget", "Add group"),
+    ("Draft allowances", "Reserve"),
+  ]
+  for (screen, control) in fields.map(it => (copy it.0, copy it.1)) + others {
+    tab.click(screen)
+    tab.press_in(control, "control+z")
+    expect saved(tab) == example.scanner()
+    for limit in [Amount(1.6), 1.7] {
+      tab.press("control+shift+z")
+      expect saved(tab) == mine(limit)
+    }
+
+    tab.press("control+z")
+    tab.click("Teams")
+    expect saved(tab) == mine(1.6) and tab.value("Budget title") == "Mine"
+  }
+}
+
+test "in any field, the keys change only typing that hasn't been entered" {
+  set_time_limit(3m)
+  tab = open_with_history()
+  for (screen, field, typing) in fields {
+    tab.click(screen)
+    entered = tab.value(field)
+    tab.type(field, typing)
+    tab.press("control+shift+z")
+    expect tab.value(field) == typing and saved(tab) == mine(1.6)
+    tab.press("control+z")
+    expect tab.value(field) == entered and tab.is_focused(field)
+    tab.click("Teams")
+    expect saved(tab) == mine(1.6) and tab.is_enabled("Redo")
+  }
+}
+
+test "in any field, typing that has been entered is one step of the history" {
+  set_time_limit(3m)
+  tab = open_with_history()
+  for (screen, field, typing) in fields {
+    tab.click(screen)
+    before = tab.value(field)
+    enter(tab, field, typing)
+    entered = saved(tab)
+    expect entered != mine(1.6)
+    tab.press("control+z")
+    expect saved(tab) == mine(1.6) and tab.value(field) == before
+    tab.press("control+shift+z")
+    expect saved(tab) == entered
+    tab.press("control+z")
+    tab.click("Teams")
+    expect saved(tab) == mine(1.6) and tab.is_enabled("Redo")
+  }
 }
