@@ -30,8 +30,13 @@ shows for a field can be typed back into it. A refused entry changes nothing, an
 field's range and decimals. It stays in the field until you leave. If you go straight to its lock, by
 pointer or by Tab, that press locks nothing, and the field goes back to its old figure.
 
-The budget is kept in the browser, and every change can be undone until you reload or another tab
-changes it. Download gives a JSON file that Open reads back, or a spreadsheet that Import reads back.
+Ctrl+Z does what the Undo button would, and Ctrl+Shift+Z what Redo would, so neither does anything while
+Import's preview is open. The exception is a field with typing that you haven't entered, or that was
+refused. There Ctrl+Z takes back all of that typing and nothing else, and Ctrl+Shift+Z does nothing. So
+the keys take one step of the budget's history, or change only the typing in the field that you're in.
+
+The budget is kept in the browser. **Undo goes back 200 changes,** until you reload or another tab changes
+the budget. Download gives a JSON file that Open reads back, or a spreadsheet that Import reads back.
 Where the browser's language uses a decimal comma, the spreadsheet has that, and semicolons between
 cells.
 
@@ -285,6 +290,7 @@ judges.
 - That every row is listed, and the figures for teams and causes, the parts of the overall error, the
   charts and the spreadsheet.
 - That a figure can be typed back as it's shown, and that a lock takes no figure after a refused entry.
+- The keys for Undo and Redo, in each kind of field and control.
 - How a sheet is read: which row a line belongs to, its figures and their rounding, its faults, and the
   rows of one team. Generated imports are compared with a plain model.
 - That importing a budget's own download changes nothing, and nor does repeating an import. That's tried

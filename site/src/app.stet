@@ -1,10 +1,10 @@
 import browser
 import site
-import widgets/shortcuts { Command }
 import widgets/tabs
 import widgets/toasts
 import widgets/tooltips
 import ./navigation { Tab }
+import ./undo_keys
 import ./views/budget_tab { BudgetTab }
 import ./views/causes_tab { CausesTab }
 import ./views/draft_tab { DraftTab }
@@ -15,26 +15,8 @@ import ./workspace
 
 const config = site.Config { base: "./" }
 
-type Shortcut = undo | redo
-
-const commands: List<Command<Shortcut>> = [
-  Command { id: Shortcut.undo, label: "Undo", keys: "mod+z" },
-  Command { id: Shortcut.redo, label: "Redo", keys: "mod+shift+z" },
-]
-
 view Page() {
-  var listener = shortcuts.Listener()
-
-  <main
-    class="page"
-    on.keydown={
-      shortcut = @listener.press(event, commands) else return
-      match shortcut {
-        :undo => workspace.undo_change()
-        :redo => workspace.redo_change()
-      }
-    }
-  >
+  <main class="page" on.keydown={undo_keys.step_history(event)}>
     <TopBar/>
     if workspace.is_unreadable {
       <Unreadable storage_key={workspace.budget_key}>

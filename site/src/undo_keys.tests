@@ -128,3 +128,53 @@ test "in any field, typing that has been entered is one step of the history" {
     expect saved(tab) == mine(1.6) and tab.is_enabled("Redo")
   }
 }
+
+test "Ctrl+Z takes back a refused entry, so that the old figure can be locked" {
+  tab = open_with_history()
+  enter(tab, "Allowance, nm", "six")
+  tab.press("control+z")
+  expect tab.value("Allowance, nm") == "0.400" and saved(tab) == mine(1.6)
+  tab.click("Lock the allowance of Wafer alignment")
+  expect saved(tab)?.rows.get(14)?.allowance == :locked(0.4)
+}
+
+test "what was taken back can be typed again and entered" {
+  set_time_limit(3m)
+  tab = open_with_history()
+  for (screen, field, typing) in fields {
+    tab.click(screen)
+    enter(tab, field, typing)
+    entered = saved(tab)
+    tab.press("control+z")
+    tab.type(field, typing)
+    tab.press("control+z")
+    enter(tab, field, typing)
+    expect saved(tab) == entered
+    tab.click("Undo")
+  }
+}
+
+test "a name with a line break, which its field leaves out, isn't taken for typing" {
+  it = Budget { ..example.scanner(), title: "Two\r\nlines" }
+  tab = open_budget(it)
+  enter(tab, "Limit", "1.7")
+  tab.press_in("Budget title", "control+z")
+  expect saved(tab) == it
+}
+
+test "the keys work in the tree and in a menu, and change nothing behind Import's preview" {
+  tab = open_with_history()
+  tab.press("control+shift+z")
+  expect saved(tab) == mine(1.7)
+  tab.click("New")
+  tab.press("control+z")
+  expect saved(tab) == mine(1.6)
+  tab.press("escape")
+
+  enter(tab, "Limit", "1.8")
+  pages.import_file(tab, "Row")
+  tab.press("control+z")
+  tab.click("Cancel")
+  select(tab, "Servo error")
+  expect saved(tab) == mine(1.8) and tab.value("Limit") == "1.8"
+}

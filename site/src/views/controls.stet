@@ -6,6 +6,7 @@ import ../rules/budget { Allowance }
 import ../rules/editing
 import ../rules/entries { Bounds }
 import ../rules/units { Id }
+import ../undo_keys
 import ../wording
 import ../workspace
 
@@ -17,6 +18,7 @@ pub view NameField(name: Str, on.rename: Text, ...input) {
     autocomplete="off"
     value={name}
     on.change={if not value.is_blank() { on.rename(value.trim()) }}
+    on.keydown={undo_keys.take_back_typing(event, name)}
     ...
   />
 }
@@ -80,6 +82,7 @@ pub view NumberField<D: Decimal>(
     value={@refused else @figure}
     aria-invalid={@refused is not none}
     on.change={enter(value)}
+    on.keydown={if undo_keys.take_back_typing(event, @figure) { @refused = none }}
     on.blur={
       next = browser.event_of(event.handle)?.as<FocusEvent>()?.related_target?.as<HTMLElement>()
       if lock_id is none or next?.id != lock_id { @refused = none }

@@ -9,6 +9,7 @@ import ../rules/editing
 import ../rules/entries
 import ../rules/report { Line }
 import ../rules/units { Id }
+import ../undo_keys
 import ../wording
 import ../workspace
 import ./correction_editor { CorrectionEditor }
@@ -129,6 +130,7 @@ view TeamField(line: Line) {
       on.input={@typed = value}
       on.pick={assign(value)}
       on.change={if @typed is some(team) { assign(team.trim()) }}
+      on.keydown={if undo_keys.take_back_typing(event, line.row.team) { @typed = none }}
     >
       view row(name) { {name} }
     </Combobox>
