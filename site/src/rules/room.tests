@@ -171,3 +171,11 @@ test "the largest sizes and the finest cancellation don't overflow" {
   ])
   expect room_in(it, 1) == :excess(0.001) and room_in(it, 4) == :excess(0.001)
 }
+
+test "a group with a tiny error has no more room than the machine does" {
+  size: Amount = each(0.1, 0.01, 0.001)
+  pair = List.filled(2, inside(1, random(size)))
+  expect room_in(budget_of(1, [stage([(:random, 99.9)])] + pair), 1) == :spare(0.999)
+  expect room_in(budget_of(10, [group()] + List.filled(2, inside(1, random(0.001)))), 1)
+    == :spare(9.998)
+}

@@ -1,10 +1,16 @@
 import test_tabs { BrowserTab, css, open_tab }
-import ../pages { open_budget, select }
-import ../rules/builders { allowed, budget_of, fixed, group, heat, minus, plus, random }
+import ../pages { enter, open_budget, select }
+import ../rules/builders {
+  allowed, budget_of, fixed, group, heat, inside, minus, plus, random, stage,
+}
 
 with test_tabs
 
 fn said(tab: BrowserTab, selector: Str) -> Text { tab.texts(css(selector)).join(" ") }
+
+fn figures(tab: BrowserTab, id: Int) -> Text {
+  said(tab, "[data-row='{id}'] :is(.error, .room, .standing)")
+}
 
 fn place(tab: BrowserTab, selector: Str) -> Text {
   "{tab.attribute(css(selector), "cx") else "?"},{tab.attribute(css(selector), "cy") else "?"}"
@@ -48,4 +54,15 @@ test "over the limit, each row says whether it could help" {
   expect said(tab, ".about-room").ends_with("if it grew far enough, to at most 8.500 nm.")
   select(tab, "Row 4")
   expect tab.count(css("polyline")) == 0
+}
+
+test "a correction with a tiny error can't be allowed more than the machine's limit" {
+  pair = List.filled(2, inside(1, random(each(0.1, 0.01, 0.001))))
+  tab = open_budget(budget_of(1, [allowed(:open(1.05), stage([(:random, 99.9)]))] + pair))
+  expect figures(tab, 1) == "0.001 0.999 Exceeds room"
+  select(tab, "Row 1")
+  expect said(tab, ".about-room")
+    == "It can grow by 0.999 nm, to 1.000, before the machine reaches its limit."
+  enter(tab, "Allowance, nm", "1")
+  expect figures(tab, 1) == "0.001 0.999 Within"
 }
