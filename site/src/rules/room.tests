@@ -98,20 +98,47 @@ fn resized(take it: Budget, id: Id, own: Contribution, size: Amount) -> Budget {
   it
 }
 
+// The budget as it was drawn, with errors of a few picometers, with strong stages, and with both.
+fn variations(drawn: Budget) -> List<Budget> {
+  [drawn, made_tiny(drawn), made_strong(drawn), made_strong(made_tiny(drawn))]
+}
+
+fn made_tiny(take it: Budget) -> Budget {
+  for _, edit row in it.rows {
+    if edit row.kind is :contribution(own) { own.size = Nm.units(own.size.units % 5) }
+  }
+
+  it
+}
+
+fn made_strong(take it: Budget) -> Budget {
+  for _, edit row in it.rows {
+    if edit row.kind is :stage(correction) {
+      for _, edit share in correction.shares { share = max(share, 99.9) }
+    }
+  }
+
+  it
+}
+
 test "in the model, a row that uses its room takes the machine to its limit" (
   sketches: List<Sketch>,
+  drawn_limit: Amount,
 ) {
-  it = sketched(4, sketches)
-  for id in it.order {
-    change = room_in(it, id).change() else continue
-    own = model.combined(model.parts_of(it, id))
+  for it in variations(sketched(4, sketches)) + variations(sketched(drawn_limit, sketches)) {
+    limit = model.as_float(it.limit)
+    for id in it.order {
+      change = model.as_float(room_in(it, id).change() else continue)
+      own = model.combined(model.parts_of(it, id))
+      if own == 0.0 { continue }
 
-    // The model has no rounding, which would be magnified by scaling up a tiny error.
-    if own < 0.1 { continue }
-
-    expect model_after(it, id, (own + model.as_float(change)) / own) < 4.001
-    beyond = (own + model.as_float(change) + 0.002) / own
-    expect model_after(it, id, beyond) > 3.999 or outgrows_the_largest_size(it, id, beyond)
+      // The model has none of the cuts to femtometers, which come to less than a tenth of a
+      // picometer.
+      expect model_after(it, id, (own + change) / own) < limit + 0.0001
+      beyond = (own + change + 0.0011) / own
+      expect model_after(it, id, beyond) > limit - 0.0001
+        or outgrows_the_largest_size(it, id, beyond)
+    }
   }
 }
 
@@ -120,7 +147,7 @@ test "in the model, a row is out of reach only if no size fits, and ample only i
   sketches: List<Sketch>,
 ) {
   it = sketched(4, sketches)
-  expect_reach_as_modeled(it)
+  for varied in variations(it) { expect_reach_as_modeled(varied) }
 
   // Room is seldom ample without a strong correction over the whole machine.
   var corrected = Budget { ..it, limit: 12 }
@@ -133,7 +160,6 @@ fn expect_reach_as_modeled(it: Budget) {
   limit = model.as_float(it.limit)
   scales = List.filled_by(40, i => F64(i) / 10.0) + List.filled_by(30, i => 4.0 * 1.5.pow(F64(i)))
   for id in it.order {
-    if model.combined(model.parts_of(it, id)) < 0.1 { continue }
     room = room_in(it, id)
     for scale in scales.filter(factor => not outgrows_the_largest_size(it, id, factor)) {
       if room is :out_of_reach { expect model_after(it, id, scale) > limit - 0.001 }
