@@ -190,10 +190,11 @@ Lengths go from 0 to 10,000 nm, to the picometer, and a finer entry is refused r
 unless it's an imported error. Errors are rounded up, and room down. Before that, what a correction
 leaves of a contribution is cut to whole femtometers, and past three stages in a row, to billionths of
 the contribution. Those cuts add up, so a figure can pass the limit unseen: by 0.3 pm with 300 rows, or
-by some 20 pm if they're all 10,000 nm under 12 stages. A group is also scaled in whole picometers, with
-each row cut to femtometers. So its room can be "None" where only an exact cancellation would fit, or
-"Ample" where it would fit until its last picometer of growth. A budget holds 300 rows, nested 12 deep,
-and 12 causes.
+by some 20 pm if they're all 10,000 nm under 12 stages. A group is scaled in whole picometers, from its
+rows as they are before those cuts, so its room is as accurate as a contribution's however small its
+error. Each kind of error that arrives from it is then cut to femtometers, so its room can be "None"
+where only an exact cancellation would fit. A group whose error is under a femtometer, with the cuts or
+without, counts as having none. A budget holds 300 rows, nested 12 deep, and 12 causes.
 
 ### Where the brief was open
 

@@ -1,12 +1,15 @@
 // How errors combine:
 //
 //     error = Σ fixed + √( Σ random² + Σ over causes of (Σ signed errors of that cause)² )
-import ./units { Femtometers, Id }
+import ./units { Id }
 
 pub type Sign = plus | minus
 pub type Source = fixed | random | shared(cause: Id, sign: Sign)
 
-pub type Magnitude = Femtometers where it >= 0
+// In femtometers. Only a scaled group comes near the largest, which is more than all of a budget's
+// other rows could cancel.
+pub const max_magnitude = 10_000_000_000_000
+pub type Magnitude = Int where 0 <= it <= max_magnitude
 
 // One contribution, as it arrives at the place where errors are being added up.
 pub data Term { source: Source, size: Magnitude }

@@ -2,7 +2,7 @@
 // that it judges, so that a slip there can't change both.
 import ./allowances { Outlook }
 import ./budget { Budget, Row }
-import ./combining { Source, Tally, Term, is_root, pushes }
+import ./combining { Source, Tally, Term, is_root, max_magnitude, pushes }
 import ./corrections { Correction }
 import ./totals { Feed }
 import ./units { Amount, Id }
@@ -271,16 +271,105 @@ pub spec fn error_if_used(budget: Budget, group: Id, size: Amount) -> Int {
 // The overall error if a row's own error changed by this many picometers, with all that's in it
 // scaled alike.
 pub spec fn error_if_grown(budget: Budget, id: Id, change: Int) -> Int {
-  own = error(budget, id)
-  inside = feeds_inside(budget, id).map(it => scaled_term(it, own + change * 1000, own))
+  error_if_scaled(budget, id, max(error(budget, id) + change * 1000, 0))
+}
+
+// The same if its own error were this many femtometers.
+pub spec fn error_if_scaled(budget: Budget, id: Id, own: Int) -> Int {
+  if own == error(budget, id) { return error(budget, none) }
+  inside = scaled_terms(budget, id, own)
 
   combined(:signed, terms_outside(budget, id) + inside, budget.causes.keys())
 }
 
-// What arrives from a contribution that's scaled by `to / from`. No error is over 10,000 nm.
-pub spec fn scaled_term(it: Feed, to: Int, from: Int) -> Term {
-  if to <= 0 or from <= 0 { return Term { source: it.source, size: 0 } }
-  size = it.size.units * 1000 * it.remainder * to / from / 1_000_000_000
+// What arrives from a scaled row, with each kind of error cut to whole femtometers. Once one of
+// them is too large for any machine to fit, they all count as the largest there is.
+pub spec fn scaled_terms(budget: Budget, id: Id, own: Int) -> [Term] {
+  sources = sources_in(budget, id)
+  is_beyond = sources.any(it => arriving_at(rate(budget, id, it), own) > max_magnitude)
 
-  Term { source: it.source, size: min(size, 10_000_000_000) }
+  sources.map(it => scaled_term(it, rate(budget, id, it), own, is_beyond))
+}
+
+pub spec fn scaled_term(source: Source, per_picometer: Int, own: Int, is_beyond: Bool) -> Term {
+  size = if is_beyond { max_magnitude } else { arriving_at(per_picometer, own) }
+
+  Term { source, size: min(max(size, 0), max_magnitude) }
+}
+
+pub spec fn arriving_at(per_picometer: Int, own: Int) -> Int {
+  per_picometer * own / 1_000_000_000_000_000_000
+}
+
+pub spec fn sources_in(budget: Budget, id: Id) -> [Source] {
+  if feed(budget, id, none) is some(own) { return [own.source] }
+
+  [Source.fixed] + independent_sources_in(budget, id)
+}
+
+pub spec fn independent_sources_in(budget: Budget, group: Id) -> [Source] {
+  causes = budget.causes.keys()
+  all = [Source.random] + causes.map(it => Source.shared(it, :plus)) + causes.map(it => Source.shared(it, :minus))
+
+  all.filter(source => feeds(budget, group).any(it => it.source == source))
+}
+
+// The quectometers of one kind of error that reach the whole machine, for each picometer of a row's
+// own error. A quectometer is a billionth of a billionth of a picometer.
+pub spec fn rate(budget: Budget, id: Id, source: Source) -> Int {
+  if feed(budget, id, none) is some(own) { return own.remainder * 1_000_000_000 }
+  if not has_error(budget, id) { return 0 }
+
+  fine_part(budget, id, none, source) * 1_000_000_000_000_000_000 / fine_error(budget, id)
+}
+
+// Whether a group hands up a femtometer or more, both with its rows cut to those and without.
+pub spec fn has_error(budget: Budget, group: Id) -> Bool {
+  error(budget, group) > 0 and fine_error(budget, group) >= 1_000_000_000_000_000
+}
+
+// A group's own error in quectometers.
+pub spec fn fine_error(budget: Budget, group: Id) -> Int {
+  independent = independent_sources_in(budget, group).map(it => fine_part(budget, group, group, it))
+
+  fine_part(budget, group, group, :fixed) + fine_root(independent)
+}
+
+// The root sum of squares, to fifteen digits.
+pub spec fn fine_root(lengths: [Int]) -> Int {
+  unit = max(lengths.sum(), 0) / 1_000_000_000_000_000 + 1
+
+  unit * root(lengths.sum(it => (it / unit) * (it / unit)))
+}
+
+// The quectometers that a group's errors of one kind come to, as they leave `top`. A cause's net
+// counts under its own sign.
+pub spec fn fine_part(budget: Budget, group: Id, top: Id?, source: Source) -> Int {
+  match source {
+    :fixed => fine_sizes(budget, group, top, source).sum()
+    :random => fine_root(fine_sizes(budget, group, top, source))
+    :shared(cause, sign) => {
+      up = fine_sizes(budget, group, top, :shared(cause, :plus)).sum()
+      down = fine_sizes(budget, group, top, :shared(cause, :minus)).sum()
+      max(if sign is :plus { up - down } else { down - up }, 0)
+    }
+  }
+}
+
+pub spec fn fine_sizes(budget: Budget, group: Id, top: Id?, source: Source) -> [Int] {
+  feeds(budget, group).filter(it => it.source == source).map(it => fine_size(budget, it, top))
+}
+
+pub spec fn fine_size(budget: Budget, it: Feed, top: Id?) -> Int {
+  groups = groups_passed(budget, it.id, top) else return 0
+
+  left_after(stages_in(budget.rows, groups), it)
+}
+
+// The quectometers of a contribution that are left after these stages, from the innermost on.
+pub spec fn left_after(stages: [Correction], it: Feed) -> Int {
+  outermost = stages.last() else return it.size.units * 1_000_000_000_000_000_000
+  left = left_after(stages[..stages.size - 1], it)
+
+  left * (1000 - share_removed(outermost, it.id, it.source)) / 1000
 }

@@ -3,10 +3,10 @@
 import ./allowances
 import ./budget { Budget }
 import ./combining { Tally, Term }
-import ./corrections
 import ./meaning { error_if_grown, feeds_inside, is_holder, terms_outside }
 import ./proofs/resizing
 import ./proofs/sums
+import ./scaling { Rate }
 import ./search
 import ./totals { Feed }
 import ./units { Amount, Id, Nm }
@@ -44,8 +44,8 @@ pub spec fn is_room_by_scaling(budget: Budget, id: Id, room: Room) -> Bool {
   require budget.rows.has(id)
 
   most = budget.limit.units * 1000
-  if meaning.error(budget, id) == 0 {
-    return (room is :nothing_to_scale) == is_holder(budget.rows[id])
+  if is_holder(budget.rows[id]) and not meaning.has_error(budget, id) {
+    return room is :nothing_to_scale
   }
 
   fits_today = meaning.error(budget, none) <= most
@@ -96,26 +96,24 @@ pub spec fn fits_using(budget: Budget, group: Id, size: Amount) -> Bool {
   meaning.error_if_used(budget, group, size) <= budget.limit.units * 1000
 }
 
-// How the machine's error depends on one row. Both `own` and `basis` are in femtometers.
+// How the machine's error depends on one row, whose error today is `own` femtometers.
 pub type Growth {
   others: Tally,
   causes: List<Id>,
-  inside: List<Feed>,
   own: Int,
-  // The row's error when `inside` isn't scaled. That's `own`, unless the row is zero.
-  basis: Int,
+  today: List<Term>,
+  rates: List<Rate>,
+  // The largest error that the row is scaled to.
+  largest: Int,
   other_terms: ProofOnly<List<Term>>,
 }
   claim meaning.is_tally(@others, :signed, @other_terms, @causes)
-  claim @basis > 0
 
 // `all` is every contribution as the whole machine sees it. Gives none if there's nothing to scale.
 pub fn growth_of(budget: Budget, all: [Feed], id: Id) -> Growth? {
+  require budget.rows.has(id)
   proved require all == meaning.feeds(budget, none)
-  claim if budget.rows.get(id) is some(row) {
-    (result is none) == (meaning.error(budget, id) == 0 and is_holder(row))
-  }
-
+  claim (result is none) == (is_holder(budget.rows[id]) and not meaning.has_error(budget, id))
   claim if result is some(growth) { growth.describes(budget, id) }
 
   members = totals.feeds(budget, id)
@@ -123,23 +121,32 @@ pub fn growth_of(budget: Budget, all: [Feed], id: Id) -> Growth? {
   own_terms = members.map(it => it.term())
   prove own_terms == meaning.terms(budget, id)
   own = allowances.error_with(:signed, own_terms, causes)
-  if own == 0 and budget.rows[id].can_hold_rows() { return none }
+  rates = try scaling.rates(budget, id, members, own)
 
   ids = Set.of(members.map(it => it.id))
   prove every it in all { ids.has(it.id) == meaning.is_within(budget, it.id, id) }
   outside = all.filter(it => not ids.has(it.id)).map(it => it.term())
   prove outside == terms_outside(budget, id)
-  others = combining.tally(outside, causes)
-  other_terms: ProofOnly<List<Term>> = proof_only(outside)
   inside = all.filter(it => ids.has(it.id))
   prove inside == feeds_inside(budget, id)
-  if own > 0 {
-    return Growth { others, causes, inside, own, basis: own, other_terms }
+
+  // A row grows until its largest contribution is the largest size there is.
+  heaviest = members.map(it => it.size.units).max() else panic("a row that has an error has a feed")
+  largest = if own == 0 {
+    units.max_picometers * 1000
+  } else {
+    Int(i128(units.max_picometers) * own / heaviest)
   }
 
-  // A contribution of zero can't be scaled, so one of a picometer stands in for it.
-  stand_in = inside.map(it => Feed { ..it, size: 0.001 })
-  Growth { others, causes, inside: stand_in, own, basis: 1000, other_terms }
+  Growth {
+    others: combining.tally(outside, causes),
+    causes,
+    own,
+    today: inside.map(it => it.term()),
+    rates,
+    largest,
+    other_terms: proof_only(outside),
+  }
 }
 
 // The machine's error in femtometers, if the row's error changed by this many picometers.
@@ -152,13 +159,8 @@ pub fn Growth.error_after(self, change: Int) -> Int {
 fn Growth.tally_after(self, change: Int) -> Tally {
   claim result.error() == @grown(change)
 
-  grown = max(@own + change * 1000, 0)
-  terms = @inside.map(it => {
-    arriving = i128(units.femtometers(it.size)) * it.remainder
-    Term { source: it.source, size: Int(arriving * grown / @basis / corrections.untouched) }
-  })
-
-  prove terms == @terms_after(change)
+  own = max(@own + change * 1000, 0)
+  terms = if own == @own { copy @today } else { scaling.terms_at(@rates, own) }
   inside = combining.tally(terms, @causes)
   total = @others.plus(inside)
   proof tallies_add(@others, inside, total, @other_terms, terms, @causes)
@@ -169,12 +171,7 @@ fn Growth.tally_after(self, change: Int) -> Tally {
 // The change in picometers that takes the row to nothing.
 pub fn Growth.least_change(self) -> Int { -@own.ceil_div(1000) }
 
-// The change that takes the row's largest contribution to the largest size there is.
-pub fn Growth.greatest_change(self) -> Int {
-  largest = @inside.map(it => it.size.units).max() else panic("a row that has an error has a feed")
-
-  (Int(i128(units.max_picometers) * @basis / largest) - @own) / 1000
-}
+pub fn Growth.greatest_change(self) -> Int { (@largest - @own) / 1000 }
 
 pub fn Growth.room(self, limit: Nm) -> Room {
   claim @has_room(result, limit.units * 1000)

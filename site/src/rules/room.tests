@@ -59,7 +59,7 @@ test "a corrected group can help too, though many of its sizes arrive as the sam
     inside(1, minus(heat, 1)),
     fixed(5),
   ])
-  expect room_in(it, 2) == :excess(0.499)
+  expect room_in(it, 2) == :excess(0.5)
 }
 
 // The stages leave as little as a hundred-thousandth, so that many sizes arrive as the same error.
@@ -171,9 +171,7 @@ fn expect_reach_as_modeled(it: Budget) {
 test "a group's room is ample if it fits until its largest contribution is the largest there is" {
   rows = [stage([(:fixed, 99.9)]), inside(1, group()), inside(2, fixed(1)), inside(2, fixed(4))]
   expect room_in(budget_of(12.5, rows), 2) == :ample
-
-  // The last picometer arrives as parts of a femtometer, which aren't counted.
-  expect room_in(budget_of(12.499, rows), 2) == :spare(12_494.001)
+  expect room_in(budget_of(12.499, rows), 2) == :spare(12_494)
 }
 
 fn outgrows_the_largest_size(it: Budget, id: Id, scale: F64) -> Bool {

@@ -80,7 +80,7 @@ fn possible_errors(budget: Budget, group: Id) -> List<(Id, Source)> {
 }
 
 // The groups that a row's error passes through on its way out of `top`, if it's in there.
-fn groups_passed(budget: Budget, id: Id, top: Id?) -> List<Id>? {
+pub fn groups_passed(budget: Budget, id: Id, top: Id?) -> List<Id>? {
   if top == id { return List<Id>() }
   groups = budget.groups_above(id)
   last = top else return groups

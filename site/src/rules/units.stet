@@ -12,10 +12,9 @@ pub type SignedAmount = Nm where -10_000 <= it <= 10_000
 pub type Percent = Decimal(1)
 pub type Share = Percent where 0 <= it <= 100
 
-// What's left of an Amount after corrections is counted in femtometers, a thousand times finer.
-pub type Femtometers = Int where -10_000_000_000 <= it <= 10_000_000_000
-
 pub const max_picometers = 10_000_000
+
+// What's left of an Amount after corrections is counted in femtometers, a thousand times finer.
 pub const femtometers_per_picometer = 1000
 
 // Rows and causes are known by numbers that are never used twice.

@@ -1,23 +1,20 @@
 // The lemmas which show that the search's answer is a row's room.
 part of room
 
-spec fn Growth.terms_after(self, change: Int) -> [Term] {
-  @inside.map(it => meaning.scaled_term(it, @own + change * 1000, @basis))
-}
+pub spec fn Growth.grown(self, change: Int) -> Int { @scaled(max(@own + change * 1000, 0)) }
 
-pub spec fn Growth.grown(self, change: Int) -> Int {
-  meaning.combined(:signed, @other_terms + @terms_after(change), @causes)
+pub spec fn Growth.scaled(self, own: Int) -> Int {
+  inside = if own == @own { @today[..] } else { scaling.scaled_terms(@rates, own) }
+
+  meaning.combined(:signed, @other_terms + inside, @causes)
 }
 
 pub spec fn Growth.describes(self, budget: Budget, id: Id) -> Bool {
   @causes == budget.causes.keys()
     and @other_terms == terms_outside(budget, id)
     and @own == meaning.error(budget, id)
-    and if @own > 0 {
-      @basis == @own and @inside == feeds_inside(budget, id)
-    } else {
-      @basis == 1000 and @inside == feeds_inside(budget, id).map(it => Feed { ..it, size: 0.001 })
-    }
+    and @today == feeds_inside(budget, id).map(it => meaning.term(it, it.size))
+    and scaling.are_rates(@rates, budget, id)
 }
 
 pub spec fn Growth.has_room(self, room: Room, most: Int) -> Bool {
@@ -63,37 +60,24 @@ proof fn tallies_add(
 proof fn scaled_row_has_room(budget: Budget, id: Id, growth: Growth, room: Room) {
   require budget.rows.has(id) and growth.describes(budget, id)
   require growth.has_room(room, budget.limit.units * 1000)
-  require meaning.error(budget, id) > 0 or not is_holder(budget.rows[id])
+  require meaning.has_error(budget, id) or not is_holder(budget.rows[id])
 
   claim is_room_by_scaling(budget, id, room)
 
-  if growth.own > 0 {
-    prove every it in growth.inside {
-      meaning.scaled_term(it, growth.own, growth.own) == meaning.term(it, it.size)
-    } by {
-      scaled_as_sized(it, it.size, growth.own, growth.own)
-    }
-
-    prove growth.terms_after(0) == feeds_inside(budget, id).map(it => meaning.term(it, it.size))
-    resizing.parts_make_the_whole(budget, id)
-    prove growth.grown(0) == meaning.error(budget, none)
-    if room.change() is some(change) {
-      grown_as_meant(budget, id, growth, change.units)
-      grown_as_meant(budget, id, growth, change.units + 1)
-    }
+  scaled_as_meant(budget, id, growth, growth.own)
+  if room.change() is some(change) {
+    scaled_as_meant(budget, id, growth, max(growth.own + change.units * 1000, 0))
+    scaled_as_meant(budget, id, growth, max(growth.own + (change.units + 1) * 1000, 0))
   }
 }
 
-proof fn grown_as_meant(budget: Budget, id: Id, growth: Growth, change: Int) {
-  require growth.describes(budget, id) and growth.own > 0
+proof fn scaled_as_meant(budget: Budget, id: Id, growth: Growth, own: Int) {
+  require growth.describes(budget, id)
 
-  claim growth.grown(change) == error_if_grown(budget, id, change)
-}
+  claim growth.scaled(own) == meaning.error_if_scaled(budget, id, own)
 
-proof fn scaled_as_sized(it: Feed, size: Amount, to: Int, from: Int) {
-  require from > 0 and to >= 0 and it.size.units * to == size.units * from
-
-  claim meaning.scaled_term(it, to, from) == meaning.term(it, size)
+  resizing.parts_make_the_whole(budget, id)
+  prove scaling.scaled_terms(growth.rates, own) == meaning.scaled_terms(budget, id, own)
 }
 
 pub spec fn is_contribution(budget: Budget, id: Id, size: Amount) -> Bool {
@@ -138,9 +122,7 @@ proof fn grown_as_resized(budget: Budget, id: Id, today: Amount, growth: Growth,
 
   own_error_is_its_size(budget, id, today)
   resizing.stands_alone(budget, id)
-  prove growth.inside.size == 1 and growth.basis == growth.inside[0].size.units * 1000
-  scaled_as_sized(growth.inside[0], size, size.units * 1000, growth.basis)
-  prove growth.terms_after(size.units - today.units)
+  prove scaling.scaled_terms(growth.rates, size.units * 1000)
     == feeds_inside(budget, id).map(it => meaning.term(it, size))
 }
 
