@@ -1,4 +1,5 @@
 import ./builders { allowed, budget_of, fixed, group, heat, inside, minus, plus, random, stage }
+import ./example
 
 test "lines follow the tree, and a row takes the nearest team above it" {
   var it =
@@ -72,4 +73,30 @@ test "a stage above makes room for a group with no error, if it corrects all tha
     ])
     expect lines(it)[2].standing == expected
   }
+}
+
+test "a row that's corrected away doesn't make its stage's room ample" {
+  var it = example.scanner()
+  it.rows[14].kind = stage([(:fixed, 90), (:contribution(15), 100)]).kind
+  it.rows[15].kind = random(each(120, 6000, 10_000)).kind
+  expect totals.overall_error(it) == 1.416
+  cases: List<(Amount, Standing)> = [
+    (5, :beyond_room(4.606)), (0.394, :within(0.184)), (0.395, :beyond_room(0.001)),
+  ]
+  for (allowance, expected) in cases {
+    it.rows[14].allowance = :open(allowance)
+    line = lines(it)[13]
+    expect line.error == 0.21 and line.room == :spare(0.184) and line.standing == expected
+  }
+}
+
+test "nor do large rows that all but cancel, unless their cause is corrected away" {
+  pair = [inside(1, plus(heat, 3000)), inside(1, minus(heat, 2999.8))]
+  var it = budget_of(1, [allowed(:open(5), group())] + pair + [stage([(:cause(heat), 100)])])
+  line = lines(it)[0]
+  expect line.error == 0.2 and line.room == :spare(0.8) and line.standing == :beyond_room(4)
+  it.rows[1].allowance = :open(1)
+  expect lines(it)[0].standing == :within(0.8)
+  it.rows[1].parent = 4
+  expect lines(it)[1].room == :ample
 }

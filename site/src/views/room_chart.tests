@@ -1,8 +1,9 @@
 import test_tabs { BrowserTab, css, open_tab }
-import ../pages { enter, open_budget, select }
+import ../pages { download_sheet, enter, open_budget, select, total }
 import ../rules/builders {
   allowed, budget_of, fixed, group, heat, inside, minus, plus, random, stage,
 }
+import ../rules/example
 
 with test_tabs
 
@@ -65,4 +66,22 @@ test "a correction with a tiny error can't be allowed more than the machine's li
     == "It can grow by 0.999 nm, to 1.000, before the machine reaches its limit."
   enter(tab, "Allowance, nm", "1")
   expect figures(tab, 1) == "0.001 0.999 Within"
+}
+
+test "the tree, the panel and the spreadsheet give a stage's true room, however large its rows" {
+  tab = open_budget(example.scanner())
+  select(tab, "Wafer alignment")
+  enter(tab, "Share removed from “Load offset”", "100")
+  enter(tab, "Allowance, nm", "5")
+  for size in ["120", "6000", "10000"] {
+    select(tab, "Load offset")
+    enter(tab, "Error, nm", size)
+    select(tab, "Wafer alignment")
+    expect total(tab) == "1.416 nm" and figures(tab, 14) == "0.210 0.184 Exceeds room"
+    expect said(tab, ".about-room")
+      == "It can grow by 0.184 nm, to 0.394, before the machine reaches its limit."
+    expect place(tab, "circle.ceiling").starts_with("63,")
+    expect download_sheet(tab)
+      .contains("Wafer alignment,,Metrology,Correction,0.210,0.184,5.000,,Exceeds room")
+  }
 }
