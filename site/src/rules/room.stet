@@ -49,13 +49,14 @@ pub spec fn is_room_by_scaling(budget: Budget, id: Id, room: Room) -> Bool {
   }
 
   fits_today = meaning.error(budget, none) <= most
+  if (room is :ample) != (fits_today and fits_scaled(budget, id, 10_000)) { return false }
 
   match room {
     :spare(more) => fits_today and more >= 0 and is_last_to_fit(budget, id, more.units)
     :excess(less) => not fits_today and less > 0 and is_last_to_fit(budget, id, -less.units)
     :counterweight(more) =>
       not fits_today and more > 0 and error_if_grown(budget, id, more.units) <= most
-    :ample => fits_today
+    :ample => true
     :out_of_reach => not fits_today
     :nothing_to_scale => false
   }
@@ -90,6 +91,10 @@ pub spec fn fits_only_between(budget: Budget, id: Id, low: Nm, high: Nm) -> Bool
 
 pub spec fn fits_at(budget: Budget, id: Id, size: Amount) -> Bool {
   meaning.error_if_resized(budget, id, size) <= budget.limit.units * 1000
+}
+
+pub spec fn fits_scaled(budget: Budget, id: Id, size: Amount) -> Bool {
+  meaning.error_if_scaled(budget, id, size.units * 1000) <= budget.limit.units * 1000
 }
 
 pub spec fn fits_using(budget: Budget, group: Id, size: Amount) -> Bool {

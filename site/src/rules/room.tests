@@ -99,8 +99,25 @@ fn resized(take it: Budget, id: Id, own: Contribution, size: Amount) -> Budget {
 }
 
 // The budget as it was drawn, with errors of a few picometers, with strong stages, and with both.
+// Each comes with large rows that add nothing, too.
 fn variations(drawn: Budget) -> List<Budget> {
-  [drawn, made_tiny(drawn), made_strong(drawn), made_strong(made_tiny(drawn))]
+  [drawn, made_tiny(drawn), made_strong(drawn), made_strong(made_tiny(drawn))].flat_map(it => [
+    it,
+    with_canceling_pairs(it),
+  ])
+}
+
+// These have a cause to themselves, so that they cancel exactly in the model's floats too.
+fn with_canceling_pairs(take it: Budget) -> Budget {
+  floor = 903
+  it.causes[floor] = "Floor"
+  for id in it.order {
+    if not it.rows[id].can_hold_rows() { continue }
+    it.rows[id + 100] = inside(id, plus(floor, 10_000))
+    it.rows[id + 200] = inside(id, minus(floor, 10_000))
+  }
+
+  it
 }
 
 fn made_tiny(take it: Budget) -> Budget {
@@ -142,7 +159,7 @@ test "in the model, a row that uses its room takes the machine to its limit" (
   }
 }
 
-// What isn't proved: that no size would help, and that a group with ample room can grow that far.
+// What isn't proved: that no size would help, and that a group fits at each size up to its room.
 test "in the model, a row is out of reach only if no size fits, and ample only if all do" (
   sketches: List<Sketch>,
 ) {
@@ -160,10 +177,16 @@ fn expect_reach_as_modeled(it: Budget) {
   limit = model.as_float(it.limit)
   scales = List.filled_by(40, i => F64(i) / 10.0) + List.filled_by(30, i => 4.0 * 1.5.pow(F64(i)))
   for id in it.order {
+    own = model.combined(model.parts_of(it, id))
+    if own == 0.0 { continue }
+
     room = room_in(it, id)
-    for scale in scales.filter(factor => not outgrows_the_largest_size(it, id, factor)) {
+    for scale in scales.filter(factor => not outgrows_the_largest_size(it, id, factor))
+        + [10_000.0 / own] {
       if room is :out_of_reach { expect model_after(it, id, scale) > limit - 0.001 }
-      if room is :ample and scale >= 1.0 { expect model_after(it, id, scale) < limit + 0.001 }
+      if room is :ample and 1.0 <= scale <= 10_000.0 / own {
+        expect model_after(it, id, scale) < limit + 0.001
+      }
     }
   }
 }
@@ -174,8 +197,11 @@ test "a group's room is ample if it fits until its largest contribution is the l
   expect room_in(budget_of(12.499, rows), 2) == :spare(12_494)
 }
 
+// No group could hand up more than 300 of the largest contributions.
 fn outgrows_the_largest_size(it: Budget, id: Id, scale: F64) -> Bool {
-  model.parts_of(it, id).any(part => model.parts_of(it, part.id)[0].nm * scale > 10_000.0)
+  largest = if it.rows[id].can_hold_rows() { 3_000_000.0 } else { 10_000.0 }
+
+  model.combined(model.parts_of(it, id)) * scale > largest
 }
 
 fn model_after(it: Budget, id: Id, scale: F64) -> F64 {
