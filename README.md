@@ -152,7 +152,10 @@ And these settle the odd cases:
 
 A row's **error** is what it hands upward: after its own correction, and before those above it. Its
 **allowance** limits that same figure. Its **room to grow** is how far the figure can rise, with all
-other rows unchanged, before the machine reaches its limit. A group grows by scaling all that's in it.
+other rows unchanged, before the machine reaches its limit. A group grows by scaling all that's in it,
+even past 10,000 nm for a row inside. A row reads **"Ample"** just when the machine fits today, and would
+with that row's own error at 10,000 nm, the largest allowance. That goes for a group that's already past
+10,000 nm too. Any other group's room is followed up to 3,000,000 nm, the most that 300 rows can hand up.
 
 A group or stage with **no error,** empty or not, has no room to show. Its allowance is judged as a draft
 counts what's set aside for it, with every other row at today's error. If the machine fits today and

@@ -87,6 +87,8 @@ pub fn about_room(line: Line) -> Text {
   match line.room {
     :spare(more) =>
       "It can grow by {more} nm, to {line.error + more}, before the machine reaches its limit."
+    :ample if line.row.can_hold_rows() =>
+      "The machine would still fit with this row’s own error at 10000 nm, the largest allowance."
     :ample =>
       "It could grow until a contribution reached 10000 nm, and the machine would still fit."
     :excess(less) =>

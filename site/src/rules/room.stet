@@ -3,6 +3,7 @@
 import ./allowances
 import ./budget { Budget }
 import ./combining { Tally, Term }
+import ./editing
 import ./meaning { error_if_grown, feeds_inside, is_holder, terms_outside }
 import ./proofs/resizing
 import ./proofs/sums
@@ -13,10 +14,14 @@ import ./units { Amount, Id, Nm }
 
 part proofs/room
 
+// In femtometers. A group can hand up no more than a whole budget of the largest contributions.
+const largest_contribution = units.max_picometers * units.femtometers_per_picometer
+const largest_group = editing.max_rows * largest_contribution
+
 pub type Room =
   // The machine fits, and would if the row grew by this much.
   | spare(Nm)
-  // The machine would fit even if a contribution here reached the largest size there is.
+  // The machine fits, and would if the row's own error were 10,000 nm, the largest allowance.
   | ample
   // The machine is over its limit, and would fit if the row shrank by this much.
   | excess(Nm)
@@ -38,8 +43,8 @@ pub spec fn is_room(budget: Budget, id: Id, room: Room) -> Bool {
     }
 }
 
-// A row can use all of its room, and not a picometer more. Only one that has to grow can be stopped
-// by the largest size instead.
+// A row can use all of its room, and not a picometer more, unless it has to grow or would then be
+// larger than any group can be.
 pub spec fn is_room_by_scaling(budget: Budget, id: Id, room: Room) -> Bool {
   require budget.rows.has(id)
 
@@ -63,9 +68,11 @@ pub spec fn is_room_by_scaling(budget: Budget, id: Id, room: Room) -> Bool {
 }
 
 pub spec fn is_last_to_fit(budget: Budget, id: Id, change: Int) -> Bool {
-  error_if_grown(budget, id, change)
-    <= budget.limit.units * 1000
-    < error_if_grown(budget, id, change + 1)
+  most = budget.limit.units * 1000
+  is_largest = meaning.error(budget, id) + (change + 1) * 1000 > 3_000_000_000_000
+
+  error_if_grown(budget, id, change) <= most
+    and (error_if_grown(budget, id, change + 1) > most or (change >= 0 and is_largest))
 }
 
 // For a contribution, even one of zero, the room settles whether each larger size fits.
@@ -135,21 +142,13 @@ pub fn growth_of(budget: Budget, all: [Feed], id: Id) -> Growth? {
   inside = all.filter(it => ids.has(it.id))
   prove inside == feeds_inside(budget, id)
 
-  // A row grows until its largest contribution is the largest size there is.
-  heaviest = members.map(it => it.size.units).max() else panic("a row that has an error has a feed")
-  largest = if own == 0 {
-    units.max_picometers * 1000
-  } else {
-    Int(i128(units.max_picometers) * own / heaviest)
-  }
-
   Growth {
     others: combining.tally(outside, causes),
     causes,
     own,
     today: inside.map(it => it.term()),
     rates,
-    largest,
+    largest: if budget.rows[id].can_hold_rows() { largest_group } else { largest_contribution },
     other_terms: proof_only(outside),
   }
 }
@@ -161,10 +160,24 @@ pub fn Growth.error_after(self, change: Int) -> Int {
   @tally_after(change).error()
 }
 
+// Whether the machine would fit with the row's error at this size.
+fn Growth.fits_at(self, size: Nm, limit: Nm) -> Bool {
+  require size >= 0
+  claim result == (@scaled(size.units * 1000) <= limit.units * 1000)
+
+  @tally_at(units.femtometers(size)).error() <= units.femtometers(limit)
+}
+
 fn Growth.tally_after(self, change: Int) -> Tally {
   claim result.error() == @grown(change)
 
-  own = max(@own + change * 1000, 0)
+  @tally_at(max(@own + change * 1000, 0))
+}
+
+fn Growth.tally_at(self, own: Int) -> Tally {
+  require own >= 0
+  claim result.error() == @scaled(own)
+
   terms = if own == @own { copy @today } else { scaling.terms_at(@rates, own) }
   inside = combining.tally(terms, @causes)
   total = @others.plus(inside)
@@ -182,6 +195,9 @@ pub fn Growth.room(self, limit: Nm) -> Room {
   claim @has_room(result, limit.units * 1000)
 
   most = units.femtometers(limit)
+  fits_today = @error_after(0) <= most
+  if fits_today and @fits_at(10_000, limit) { return :ample }
+
   change = search.largest_fitting(
     @least_change(),
     @greatest_change(),
@@ -191,9 +207,8 @@ pub fn Growth.room(self, limit: Nm) -> Room {
   ) else return :out_of_reach
 
   if change < 0 { return :excess(Nm.units(-change)) }
-  if @error_after(0) > most { return :counterweight(Nm.units(change)) }
 
-  if change == @greatest_change() { :ample } else { :spare(Nm.units(change)) }
+  if fits_today { :spare(Nm.units(change)) } else { :counterweight(Nm.units(change)) }
 }
 
 pub fn room_of(budget: Budget, all: [Feed], id: Id) -> Room {

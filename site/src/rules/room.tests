@@ -191,10 +191,30 @@ fn expect_reach_as_modeled(it: Budget) {
   }
 }
 
-test "a group's room is ample if it fits until its largest contribution is the largest there is" {
+test "a group's room is ample if it fits with its own error at the largest allowance" {
   rows = [stage([(:fixed, 99.9)]), inside(1, group()), inside(2, fixed(1)), inside(2, fixed(4))]
-  expect room_in(budget_of(12.5, rows), 2) == :ample
-  expect room_in(budget_of(12.499, rows), 2) == :spare(12_494)
+  expect room_in(budget_of(10, rows), 2) == :ample
+  expect room_in(budget_of(9.999, rows), 2) == :spare(9994)
+}
+
+test "a group that's past the largest allowance is judged there too, and can have to grow further" {
+  pair = List.filled(2, inside(2, plus(heat, 6000)))
+  rows = [stage([(:cause(heat), 99.9)]), inside(1, group())] + pair
+  expect room_in(budget_of(12, rows), 2) == :ample
+  expect room_in(budget_of(11, rows), 2) == :excess(1000)
+  expect room_in(budget_of(1, rows + [minus(heat, 12)]), 2) == :spare(1000)
+  expect room_in(budget_of(1, rows + [minus(heat, 20)]), 2) == :counterweight(9000)
+}
+
+test "a stage above can undo a group's cancellation, so that far more arrives than it hands up" {
+  rows = [
+    stage([(:contribution(4), 100)]),
+    inside(1, group()),
+    inside(2, plus(heat, 10_000)),
+    inside(2, minus(heat, 9999.998)),
+  ]
+  expect room_in(budget_of(10_000, rows), 2) == :spare(0)
+  expect room_in(budget_of(5000, rows), 2) == :excess(0.001)
 }
 
 // No group could hand up more than 300 of the largest contributions.

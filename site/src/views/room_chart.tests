@@ -85,3 +85,11 @@ test "the tree, the panel and the spreadsheet give a stage's true room, however 
       .contains("Wafer alignment,,Metrology,Correction,0.210,0.184,5.000,,Exceeds room")
   }
 }
+
+test "a group with ample room says what that means for a group" {
+  tab = open_budget(budget_of(1, [stage([(:fixed, 100)]), inside(1, group()), inside(2, fixed(2))]))
+  select(tab, "Row 2")
+  expect figures(tab, 2) == "2.000 Ample No allowance"
+  expect said(tab, ".about-room")
+    == "The machine would still fit with this row’s own error at 10000 nm, the largest allowance."
+}

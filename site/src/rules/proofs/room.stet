@@ -10,20 +10,26 @@ pub spec fn Growth.scaled(self, own: Int) -> Int {
 }
 
 pub spec fn Growth.describes(self, budget: Budget, id: Id) -> Bool {
-  @causes == budget.causes.keys()
+  budget.rows.has(id)
+    and @causes == budget.causes.keys()
     and @other_terms == terms_outside(budget, id)
     and @own == meaning.error(budget, id)
     and @today == feeds_inside(budget, id).map(it => meaning.term(it, it.size))
     and scaling.are_rates(@rates, budget, id)
+    and @largest == if is_holder(budget.rows[id]) { largest_group } else { largest_contribution }
 }
 
 pub spec fn Growth.has_room(self, room: Room, most: Int) -> Bool {
+  if (room is :ample) != (@grown(0) <= most and @scaled(largest_contribution) <= most) {
+    return false
+  }
+
   match room {
-    :spare(more) => more >= 0
-      and more.units < @greatest_change()
+    :spare(more) => 0 <= more.units <= @greatest_change()
       and @grown(0) <= most
-      and @grown(more.units) <= most < @grown(more.units + 1)
-    :ample => @grown(0) <= most and @grown(@greatest_change()) <= most
+      and @grown(more.units) <= most
+      and (more.units == @greatest_change() or @grown(more.units + 1) > most)
+    :ample => true
     :excess(less) => less > 0
       and -less.units >= @least_change()
       and @grown(0) > most
@@ -65,6 +71,7 @@ proof fn scaled_row_has_room(budget: Budget, id: Id, growth: Growth, room: Room)
   claim is_room_by_scaling(budget, id, room)
 
   scaled_as_meant(budget, id, growth, growth.own)
+  scaled_as_meant(budget, id, growth, largest_contribution)
   if room.change() is some(change) {
     scaled_as_meant(budget, id, growth, max(growth.own + change.units * 1000, 0))
     scaled_as_meant(budget, id, growth, max(growth.own + (change.units + 1) * 1000, 0))
@@ -94,10 +101,8 @@ proof fn contribution_has_room(budget: Budget, id: Id, today: Amount, growth: Gr
   claim is_room_of_contribution(budget, id, today, room)
 
   grown_as_resized(budget, id, today, growth, today)
-  if room is :ample {
-    grown_as_resized(budget, id, today, growth, 10_000)
-    ends_settle_the_rest(budget, id, today, 10_000)
-  }
+  grown_as_resized(budget, id, today, growth, 10_000)
+  if room is :ample { ends_settle_the_rest(budget, id, today, 10_000) }
 
   if room.change() is some(change) {
     spec last = today + change
