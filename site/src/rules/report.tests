@@ -100,3 +100,15 @@ test "nor do large rows that all but cancel, unless their cause is corrected awa
   it.rows[1].parent = 4
   expect lines(it)[1].room == :ample
 }
+
+// The group's error is 0.14142, and the machine has room for 0.95394.
+test "rounding a group's error up doesn't pass an allowance that wouldn't fit" {
+  cases: List<(Amount, Standing)> = [
+    (0.953, :within(0.811)), (0.954, :beyond_room(0.001)), (1, :beyond_room(0.047)),
+  ]
+  for (allowance, expected) in cases {
+    pair = List.filled(2, inside(1, random(0.1)))
+    line = lines(budget_of(1, [allowed(:open(allowance), group())] + pair + [random(0.3)]))[0]
+    expect line.error == 0.142 and line.room == :spare(0.812) and line.standing == expected
+  }
+}
