@@ -47,15 +47,19 @@ pub spec fn Standing.is_right_with_no_error(
   }
 }
 
-// The machine fits today, and still would if this row, being a contribution or a group with no
-// error, used all its allowance.
+// The machine fits today, and still would if this row used all its allowance.
 pub spec fn Line.is_safe_in(self, budget: Budget) -> Bool {
   meaning.fits(budget)
     and if meaning.knows_its_causes(budget) and not meaning.is_holder(@row) {
       meaning.allowance_of(budget, @id) is some(all) and room.fits_at(budget, @id, all)
     }
-    and if meaning.is_holder(@row) and meaning.error(budget, @id) == 0 {
-      meaning.allowance_of(budget, @id) is some(all) and room.fits_using(budget, @id, all)
+    and if meaning.is_holder(@row) {
+      meaning.allowance_of(budget, @id) is some(all)
+        and if meaning.has_error(budget, @id) {
+          room.fits_scaled(budget, @id, all)
+        } else {
+          room.fits_using(budget, @id, all)
+        }
     }
 }
 

@@ -3,6 +3,7 @@ import ./builders {
   Sketch, budget_of, fixed, group, heat, inside, minus, plus, random, sketched, stage,
 }
 import ./model
+import ./report
 import ./units { Amount, Share }
 
 fn room_in(it: Budget, id: Id) -> Room { room_of(it, totals.feeds(it, none), id) }
@@ -155,6 +156,32 @@ test "in the model, a row that uses its room takes the machine to its limit" (
       beyond = (own + change + 0.0011) / own
       expect model_after(it, id, beyond) > limit - 0.0001
         or outgrows_the_largest_size(it, id, beyond)
+    }
+  }
+}
+
+test "in the model, an allowance at the edge of a row's room is within just if it fits" (
+  sketches: List<Sketch>,
+  drawn_limit: Amount,
+) {
+  for varied in variations(sketched(drawn_limit, sketches)) {
+    limit = model.as_float(varied.limit)
+    for offset in [Nm(-0.001), 0, 0.001] {
+      var it = copy varied
+      for line in report.lines(varied) {
+        edge = line.room.change().map(change => line.error + change) else 10_000
+        it.rows[line.id].allowance = :open(Amount.of(edge + offset) else 10_000)
+      }
+
+      for line in report.lines(it) {
+        own = model.combined(model.parts_of(it, line.id))
+        if own == 0.0 or line.room is :nothing_to_scale { continue }
+
+        all = model.as_float(line.row.allowance.amount() else panic("every row was given one"))
+        after = model_after(it, line.id, all / own)
+        if line.standing is :within(_) { expect after < limit + 0.0001 }
+        if line.standing is :beyond_room(_) { expect after > limit - 0.0001 }
+      }
     }
   }
 }
