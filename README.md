@@ -157,6 +157,10 @@ even past 10,000 nm for a row inside. A row reads **"Ample"** just when the mach
 with that row's own error at 10,000 nm, the largest allowance. That goes for a group that's already past
 10,000 nm too. Any other group's room is followed up to 3,000,000 nm, the most that 300 rows can hand up.
 
+If a row is plain **"Within"**, the machine would fit with that row scaled to its whole allowance, as it
+would with the row grown by the room that's shown. A group's error is shown rounded up, so the most that it
+can be allowed may be a picometer less than its error plus its room. The panel gives that figure.
+
 A group or stage with **no error,** empty or not, has no room to show. Its allowance is judged as a draft
 counts what's set aside for it, with every other row at today's error. If the machine fits today and
 wouldn't then, the group reads "Exceeds room" and needs attention.

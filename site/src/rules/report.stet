@@ -2,7 +2,7 @@
 import ./budget { Allowance, Budget, Row }
 import ./corrections { Target }
 import ./meaning
-import ./room { Room }
+import ./room { Growth, Room }
 import ./totals { Feed }
 import ./units { Amount, Id, Nm }
 
@@ -16,19 +16,41 @@ pub type Standing =
   // The row keeps its allowance, but the machine is over its limit, and no cut here would mend it.
   | no_room(margin: Nm)
 
-pub data Line { key id: Id, row: Row, team: Text, error: Nm, room: Room, standing: Standing }
+// `ceiling` is the error that the row would have with its room used, rounded down.
+pub data Line {
+  key id: Id,
+  row: Row,
+  team: Text,
+  error: Nm,
+  room: Room,
+  ceiling: Nm?,
+  standing: Standing,
+}
 
 pub spec fn Line.is_true_of(self, budget: Budget) -> Bool {
   identical(budget.rows.get(@id), some(@row))
     and @error.units == meaning.error(budget, @id).ceil_div(1000)
     and room.is_room(budget, @id, @room)
-    and if @room is :nothing_to_scale
-        and meaning.fits(budget)
-        and meaning.allowance_of(budget, @id) is some(all) {
-          @standing.is_right_with_no_error(budget, @id, all)
-        } else {
-          @standing == standing(@error, @row.allowance, @room, meaning.fits(budget))
-        }
+    and @has_right_ceiling(budget)
+    and @has_right_standing(budget)
+}
+
+pub spec fn Line.has_right_ceiling(self, budget: Budget) -> Bool {
+  change = @room.change() else return @ceiling is none
+  grown = @error.units + change.units
+  fits = meaning.error_if_scaled(budget, @id, grown * 1000) <= budget.limit.units * 1000
+
+  @ceiling is some(most) and most.units == if fits or not meaning.is_holder(@row) { grown } else { grown - 1 }
+}
+
+pub spec fn Line.has_right_standing(self, budget: Budget) -> Bool {
+  by_ceiling = standing(@error, @row.allowance, @ceiling, meaning.fits(budget))
+  if by_ceiling is not :within(_) or not meaning.is_holder(@row) { return @standing == by_ceiling }
+  all = meaning.allowance_of(budget, @id) else return false
+
+  if @room is :nothing_to_scale { return @standing.is_right_with_no_error(budget, @id, @error, all) }
+
+  @standing == if room.fits_scaled(budget, @id, all) { by_ceiling } else { :beyond_room(0.001) }
 }
 
 // A group with no error exceeds its room by just the part of its allowance that wouldn't fit.
@@ -36,10 +58,11 @@ pub spec fn Standing.is_right_with_no_error(
   self,
   budget: Budget,
   id: Id,
+  error: Nm,
   allowance: Amount,
 ) -> Bool {
   match self {
-    :within(margin) => margin == allowance and room.fits_using(budget, id, allowance)
+    :within(margin) => margin == allowance - error and room.fits_using(budget, id, allowance)
     :beyond_room(by) => 0 < by <= allowance and every size: Amount {
       room.fits_using(budget, id, size) == (size <= allowance - by)
     }
@@ -85,26 +108,31 @@ fn line_for(budget: Budget, all: [Feed], spare: Int, id: Id) -> Line {
 
   row = budget.rows[id]
   error = totals.error_of(budget, id)
-  reach = room.room_of(budget, all, id)
+  growth = room.growth_of(budget, all, id)
+  reach = room.room_of(budget, id, growth)
   proof if meaning.knows_its_causes(budget) and row.kind is :contribution(own) {
     room.fits_within_room(budget, id, own.size, reach, row.allowance.amount() else own.size)
   }
 
+  // A group's error was rounded up, so adding its room can overshoot by a picometer.
+  grown = reach.change().map(change => error + change)
+  ceiling = grown.map(size => if overshoots(budget, row, growth, size) { size - 0.001 } else { size })
+
   // A group with no error shows no room, but its allowance still has to fit.
-  usable: Room = if reach is :nothing_to_scale and spare >= 0 {
-    :spare(room.most_to_set_aside(budget, id, spare))
-  } else {
-    reach
+  most: Nm? = if growth is none and spare >= 0 { room.most_to_set_aside(budget, id, spare) } else { ceiling }
+
+  // Each kind of error in a group is cut separately, so a size just under its ceiling may not fit.
+  var judged = standing(error, row.allowance, most, spare >= 0)
+  if judged is :within(margin) and overshoots(budget, row, growth, error + margin) {
+    judged = :beyond_room(0.001)
   }
 
-  Line {
-    id,
-    row,
-    team: team_of(budget, id),
-    error,
-    room: reach,
-    standing: standing(error, row.allowance, usable, spare >= 0),
-  }
+  Line { id, row, team: team_of(budget, id), error, room: reach, ceiling, standing: judged }
+}
+
+// Whether the row is a group which, scaled to this size, would take the machine past its limit.
+fn overshoots(budget: Budget, row: Row, growth: read Growth?, size: Nm) -> Bool {
+  row.can_hold_rows() and growth is some(it) and not it.fits_at(size, budget.limit)
 }
 
 // The rows inside `parent` at any depth, in reading order.
@@ -146,23 +174,21 @@ pub fn targets_for(budget: Budget, stage: Id) -> List<Target> {
   kinds + beneath.map(id => Target.contribution(id))
 }
 
-pub fn standing(error: Nm, allowance: Allowance, room: Room, machine_fits: Bool) -> Standing {
+pub fn standing(error: Nm, allowance: Allowance, ceiling: Nm?, machine_fits: Bool) -> Standing {
   claim (result is :over(_)) == (allowance.amount() is some(most) and error > most)
-  claim if result is :within(margin) and room.change() is some(change) { 0 <= margin <= change }
+  claim if result is :within(margin) and ceiling is some(most) { error <= error + margin <= most }
 
-  margin = (allowance.amount() else return :no_allowance) - error
+  all = allowance.amount() else return :no_allowance
+  margin = all - error
   if margin < 0 { return :over(-margin) }
-  if room.change() is some(change) and margin > change { return :beyond_room(margin - change) }
+  if ceiling is some(most) and all > most { return :beyond_room(all - most) }
 
   if machine_fits { :within(margin) } else { :no_room(margin) }
 }
 
 pub fn Standing.needs_attention(self) -> Bool { self is :over(_) | :beyond_room(_) }
 
-// The largest error that the row could have while the machine fits.
-pub fn Line.ceiling(self) -> Nm? { @error + try @room.change() }
-
 // The furthest that a drawing of the row has to reach. It's never zero.
 pub fn Line.extent(self) -> Nm {
-  max(max(@error, @ceiling() else 0), max(@row.allowance.amount() else 0, 0.001))
+  max(max(@error, @ceiling else 0), max(@row.allowance.amount() else 0, 0.001))
 }

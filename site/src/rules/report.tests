@@ -112,3 +112,17 @@ test "rounding a group's error up doesn't pass an allowance that wouldn't fit" {
     expect line.error == 0.142 and line.room == :spare(0.812) and line.standing == expected
   }
 }
+
+// The stage leaves 1.5, 1.5 and −3 femtometers, which are cut to 1, 1 and −3.
+test "a group whose only error comes from the cuts is judged as one with no error" {
+  rows = [
+    allowed(:open(5), stage([(:cause(heat), 99.9)])),
+    inside(1, stage([(:cause(heat), 50)])),
+    inside(2, plus(heat, 0.003)),
+    inside(2, plus(heat, 0.003)),
+    inside(2, minus(heat, 0.006)),
+  ]
+  line = lines(budget_of(1, rows))[0]
+  expect line.error == 0.001 and line.room == :nothing_to_scale
+  expect line.standing == :beyond_room(4.001)
+}

@@ -125,8 +125,7 @@ pub type Growth {
 pub fn growth_of(budget: Budget, all: [Feed], id: Id) -> Growth? {
   require budget.rows.has(id)
   proved require all == meaning.feeds(budget, none)
-  claim (result is none) == (is_holder(budget.rows[id]) and not meaning.has_error(budget, id))
-  claim if result is some(growth) { growth.describes(budget, id) }
+  claim is_growth_of(budget, id, result)
 
   members = totals.feeds(budget, id)
   causes = budget.causes.keys()
@@ -161,7 +160,7 @@ pub fn Growth.error_after(self, change: Int) -> Int {
 }
 
 // Whether the machine would fit with the row's error at this size.
-fn Growth.fits_at(self, size: Nm, limit: Nm) -> Bool {
+pub fn Growth.fits_at(self, size: Nm, limit: Nm) -> Bool {
   require size >= 0
   claim result == (@scaled(size.units * 1000) <= limit.units * 1000)
 
@@ -211,11 +210,12 @@ pub fn Growth.room(self, limit: Nm) -> Room {
   if fits_today { :spare(Nm.units(change)) } else { :counterweight(Nm.units(change)) }
 }
 
-pub fn room_of(budget: Budget, all: [Feed], id: Id) -> Room {
-  proved require all == meaning.feeds(budget, none) and budget.rows.has(id)
+// `found` is what `growth_of` gave for the row.
+pub fn room_of(budget: Budget, id: Id, found: read Growth?) -> Room {
+  proved require budget.rows.has(id) and is_growth_of(budget, id, found)
   claim is_room(budget, id, result)
 
-  growth = growth_of(budget, all, id) else return :nothing_to_scale
+  growth = found else return :nothing_to_scale
   room = growth.room(budget.limit)
   proof scaled_row_has_room(budget, id, growth, room)
   proof if meaning.knows_its_causes(budget) and budget.rows[id].kind is :contribution(own) {

@@ -87,8 +87,8 @@ view Cells(line: Line) {
 view Gauge(line: Line) {
   allowance = line.row.allowance.amount()
   span = line.extent()
-  reach = if line.room is :ample { span } else { line.ceiling() else 0 }
-  kept = min(line.error, line.ceiling() else line.error)
+  reach = if line.room is :ample { span } else { line.ceiling else 0 }
+  kept = if line.room is :excess(less) { line.error - less } else { line.error }
 
   <span class="gauge" style.color={marks.kind_color(workspace.budget, line.row.kind)}>
     <span class="reach" style.width="{percent(reach, span)}%"></span>

@@ -97,7 +97,7 @@ view Curve(line: Line, samples: [Sample]) {
       <text x={axes.x(amount)} y="6">"Allowance"</text>
     }
     <polyline points={points}/>
-    if line.ceiling() is some(ceiling) {
+    if line.ceiling is some(ceiling) {
       <circle class="ceiling" cx={axes.x(ceiling)} cy={axes.y(limit)} r="4"/>
     }
     <circle class="today" cx={axes.x(line.error)} cy={axes.y(overall)} r="5"/>

@@ -93,3 +93,14 @@ test "a group with ample room says what that means for a group" {
   expect said(tab, ".about-room")
     == "The machine would still fit with this row’s own error at 10000 nm, the largest allowance."
 }
+
+test "the panel gives a group no larger an error than it could be allowed" {
+  pair = List.filled(2, inside(1, random(0.1)))
+  tab = open_budget(budget_of(1, [allowed(:open(0.954), group())] + pair + [random(0.3)]))
+  select(tab, "Row 1")
+  expect figures(tab, 1) == "0.142 0.812 Exceeds room"
+  expect said(tab, ".about-room")
+    == "It can grow by 0.812 nm, to 0.953, before the machine reaches its limit."
+  expect said(tab, ".about-standing")
+    == "Its allowance is 0.001 nm more than the machine has room for."
+}

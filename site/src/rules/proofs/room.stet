@@ -19,6 +19,13 @@ pub spec fn Growth.describes(self, budget: Budget, id: Id) -> Bool {
     and @largest == if is_holder(budget.rows[id]) { largest_group } else { largest_contribution }
 }
 
+pub spec fn is_growth_of(budget: Budget, id: Id, found: read Growth?) -> Bool {
+  require budget.rows.has(id)
+
+  (found is none) == (is_holder(budget.rows[id]) and not meaning.has_error(budget, id))
+    and if found is some(growth) { growth.describes(budget, id) }
+}
+
 pub spec fn Growth.has_room(self, room: Room, most: Int) -> Bool {
   if (room is :ample) != (@grown(0) <= most and @scaled(largest_contribution) <= most) {
     return false
