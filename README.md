@@ -238,19 +238,16 @@ judges.
 - **A contribution's room.** Every size from today's up to its room fits the limit, and no larger one
   does. If it's ample, every size up to 10,000 nm fits. If the row has to shrink or grow, the machine
   is over its limit today, and the size that's shown is the largest that fits.
-- **A group's room.** With the group grown or cut by what's shown, the machine fits, and a picometer
-  more wouldn't. If the group has to grow, only the first half of that is proved. Each answer is also
-  right about whether the machine fits today. There are three gaps:
-  - The proof scales the group from its error rounded up to a femtometer. So a group whose error is a
-    few picometers or less can be shown more room than it has (REVIEWS.md, bug 2).
-  - For "Ample", it's only proved that the machine fits today. The group may have little room
-    (REVIEWS.md, bug 1).
-  - The sizes between today's and the one that's shown aren't covered.
+- **A group's room.** It's "Ample" just when the machine fits today, and would with the group's own error
+  at 10,000 nm. Otherwise the machine fits with the group grown or cut by what's shown, and a picometer
+  more wouldn't, unless the group has to grow or would pass 3,000,000 nm. Each answer is also right about
+  whether the machine fits today. The sizes between today's and the one that's shown aren't covered. That
+  the scaling in meaning.stet is as accurate as exact arithmetic is only tested.
 - **Standings.** A row is marked "Over" just when its error is over its allowance. It's only marked
-  plain "Within" if the machine fits today. For a contribution, or a group with no error, "Within" also
-  means that the machine would fit if that one row used its whole allowance. **For any other group,
-  that isn't proved,** and is false in the two bugs above. In a machine that fits, a group with no error
-  that isn't "Within" exceeds its room by just the part of its allowance that wouldn't fit.
+  plain "Within" if the machine fits today, and would if that one row used its whole allowance. For a
+  group that has an error, that's checked on every call, by scaling it to its allowance, and one that
+  doesn't fit reads "Exceeds room". In a machine that fits, a group with no error that isn't "Within" or
+  "Over" exceeds its room by just the part of its allowance that wouldn't fit.
 - **A draft fits.** If every contribution used its allowance in full, and all that's set aside were used
   too, the machine would be within its limit less the reserve, and each group within its allowance,
   locked or drafted. That all the unused part of a group's lock gets set aside is only tested.
@@ -286,10 +283,10 @@ judges.
 
 ## What's only tested
 
-- That no size would help a row whose room is "None", that a group with ample room can grow until one of
-  its contributions is 10,000 nm, and that a group which has to grow can grow no further than is shown.
-  These are tried against a plain model in floats, which shares none of the code, as are each row's error
-  and room.
+- That no size would help a row whose room is "None", that a group with ample room fits at the sizes on the
+  way to 10,000 nm, and that a group which has to grow can grow no further than is shown. These are tried
+  against a plain model in floats, which shares none of the code. So are each row's error and room, and
+  allowances at the edge of that room, with errors down to femtometers and large rows that cancel.
 - That there's a draft when the free rows all cancel the one locked error that's over. That a draft
   uses up the limit and each lock unless it has to stop short, and keeps its proportions.
 - That the machine fits if a locked group spends what's set aside for it on one of its own errors.

@@ -87,15 +87,14 @@ pub fn about_room(line: Line) -> Text {
   ceiling = line.ceiling else line.error
 
   match line.room {
-    :spare(more) =>
-      "It can grow by {more} nm, to {ceiling}, before the machine reaches its limit."
+    :spare(more) => "It can grow by {more} nm, to {ceiling}, before the machine reaches its limit."
     :ample if line.row.can_hold_rows() =>
       "The machine would still fit with this row’s own error at 10000 nm, the largest allowance."
     :ample =>
       "It could grow until a contribution reached 10000 nm, and the machine would still fit."
     :excess(less) =>
       "Cutting it by {less} nm, to {ceiling}, would bring the machine within its limit."
-    :counterweight(more) => "It cancels other errors, so the machine would fit if it grew far enough, to at most {ceiling} nm."
+    :counterweight(_) => "It cancels other errors, so the machine would fit if it grew far enough, to at most {ceiling} nm."
     :out_of_reach =>
       "The machine is over its limit, and no change to this row alone would mend that."
     :nothing_to_scale => "It hands up no error, so there’s nothing to scale."

@@ -309,7 +309,9 @@ pub spec fn sources_in(budget: Budget, id: Id) -> [Source] {
 
 pub spec fn independent_sources_in(budget: Budget, group: Id) -> [Source] {
   causes = budget.causes.keys()
-  all = [Source.random] + causes.map(it => Source.shared(it, :plus)) + causes.map(it => Source.shared(it, :minus))
+  all = [Source.random]
+    + causes.map(it => Source.shared(it, :plus))
+    + causes.map(it => Source.shared(it, :minus))
 
   all.filter(source => feeds(budget, group).any(it => it.source == source))
 }
@@ -320,7 +322,8 @@ pub spec fn rate(budget: Budget, id: Id, source: Source) -> Int {
   if feed(budget, id, none) is some(own) { return own.remainder * 1_000_000_000 }
   if not has_error(budget, id) { return 0 }
 
-  fine_part(budget, id, none, source) * 1_000_000_000_000_000_000 / fine_error(budget, id)
+  fine_part(budget, feeds(budget, id), none, source) * 1_000_000_000_000_000_000
+    / fine_error(budget, id)
 }
 
 // Whether a group hands up a femtometer or more, both with its rows cut to those and without.
@@ -330,9 +333,11 @@ pub spec fn has_error(budget: Budget, group: Id) -> Bool {
 
 // A group's own error in quectometers.
 pub spec fn fine_error(budget: Budget, group: Id) -> Int {
-  independent = independent_sources_in(budget, group).map(it => fine_part(budget, group, group, it))
+  members = feeds(budget, group)
+  independent =
+    independent_sources_in(budget, group).map(it => fine_part(budget, members, group, it))
 
-  fine_part(budget, group, group, :fixed) + fine_root(independent)
+  fine_part(budget, members, group, :fixed) + fine_root(independent)
 }
 
 // The root sum of squares, to fifteen digits.
@@ -344,20 +349,20 @@ pub spec fn fine_root(lengths: [Int]) -> Int {
 
 // The quectometers that a group's errors of one kind come to, as they leave `top`. A cause's net
 // counts under its own sign.
-pub spec fn fine_part(budget: Budget, group: Id, top: Id?, source: Source) -> Int {
+pub spec fn fine_part(budget: Budget, members: [Feed], top: Id?, source: Source) -> Int {
   match source {
-    :fixed => fine_sizes(budget, group, top, source).sum()
-    :random => fine_root(fine_sizes(budget, group, top, source))
+    :fixed => fine_sizes(budget, members, top, source).sum()
+    :random => fine_root(fine_sizes(budget, members, top, source))
     :shared(cause, sign) => {
-      up = fine_sizes(budget, group, top, :shared(cause, :plus)).sum()
-      down = fine_sizes(budget, group, top, :shared(cause, :minus)).sum()
+      up = fine_sizes(budget, members, top, :shared(cause, :plus)).sum()
+      down = fine_sizes(budget, members, top, :shared(cause, :minus)).sum()
       max(if sign is :plus { up - down } else { down - up }, 0)
     }
   }
 }
 
-pub spec fn fine_sizes(budget: Budget, group: Id, top: Id?, source: Source) -> [Int] {
-  feeds(budget, group).filter(it => it.source == source).map(it => fine_size(budget, it, top))
+pub spec fn fine_sizes(budget: Budget, members: [Feed], top: Id?, source: Source) -> [Int] {
+  members.filter(it => it.source == source).map(it => fine_size(budget, it, top))
 }
 
 pub spec fn fine_size(budget: Budget, it: Feed, top: Id?) -> Int {

@@ -40,7 +40,8 @@ pub spec fn Line.has_right_ceiling(self, budget: Budget) -> Bool {
   grown = @error.units + change.units
   fits = meaning.error_if_scaled(budget, @id, grown * 1000) <= budget.limit.units * 1000
 
-  @ceiling is some(most) and most.units == if fits or not meaning.is_holder(@row) { grown } else { grown - 1 }
+  @ceiling is some(most)
+    and most.units == if fits or not meaning.is_holder(@row) { grown } else { grown - 1 }
 }
 
 pub spec fn Line.has_right_standing(self, budget: Budget) -> Bool {
@@ -48,7 +49,9 @@ pub spec fn Line.has_right_standing(self, budget: Budget) -> Bool {
   if by_ceiling is not :within(_) or not meaning.is_holder(@row) { return @standing == by_ceiling }
   all = meaning.allowance_of(budget, @id) else return false
 
-  if @room is :nothing_to_scale { return @standing.is_right_with_no_error(budget, @id, @error, all) }
+  if @room is :nothing_to_scale {
+    return @standing.is_right_with_no_error(budget, @id, @error, all)
+  }
 
   @standing == if room.fits_scaled(budget, @id, all) { by_ceiling } else { :beyond_room(0.001) }
 }
@@ -116,14 +119,19 @@ fn line_for(budget: Budget, all: [Feed], spare: Int, id: Id) -> Line {
 
   // A group's error was rounded up, so adding its room can overshoot by a picometer.
   grown = reach.change().map(change => error + change)
-  ceiling = grown.map(size => if overshoots(budget, row, growth, size) { size - 0.001 } else { size })
+  ceiling =
+    grown.map(size => if overshoots(budget, id, growth, size) { size - 0.001 } else { size })
 
   // A group with no error shows no room, but its allowance still has to fit.
-  most: Nm? = if growth is none and spare >= 0 { room.most_to_set_aside(budget, id, spare) } else { ceiling }
+  most: Nm? = if growth is none and spare >= 0 {
+    room.most_to_set_aside(budget, id, spare)
+  } else {
+    ceiling
+  }
 
   // Each kind of error in a group is cut separately, so a size just under its ceiling may not fit.
   var judged = standing(error, row.allowance, most, spare >= 0)
-  if judged is :within(margin) and overshoots(budget, row, growth, error + margin) {
+  if judged is :within(margin) and overshoots(budget, id, growth, error + margin) {
     judged = :beyond_room(0.001)
   }
 
@@ -131,8 +139,17 @@ fn line_for(budget: Budget, all: [Feed], spare: Int, id: Id) -> Line {
 }
 
 // Whether the row is a group which, scaled to this size, would take the machine past its limit.
-fn overshoots(budget: Budget, row: Row, growth: read Growth?, size: Nm) -> Bool {
-  row.can_hold_rows() and growth is some(it) and not it.fits_at(size, budget.limit)
+fn overshoots(budget: Budget, id: Id, found: read Growth?, size: Nm) -> Bool {
+  proved require budget.rows.has(id) and room.is_growth_of(budget, id, found)
+  claim result
+    == (meaning.is_holder(budget.rows[id])
+      and found is not none
+      and meaning.error_if_scaled(budget, id, size.units * 1000) > budget.limit.units * 1000)
+
+  growth = found else return false
+  proof room.scaled_as_meant(budget, id, growth, size.units * 1000)
+
+  budget.rows[id].can_hold_rows() and not growth.fits_at(size, budget.limit)
 }
 
 // The rows inside `parent` at any depth, in reading order.

@@ -44,7 +44,7 @@ pub spec fn is_room(budget: Budget, id: Id, room: Room) -> Bool {
 }
 
 // A row can use all of its room, and not a picometer more, unless it has to grow or would then be
-// larger than any group can be.
+// larger than such a row can be.
 pub spec fn is_room_by_scaling(budget: Budget, id: Id, room: Room) -> Bool {
   require budget.rows.has(id)
 
@@ -68,8 +68,11 @@ pub spec fn is_room_by_scaling(budget: Budget, id: Id, room: Room) -> Bool {
 }
 
 pub spec fn is_last_to_fit(budget: Budget, id: Id, change: Int) -> Bool {
+  require budget.rows.has(id)
+
   most = budget.limit.units * 1000
-  is_largest = meaning.error(budget, id) + (change + 1) * 1000 > 3_000_000_000_000
+  largest = if is_holder(budget.rows[id]) { 3_000_000_000_000 } else { 10_000_000_000 }
+  is_largest = meaning.error(budget, id) + (change + 1) * 1000 > largest
 
   error_if_grown(budget, id, change) <= most
     and (error_if_grown(budget, id, change + 1) > most or (change >= 0 and is_largest))

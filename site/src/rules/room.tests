@@ -6,7 +6,9 @@ import ./model
 import ./report
 import ./units { Amount, Share }
 
-fn room_in(it: Budget, id: Id) -> Room { room_of(it, id, growth_of(it, totals.feeds(it, none), id)) }
+fn room_in(it: Budget, id: Id) -> Room {
+  room_of(it, id, growth_of(it, totals.feeds(it, none), id))
+}
 
 test "a small random error has more room than a fixed one" {
   it = budget_of(14, [fixed(1), random(3), random(12)])

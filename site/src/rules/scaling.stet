@@ -27,7 +27,8 @@ pub spec fn are_rates(all: [Rate], budget: Budget, id: Id) -> Bool {
 pub fn rates(budget: Budget, id: Id, members: [Feed], own: Int) -> List<Rate>? {
   proved require budget.rows.has(id)
   proved require members == meaning.feeds(budget, id) and own == meaning.error(budget, id)
-  claim (result is none) == (meaning.is_holder(budget.rows[id]) and not meaning.has_error(budget, id))
+  claim (result is none)
+    == (meaning.is_holder(budget.rows[id]) and not meaning.has_error(budget, id))
   claim if result is some(found) { are_rates(found, budget, id) }
 
   if totals.feed(budget, id, none) is some(it) {
@@ -35,12 +36,17 @@ pub fn rates(budget: Budget, id: Id, members: [Feed], own: Int) -> List<Rate>? {
   }
 
   independent = independent_sources(budget).filter(source => members.any(it => it.source == source))
-  whole = merged(budget, members, id, :fixed)
-    + root_sum_square(independent.map(source => merged(budget, members, id, source)))
+  prove independent == meaning.independent_sources_in(budget, id)
+  lengths = independent.map(source => merged(budget, members, id, source))
+  prove lengths == independent.map(it => meaning.fine_part(budget, members, id, it))
+  whole = merged(budget, members, id, :fixed) + root_sum_square(lengths)
+  prove whole == meaning.fine_error(budget, id)
   if own == 0 or whole < per_femtometer { return none }
 
-  ([Source.fixed] + independent)
-    .map(source => Rate { source, arriving: per_whole(merged(budget, members, none, source), whole) })
+  ([Source.fixed] + independent).map(source => Rate {
+    source,
+    arriving: per_whole(merged(budget, members, none, source), whole),
+  })
 }
 
 // This is long division, since the product doesn't fit in an i128, and `mul_div` is slow in a page.
@@ -56,11 +62,15 @@ fn per_whole(part: i128, whole: i128) -> i128 {
 fn independent_sources(budget: Budget) -> List<Source> {
   causes = budget.causes.keys()
 
-  [Source.random] + causes.map(it => Source.shared(it, :plus)) + causes.map(it => Source.shared(it, :minus))
+  [Source.random]
+    + causes.map(it => Source.shared(it, :plus))
+    + causes.map(it => Source.shared(it, :minus))
 }
 
 // What the errors of one kind come to as they leave `top`. A cause's net counts under its own sign.
 fn merged(budget: Budget, members: [Feed], top: Id?, source: Source) -> i128 {
+  claim result == meaning.fine_part(budget, members, top, source)
+
   match source {
     :fixed => sizes(budget, members, top, source).sum()
     :random => root_sum_square(sizes(budget, members, top, source))
@@ -73,6 +83,8 @@ fn merged(budget: Budget, members: [Feed], top: Id?, source: Source) -> i128 {
 }
 
 fn sizes(budget: Budget, members: [Feed], top: Id?, source: Source) -> List<i128> {
+  claim result == meaning.fine_sizes(budget, members, top, source)
+
   members.filter(it => it.source == source).map(it => size_leaving(budget, it, top))
 }
 
@@ -90,6 +102,9 @@ fn size_leaving(budget: Budget, it: Feed, top: Id?) -> i128 {
 
 // The squares of quectometers wouldn't fit in an i128, so this keeps the first fifteen digits.
 fn root_sum_square(lengths: [i128]) -> i128 {
+  require lengths.sum() >= 0
+  claim result == meaning.fine_root(lengths)
+
   unit = lengths.sum() / 1_000_000_000_000_000 + 1
 
   unit * combining.root(lengths.sum(it => (it / unit) * (it / unit)))

@@ -79,13 +79,22 @@ proof fn scaled_row_has_room(budget: Budget, id: Id, growth: Growth, room: Room)
 
   scaled_as_meant(budget, id, growth, growth.own)
   scaled_as_meant(budget, id, growth, largest_contribution)
+  prove growth.own >= 0 and growth.grown(0) == meaning.error(budget, none)
   if room.change() is some(change) {
-    scaled_as_meant(budget, id, growth, max(growth.own + change.units * 1000, 0))
-    scaled_as_meant(budget, id, growth, max(growth.own + (change.units + 1) * 1000, 0))
+    grown_as_meant(budget, id, growth, change.units)
+    grown_as_meant(budget, id, growth, change.units + 1)
   }
 }
 
-proof fn scaled_as_meant(budget: Budget, id: Id, growth: Growth, own: Int) {
+proof fn grown_as_meant(budget: Budget, id: Id, growth: Growth, change: Int) {
+  require growth.describes(budget, id)
+
+  claim growth.grown(change) == error_if_grown(budget, id, change)
+
+  scaled_as_meant(budget, id, growth, max(growth.own + change * 1000, 0))
+}
+
+pub proof fn scaled_as_meant(budget: Budget, id: Id, growth: Growth, own: Int) {
   require growth.describes(budget, id)
 
   claim growth.scaled(own) == meaning.error_if_scaled(budget, id, own)
@@ -109,6 +118,10 @@ proof fn contribution_has_room(budget: Budget, id: Id, today: Amount, growth: Gr
 
   grown_as_resized(budget, id, today, growth, today)
   grown_as_resized(budget, id, today, growth, 10_000)
+  prove growth.scaled(largest_contribution) == growth.grown(10_000_000 - today.units) by {
+    own_error_is_its_size(budget, id, today)
+  }
+
   if room is :ample { ends_settle_the_rest(budget, id, today, 10_000) }
 
   if room.change() is some(change) {
