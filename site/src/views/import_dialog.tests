@@ -266,3 +266,32 @@ test "the preview fits a phone, with its buttons on the screen" {
   expect button.y + button.height < 600.0 and button.x + button.width < 390.0
   expect not tab.overflows_horizontally(css(".outcome"))
 }
+
+fn ignored(tab: BrowserTab) -> List<Text> { tab.texts(css("dialog .ignored")) }
+
+const headings_read = "Import reads Row, Inside, Team, Kind, Error (nm) and Allowance (nm)."
+
+test "the preview warns of a column that it ignores, and doesn't guess what it means" {
+  tab = open_budget(example.scanner())
+  import_lines(tab, ["Row,Inside,Error", "Servo error,Wafer stage,0.9"])
+  expect ignored(tab) == ["The column “Error” is ignored. {headings_read}"]
+  expect has_nothing_to_change(tab)
+}
+
+test "the warning leaves out empty headings and the download's, and doesn't stop Apply" {
+  tab = open_budget(example.scanner())
+  import_lines(tab, [
+    "Row,Inside,Error (nm),Notes,locked,",
+    `Servo error,Wafer stage,0.5,"measured, twice",,`,
+  ])
+  expect ignored(tab) == ["The column “Notes” is ignored. {headings_read}"]
+  expect changes(tab) == ["Servo error | Wafer stage | Error | 0.420 | 0.500"]
+  tab.click("Apply")
+  expect total(tab) == "1.474 nm"
+
+  for language in ["en-US", "nl"] {
+    own = open_budget(example.scanner(), language: language)
+    import_file(own, download_sheet(own))
+    expect has_nothing_to_change(own) and ignored(own) == []
+  }
+}
