@@ -295,3 +295,24 @@ test "the warning leaves out empty headings and the download's, and doesn't stop
     expect has_nothing_to_change(own) and ignored(own) == []
   }
 }
+
+test "each heading that's nearly right is named, whatever else the preview has to say" {
+  set_time_limit(3m)
+  separator = each(",", ";")
+  tab = open_budget(example.scanner())
+  exact = download_sheet(tab).lines()[0].replace("\u{feff}", "").split(',').list()
+  near = exact.flat_map(it => ["{it}s", it[..it.size - 1], "New {it}"])
+  headings = exact.map(it => " {it.upper_ascii()} ") + ["", " "] + near + near
+  too_many = List.filled_by(300, i => ["Part {i}", "", "", "Group"].join(separator))
+  outcomes: List<(List<Text>, Text)> = [
+    ([], ".unchanged"),
+    (["No such row"], ".faults"),
+    (too_many, ".refused"),
+  ]
+  for (lines, outcome) in outcomes {
+    import_lines(tab, [headings.join(separator)] + lines)
+    named = ignored(tab).join("").split_text("“").list()[1..].map(it => Text(it.cut_text("”").0))
+    expect named == near and tab.count(css(outcome)) == 1
+    tab.click("Cancel")
+  }
+}
