@@ -82,7 +82,8 @@ counts as a new row, or as a fault if its Inside is gone.
 Inside, Team, Kind, Error (nm) and Allowance (nm) are read too. Other columns, blank lines and the "Whole
 machine" line are ignored. Headings, names and kinds are compared without case or outer spaces. Commas
 or semicolons separate cells. A point is the decimal mark, and with semicolons so is a comma, in any
-browser.
+browser. The preview warns of each column that's ignored, by its heading, and says which headings are read.
+It leaves out empty headings and the download's own, guesses at none, and doesn't stop Apply.
 
 **A line belongs to the row with the same Row and Inside.** Inside is the whole path, as in `Lens model /
 Mirrors`, and is empty at the top level. An empty cell changes nothing. A contribution takes its Error

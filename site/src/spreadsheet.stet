@@ -6,7 +6,7 @@ import ./rules/totals
 import ./rules/units { Nm }
 import ./wording
 
-const headings: List<Text> = [
+pub const headings: List<Text> = [
   "Row", "Inside", "Team", "Kind", "Error (nm)", "Room to grow (nm)", "Allowance (nm)", "Locked",
   "Standing",
 ]

@@ -10,6 +10,13 @@ import ./rules/units { Id, Nm }
 // The Kind of the spreadsheet's line for the overall error.
 pub const whole_machine = "Whole machine"
 
+pub fn listed(items: [Text]) -> Text {
+  if items.size < 2 { return items.join("") }
+  last = items.size - 1
+
+  "{items[..last].join(", ")} and {items[last]}"
+}
+
 // Always has a sign, unless it's zero.
 pub fn signed(length: Nm) -> Text {
   if length < 0 { "−{length.abs()}" } else if length > 0 { "+{length}" } else { "{length}" }

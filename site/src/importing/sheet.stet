@@ -2,6 +2,7 @@
 import csv
 import unicode
 import ../rules/files { Unreadable }
+import ../spreadsheet
 
 // `number` is the one that a spreadsheet shows beside the line. A cell that's missing is empty.
 pub data Line {
@@ -14,9 +15,10 @@ pub data Line {
   allowance: Text,
 }
 
-pub data Sheet { lines: List<Line>, takes_comma: Bool, has_kinds: Bool }
+// `ignored` has the headings that aren't read, apart from empty ones and the download's own.
+pub data Sheet { lines: List<Line>, ignored: List<Text>, takes_comma: Bool, has_kinds: Bool }
 
-table Column | heading: Str {
+pub table Column | heading: Str {
   row        | "Row"
   inside     | "Inside"
   team       | "Team"
@@ -43,12 +45,13 @@ pub fn read(text: Str) -> Sheet fails Unreadable {
     }
   }
 
+  ignored = strange_headings(reader.row)
   var lines = List<Line>()
   while read_row(edit reader) {
     lines.push(line_of(reader.row_number, reader.row, headings, takes_comma))
   }
 
-  Sheet { lines, takes_comma, has_kinds: headings.has(Column.kind) }
+  Sheet { lines, ignored, takes_comma, has_kinds: headings.has(Column.kind) }
 }
 
 // Only the headings decide on the separator, since names and figures can hold either one.
@@ -67,6 +70,16 @@ fn read_headings(edit reader: csv.Reader) -> List<Column?> fails Unreadable {
   reader.row.map(cell => {
     Column.all.first_where(it => unicode.name_key(it.heading) == unicode.name_key(cell))
   })
+}
+
+// One that's repeated is only given once.
+fn strange_headings(row: [Text]) -> List<Text> {
+  var seen = Set.of((spreadsheet.headings + [""]).map(unicode.name_key)), strange = List<Text>()
+  for cell in row {
+    if seen.add(unicode.name_key(cell)) { strange.push(unicode.trim(cell)) }
+  }
+
+  strange
 }
 
 // Goes on to the next row that has anything in it, or gives false if there's none.

@@ -5,8 +5,9 @@ import widgets/dialog
 import widgets/toasts
 import ../importing/matching
 import ../importing/preview { Fault }
-import ../importing/sheet { Sheet }
+import ../importing/sheet { Column, Sheet }
 import ../rules/plans { Plan }
+import ../wording
 import ../workspace
 import ./import_preview { ImportPreview }
 
@@ -74,6 +75,7 @@ view ImportDialog(from: Sheet, on.close) {
           "The budget had just changed, so nothing was applied. This preview is up to date."
         </p>
       }
+      if not from.ignored.is_empty() { <Ignored headings={from.ignored}/> }
       match @outcome {
         :ready(it) => <ImportPreview shown={it}/>
         :faulty(faults) => <Faults faults={faults}/>
@@ -113,6 +115,19 @@ view TeamChoice(teams: List<Text>, edit team: Text?) {
       }
     </select>
   </label>
+}
+
+view Ignored(headings: [Text]) {
+  named = wording.listed(headings.map(it => "“{it}”"))
+
+  <p class="alert warning ignored" role="alert">
+    if headings.size == 1 {
+      "The column {named} is ignored."
+    } else {
+      "The columns {named} are ignored."
+    }
+    " Import reads {wording.listed(Column.all.map(it => Text(it.heading)))}."
+  </p>
 }
 
 view Faults(faults: [Fault]) {
