@@ -316,3 +316,39 @@ test "each heading that's nearly right is named, whatever else the preview has t
     tab.click("Cancel")
   }
 }
+
+test "a figure that a decimal comma has split is a fault, and nothing can be applied" {
+  tab = open_budget(example.scanner())
+  sheets: List<List<Text>> = [
+    ["Row,Inside,Error (nm)", "Reticle heating,Reticle stage,−0,3"],
+    ["Row,Inside,Allowance (nm),Error (nm)", "Reticle heating,Reticle stage,0,35,-0.31"],
+    ["Row,Inside,Error (nm),Allowance (nm)", "Servo error,Wafer stage,0,5,"],
+  ]
+  for lines in sheets {
+    import_lines(tab, lines)
+    for _ in 0..2 {
+      expect tab.texts(css(".faults li")) == [
+        "Line 2: It has too many cells. Between commas, write each figure with a decimal point.",
+      ]
+      expect tab.is_disabled("Apply")
+      tab.click("Take allowances too")
+    }
+
+    tab.click("Cancel")
+  }
+}
+
+test "a long blank line is no fault, and nor is a decimal comma between semicolons" {
+  tab = open_budget(example.scanner())
+  sheets: List<List<Text>> = [
+    ["Row,Inside,Error (nm)", ",,,,,", "Reticle heating,Reticle stage,−0.3"],
+    ["Row;Inside;Error (nm)", "Reticle heating;Reticle stage;−0,3"],
+  ]
+  for lines in sheets {
+    import_lines(tab, lines)
+    expect changes(tab) == ["Reticle heating | Reticle stage | Error | −0.310 | −0.300"]
+    tab.click("Apply")
+    expect total(tab) == "1.430 nm"
+    tab.click("Undo")
+  }
+}
