@@ -1,4 +1,5 @@
 // Imports of generated budgets' downloads, from the file's text to the budget that results.
+import csv
 import unicode
 import ../rules/budget { Allowance, Budget, Row }
 import ../rules/builders { Sketch, heat, pressure, sketched }
@@ -177,4 +178,38 @@ test "repeating an import changes nothing, whatever the names" (
   if outcome(first.plan.after, text, team, takes_allowances) is :ready(second) {
     expect second.plan.after == first.plan.after
   }
+}
+
+// A stray comma goes into a line of the download, which may first be blanked up to some cell.
+data Stray { line: u8, cell: u8, blanked: u8?, extra: Spelling }
+
+test "between commas, just the lines with too many cells are faults, whatever they hold" (
+  sketches: List<Sketch>,
+  strays: List<Stray>,
+  has_kinds: Bool,
+  takes_allowances: Bool,
+) {
+  it = sketched(2, sketches)
+  var rows = csv.rows(spreadsheet.write(it, false).replace("\u{feff}", ""), ',')
+  if not has_kinds {
+    for edit row in rows { row.remove(3) }
+  }
+
+  for stray in strays {
+    edit row = rows[1 + stray.line % (rows.size - 1)]
+    if stray.blanked is some(count) { row[..count % (row.size + 1)].fill("") }
+    row.insert(stray.cell % (row.size + 1), spelled([stray.extra], 0))
+  }
+
+  var out = csv.Writer.for_programs(',')
+  for row in rows { out.write_row(row) }
+  too_long = List.filled_by(rows.size, i => i + 1).filter(number => {
+    row = rows[number - 1]
+    row.size > rows[0].size and row.any(cell => not unicode.trim(cell).is_empty())
+  })
+
+  found = outcome(it, out.take_text(), none, takes_allowances)
+  faults = if found is :faulty(all) { copy all } else { [] }
+  expect faults.map(fault => fault.line) == too_long
+  expect faults.all(fault => fault.reason.starts_with("It has too many cells."))
 }
