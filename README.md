@@ -107,6 +107,8 @@ the rows that would newly need attention, and how many contributions the sheet d
 row number. These are the faults:
 
 - a bad or out-of-range number, a negative Fixed or Random error, or an allowance finer than a picometer
+- between commas, more cells than the heading line has, whatever they hold and even if they're empty,
+  unless the whole line is blank
 - an unknown Kind or Inside, or an empty cell that's needed
 - a Kind that would turn a contribution, group or correction into another of those three
 - a name that fits several rows, groups or causes, or two lines for one row.
@@ -130,8 +132,10 @@ And these settle the odd cases:
   line is the first of that Kind with the budget's title. With no Kind column, it goes by the title too.
 - **A negative shared error that becomes Fixed or Random** needs an Error, since an empty cell would
   leave it negative.
-- **Between commas, a 0,3 with no quotes** is a bad number if it gives its line more cells than there are
-  headings. A file with the same heading twice, among those that are read, is refused.
+- **Between commas, a 0,3 with no quotes is only caught if it gives its line too many cells.** Otherwise
+  the sheet can't settle it. Under `Row,Inside,Error (nm),Allowance (nm)`, the line `Servo error,Wafer
+  stage,0,5` has an error of 0 and an allowance of 5, so check the preview's figures.
+- **A file with the same heading twice,** among those that are read, is refused.
 - **A new row's team** is spelled as the budget has it, so "optics" joins Optics. "Rows of" also offers
   the teams that the sheet adds, and "No team" if a row has none.
 - **With one team chosen,** the limits of 300 rows and 12 deep count only the rows that would be added.

@@ -26,6 +26,10 @@ pub fn matches(budget: Budget, from: Sheet, takes_allowances: Bool) -> List<Matc
   var found = List<Match>()
   for line in lines_to_read(budget, from, takes_allowances) {
     ids = rows.get(address(line.inside, line.name)) else []
+    if line.has_too_many_cells {
+      found.push(overfull(line, ids))
+      continue
+    }
 
     // If the Kind column was taken out, only its name tells the machine's line from a new row.
     if ids.is_empty() and not from.has_kinds and has_title(budget, line) { continue }
@@ -49,6 +53,7 @@ fn path(written: Str) -> Path {
 
 fn lines_to_read(budget: Budget, from: Sheet, takes_allowances: Bool) -> List<Line> {
   var lines = from.lines
+    .filter(it => not it.has_too_many_cells)
     .map(it => Line { ..it, allowance: if takes_allowances { it.allowance } else { "" } })
     .filter(it => [it.name, it.inside, it.team, it.kind, it.error, it.allowance].join("") != "")
 
@@ -60,7 +65,8 @@ fn lines_to_read(budget: Budget, from: Sheet, takes_allowances: Bool) -> List<Li
     lines.remove(at)
   }
 
-  lines
+  // A line with too many cells is never passed over, whatever it seems to hold.
+  (lines + from.lines.filter(it => it.has_too_many_cells)).sorted_by(it => it.number)
 }
 
 fn is_whole_machine(kind: Str) -> Bool { name_key(kind) == name_key(wording.whole_machine) }
@@ -81,6 +87,15 @@ fn match_line(budget: Budget, line: Line, ids: [Id], takes_comma: Bool) -> Match
     [] => Match { line, target: :new(:top), values: cells.read(budget, line, none, takes_comma) }
     else => unclear(line, "It fits {ids.size} rows of the budget. Give those different names.")
   }
+}
+
+// Its figures may be out of place, so they aren't read. It may be a new group that other lines
+// need.
+fn overfull(line: Line, ids: [Id]) -> Match {
+  reason = "It has too many cells. Between commas, write each figure with a decimal point."
+  target: Target = if ids.is_empty() and not line.name.is_empty() { :new(:top) } else { :unclear }
+
+  Match { line, target, values: Values { flaws: [reason] } }
 }
 
 fn unclear(line: Line, reason: Str) -> Match {

@@ -95,6 +95,11 @@ test "two lines for one row are both at fault, but the lines inside a faulty gro
     ]
 }
 
+test "a new group with too many cells is at fault, but the lines inside it aren't" {
+  expect flaws(example.scanner(), ["Row,Inside,Kind", "A,New,Group", "New,,Group,"])
+    == ["3: It has too many cells. Between commas, write each figure with a decimal point."]
+}
+
 test "an allowance is only at fault if allowances are taken" {
   lines: List<Text> = ["Row,Allowance (nm)", "Wafer stage,lots"]
   expect flaws(example.scanner(), lines) == []

@@ -13,18 +13,20 @@ pub data Line {
   kind: Text,
   error: Text,
   allowance: Text,
+  // Between commas, a 0,3 with no quotes falls into two cells, and moves all those after it.
+  has_too_many_cells: Bool = false,
 }
 
 // `ignored` has the headings that aren't read, apart from empty ones and the download's own.
 pub data Sheet { lines: List<Line>, ignored: List<Text>, takes_comma: Bool, has_kinds: Bool }
 
 pub table Column | heading: Str {
-  row        | "Row"
-  inside     | "Inside"
-  team       | "Team"
-  kind       | "Kind"
-  error      | "Error (nm)"
-  allowance  | "Allowance (nm)"
+  row            | "Row"
+  inside         | "Inside"
+  team           | "Team"
+  kind           | "Kind"
+  error          | "Error (nm)"
+  allowance      | "Allowance (nm)"
 }
 
 // A sheet that's typed by hand may have a name such as 12" wafer, or a space after each comma.
@@ -96,7 +98,6 @@ fn read_row(edit reader: csv.Reader) -> Bool fails Unreadable {
 
 fn line_of(number: Int, row: [Text], headings: [Column?], takes_comma: Bool) -> Line {
   cells = row.map(cell => Text(unicode.trim(csv.unescape_formula(cell))))
-  may_be_split = not takes_comma and cells.size > headings.size
 
   Line {
     number,
@@ -104,19 +105,10 @@ fn line_of(number: Int, row: [Text], headings: [Column?], takes_comma: Bool) -> 
     inside: cell_at(cells, headings.find(Column.inside)),
     team: cell_at(cells, headings.find(Column.team)),
     kind: cell_at(cells, headings.find(Column.kind)),
-    error: figure_at(cells, headings.find(Column.error), may_be_split),
-    allowance: figure_at(cells, headings.find(Column.allowance), may_be_split),
+    error: cell_at(cells, headings.find(Column.error)),
+    allowance: cell_at(cells, headings.find(Column.allowance)),
+    has_too_many_cells: not takes_comma and cells.size > headings.size,
   }
 }
 
 fn cell_at(cells: [Text], position: Size?) -> Text { cells.get(position else return "") else "" }
-
-// Between commas, a 0,3 with no quotes falls into two cells, and makes its line too long. It's put
-// together again, so that it's refused as a bad number and not taken for 0.
-fn figure_at(cells: [Text], position: Size?, may_be_split: Bool) -> Text {
-  at = position else return ""
-  (cell, next) = (cell_at(cells, at), cell_at(cells, at + 1))
-  is_split = may_be_split and cell.to_int() is not none and next.first_bytes(1).to_int() is not none
-
-  if is_split { "{cell},{next}" } else { cell }
-}

@@ -32,9 +32,15 @@ test "a name can have quotes, and loses the mark that kept it from being a formu
     == ["2|12\" wafer|a, b||||", "3|-X slip|'s-Hertogenbosch||||"]
 }
 
-test "a decimal comma that split a figure in two isn't lost" {
-  expect cells("Row,Error (nm)\nA,0,3\nB,0,a note\nC,0.5,7")
-    == ["2|A||||0,3|", "3|B||||0|", "4|C||||0.5|"]
+fn overfull(text: Str) -> List<Bool> { read(text).lines.map(it => it.has_too_many_cells) }
+
+test "only between commas does a line have too many cells, and empty headings count" {
+  expect overfull("Row,Error (nm)\nA,0,3\nB,0,a note\nC,0.5,7\nD,1,\n,,,\nE,1\nF")
+    == [true, true, true, true, false, false]
+  expect overfull("Row,Error (nm),\nA,1,") == [false]
+  expect overfull("Row;Error (nm)\nA;0,3;7") == [false]
+
+  // The sheet can't tell this from two figures.
   expect cells("Row,Error (nm),Allowance (nm)\nA,0,3") == ["2|A||||0|3"]
 }
 
