@@ -130,6 +130,8 @@ And these settle the odd cases:
 - **A cause that's called Fixed, Random, Group or Correction.** That Kind leaves a row alone if it
   already reads so, and is a fault for any other. If a cause is called "Whole machine", the machine's
   line is the first of that Kind with the budget's title. With no Kind column, it goes by the title too.
+- **A sheet needs its Kind column if a top-level row has the budget's title as its name.** Without it, the
+  machine's line is taken for that row.
 - **A negative shared error that becomes Fixed or Random** needs an Error, since an empty cell would
   leave it negative.
 - **Between commas, a 0,3 with no quotes is only caught if it gives its line too many cells.** Otherwise
@@ -305,7 +307,7 @@ judges.
   rows of one team. Generated imports are compared with a plain model.
 - That importing a budget's own download changes nothing, and nor does repeating an import. That's tried
   on generated budgets, with names made of slashes, quotes, separators and the sheet's own words.
-- The rest of a preview: the locks that are kept, the warnings, the rows that would need attention and
+- The rest of a preview: the ignored columns, the locks that are kept, the warnings, the rows that would need attention and
   the count of those that aren't mentioned.
 - When Round allowances is disabled, and its notice: the figures that it's given, when it warns, and the
   count of locked allowances that were left unrounded.

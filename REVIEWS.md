@@ -1,5 +1,9 @@
 # Reviews
 
+Nothing in these two reviews is still open. Bugs 1, 2, 3 and 5 are fixed, and Import now names the columns
+that it ignores (question 4). The owner has settled the rest as the page behaves, and README.md gives bugs
+4 and 6 as limits.
+
 ## 2027-01-09, at b21ad24
 
 I drove the built page in Chromium, and found four bugs.
