@@ -16,7 +16,7 @@ pub type Standing =
   // The row keeps its allowance, but the machine is over its limit, and no cut here would mend it.
   | no_room(margin: Nm)
 
-// `ceiling` is the error that the row would have with its room used, rounded down.
+// `ceiling` is the error that the row could have with its room used, to the picometer below.
 pub data Line {
   key id: Id,
   row: Row,

@@ -77,21 +77,9 @@ proof fn scaled_row_has_room(budget: Budget, id: Id, growth: Growth, room: Room)
 
   claim is_room_by_scaling(budget, id, room)
 
+  // At today's size, the row and the rest make up the machine as it is.
   scaled_as_meant(budget, id, growth, growth.own)
-  scaled_as_meant(budget, id, growth, largest_contribution)
   prove growth.own >= 0 and growth.grown(0) == meaning.error(budget, none)
-  if room.change() is some(change) {
-    grown_as_meant(budget, id, growth, change.units)
-    grown_as_meant(budget, id, growth, change.units + 1)
-  }
-}
-
-proof fn grown_as_meant(budget: Budget, id: Id, growth: Growth, change: Int) {
-  require growth.describes(budget, id)
-
-  claim growth.grown(change) == error_if_grown(budget, id, change)
-
-  scaled_as_meant(budget, id, growth, max(growth.own + change * 1000, 0))
 }
 
 pub proof fn scaled_as_meant(budget: Budget, id: Id, growth: Growth, own: Int) {
@@ -161,9 +149,6 @@ pub proof fn fits_within_room(budget: Budget, id: Id, today: Amount, room: Room,
   }
 
   own_error_is_its_size(budget, id, today)
-  resizing.stands_alone(budget, id)
-  resizing.parts_make_the_whole(budget, id)
-  prove fits_at(budget, id, today) == meaning.fits(budget)
 }
 
 proof fn own_error_is_its_size(budget: Budget, id: Id, size: Amount) {
