@@ -2,6 +2,8 @@ import ./budget { Contribution }
 import ./builders {
   Sketch, budget_of, fixed, group, heat, inside, minus, plus, random, sketched, stage,
 }
+import ./corrections
+import ./curve
 import ./model
 import ./report
 import ./units { Amount, Share }
@@ -277,4 +279,22 @@ test "a group with a tiny error has no more room than the machine does" {
   expect room_in(budget_of(1, [stage([(:random, 99.9)])] + pair), 1) == :spare(0.999)
   expect room_in(budget_of(10, [group()] + List.filled(2, inside(1, random(0.001)))), 1)
     == :spare(9.998)
+}
+
+test "nor does the largest budget, even if a group hands up a femtometer of it" {
+  set_time_limit(120s)
+  full = budget_of(10_000, [group()] + List.filled(299, inside(1, random(10_000))))
+  expect room_in(full, 1) == :excess(162_916.165)
+
+  // The outer stage takes away one side of each pair, so a million nanometers arrive.
+  pairs = List.filled_by(
+    296,
+    i => inside(2, if i < 148 { plus(heat, 10_000) } else { minus(heat, 10_000) }),
+  )
+  outer = stage(List.filled_by(148, i => (corrections.Target.contribution(i + 4), Share(100))))
+  steep =
+    budget_of(10_000, [outer, inside(1, stage([(:fixed, 99.9)])), inside(2, fixed(0.001))] + pairs)
+  line = report.lines(steep)[1]
+  expect line.error == 0.001 and line.room == :excess(0.001)
+  expect curve.samples(steep, line)[0].overall == 0
 }
