@@ -246,10 +246,10 @@ judges.
   does. If it's ample, every size up to 10,000 nm fits. If the row has to shrink or grow, the machine
   is over its limit today, and the size that's shown is the largest that fits.
 - **A group's room.** It's "Ample" just when the machine fits today, and would with the group's own error
-  at 10,000 nm. Otherwise the machine fits with the group grown or cut by what's shown, and a picometer
-  more wouldn't, unless the group has to grow or would pass 3,000,000 nm. Each answer is also right about
-  whether the machine fits today. The sizes between today's and the one that's shown aren't covered. That
-  the scaling in meaning.stet is as accurate as exact arithmetic is only tested.
+  at 10,000 nm. Where a figure is shown, the machine fits with the group grown or cut by that. A picometer
+  more wouldn't fit, which isn't proved if the group has to grow or would pass 3,000,000 nm. Each answer is
+  also right about whether the machine fits today. The sizes between today's and the one that's shown aren't
+  covered. That the scaling in meaning.stet agrees with plain arithmetic is only tested.
 - **Standings.** A row is marked "Over" just when its error is over its allowance. It's only marked
   plain "Within" if the machine fits today, and would if that one row used its whole allowance. For a
   group that has an error, that's checked on every call, by scaling it to its allowance, and one that
@@ -307,8 +307,8 @@ judges.
   rows of one team. Generated imports are compared with a plain model.
 - That importing a budget's own download changes nothing, and nor does repeating an import. That's tried
   on generated budgets, with names made of slashes, quotes, separators and the sheet's own words.
-- The rest of a preview: the ignored columns, the locks that are kept, the warnings, the rows that would need attention and
-  the count of those that aren't mentioned.
+- The rest of a preview: the ignored columns, the locks that are kept, the warnings, the rows that would
+  need attention and the count of those that aren't mentioned.
 - When Round allowances is disabled, and its notice: the figures that it's given, when it warns, and the
   count of locked allowances that were left unrounded.
 - That a reload changes no figure and no draft, and loses neither budget, even if storage is full.
