@@ -221,6 +221,17 @@ without, counts as having none. A budget holds 300 rows, nested 12 deep, and 12 
 - **Only the contributions' allowances protect the limit.** A group could keep its own allowance with
   a worse mix of errors, so "if every allowance were used" means every contribution's.
 
+## Where the page could mislead you
+
+- A draft gives a row with no estimate next to nothing, unless its allowance is locked. The page doesn't
+  say when a draft stops short of the limit.
+- "The machine fits, however far under its allowance any team comes" assumes that no error's sign flips.
+- "Adds as" loses a minus sign on the way through Fixed or Random, so enter the sign again afterward.
+- Round allowances doesn't warn when it takes a locked group's rows past the lock.
+- A team's "Allowed" counts only its contributions, and not its groups' allowances. If you type "optics"
+  as a team, it isn't the team Optics.
+- In a sheet with semicolons between its cells, 1.200 is 1.2, and not 1200.
+
 ## What's proved
 
 These hold for every budget that passes the check in the next section, for calculations that finish
