@@ -1,6 +1,7 @@
 import test_tabs { BrowserTab, css, open_tab }
 import ../pages { download_sheet, enter, import_file, names, open_budget, saved, select, total }
-import ../rules/builders { fixed, stage }
+import ../rules/budget { Budget, Row }
+import ../rules/builders { budget_of, fixed, stage }
 import ../rules/editing
 import ../rules/example
 import ../rules/files
@@ -141,6 +142,39 @@ test "new rows are added, even if that takes the machine over its limit, and onl
   expect has_nothing_to_change(tab)
 }
 
+test "a new row that has the name of one at the top level may be counted twice" {
+  tab = open_budget(budget_of(1, [
+    Row { ..fixed(0.2), name: "Grid" },
+    Row { ..fixed(0.1), name: "Warp" },
+  ]))
+  import_lines(tab, [
+    "Row,Inside,Kind,Error (nm)",
+    "Warp,,,0.2",
+    "Stage,,Group,",
+    "Grid,Stage,Fixed,0.1",
+  ])
+  expect tab.is_visible("“Grid” is also at the top level, so it may be counted twice.")
+  expect tab.is_visible("No row would newly need attention.")
+  expect tab.is_visible("1 contribution isn’t mentioned in the sheet.")
+  tab.click("Apply")
+  expect total(tab) == "0.500 nm"
+}
+
+test "only the Kind column tells the machine's line from a top-level row with the budget's title" {
+  tab = open_budget(Budget { ..example.scanner(), title: "Wafer stage" })
+  import_lines(tab, ["Row,Inside,Error (nm)", "Wafer stage,,1.426", "Wafer stage,,0.841"])
+  expect tab.texts(css(".faults li"))
+    == ["Line 2: Line 3 is for the same row.", "Line 3: Line 2 is for the same row."]
+  tab.click("Cancel")
+
+  import_lines(tab, [
+    "Row,Inside,Kind,Error (nm)",
+    "Wafer stage,,Whole machine,1.426",
+    "Wafer stage,,Group,0.841",
+  ])
+  expect tab.count(css(".faults")) == 0 and has_nothing_to_change(tab)
+}
+
 test "allowances are only taken on request, and a locked one is kept" {
   tab = open_budget(example.scanner())
   import_lines(tab, allowances)
@@ -249,7 +283,7 @@ test "a sheet can add 300 rows, but not 301" {
 
 test "every row of the largest budget can be changed, and the keys undo that" {
   set_time_limit(120s)
-  tab = open_budget(builders.budget_of(9, List.filled(editing.max_rows, fixed(0.011))))
+  tab = open_budget(budget_of(9, List.filled(editing.max_rows, fixed(0.011))))
   import_file(tab, download_sheet(tab).replace("Fixed,0.011", "Fixed,0.02"))
   expect tab.is_visible("300 changes") and foreseen(tab) == "6.000 nm, 3.000 nm to spare"
   tab.click("Apply")

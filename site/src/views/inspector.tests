@@ -1,6 +1,7 @@
 import test_tabs { css, role }
 import ../pages { enter, names, open_budget, select, total }
 import ../rules/builders { allowed, budget_of, fixed, group, heat, inside, plus, random }
+import ../rules/example
 
 with test_tabs
 
@@ -41,6 +42,15 @@ test "only a shared error takes a sign" {
   expect total(tab) == "1.000 nm" and tab.texts(css(".cells .error")) == ["+4.000", "−3.000"]
   tab.type("Adds as", "Pressure (shared)")
   expect total(tab) == "5.000 nm" and tab.value("Signed error, nm") == "-3"
+}
+
+test "a shared error loses its minus sign on the way through Random" {
+  tab = open_budget(example.scanner())
+  select(tab, "Reticle heating")
+  tab.type("Adds as", "Random")
+  expect total(tab) == "1.665 nm"
+  tab.type("Adds as", "Temperature (shared)")
+  expect tab.texts(css("[data-row='8'] .error")) == ["+0.310"] and total(tab) == "1.856 nm"
 }
 
 test "what's half typed goes to the row that it was typed for" {

@@ -1,3 +1,4 @@
+import csv
 import test_tabs { BrowserTab, css, open_tab }
 import ../pages { download_sheet, enter, open_budget, select, total }
 import ../rules/builders {
@@ -11,6 +12,11 @@ fn said(tab: BrowserTab, selector: Str) -> Text { tab.texts(css(selector)).join(
 
 fn figures(tab: BrowserTab, id: Int) -> Text {
   said(tab, "[data-row='{id}'] :is(.error, .room, .standing)")
+}
+
+// The spreadsheet's "Room to grow" for each row, without its headings and the machine's line.
+fn downloaded_rooms(tab: BrowserTab) -> List<Text> {
+  csv.rows(download_sheet(tab), ',')[2..].map(cells => copy cells[5])
 }
 
 fn place(tab: BrowserTab, selector: Str) -> Text {
@@ -55,6 +61,24 @@ test "over the limit, each row says whether it could help" {
   expect said(tab, ".about-room").ends_with("if it grew far enough, to at most 8.500 nm.")
   select(tab, "Row 4")
   expect tab.count(css("polyline")) == 0
+}
+
+test "over the limit, the spreadsheet and the panel say which rows a cut wouldn't help" {
+  tab = open_budget(budget_of(3, [plus(heat, 6), minus(heat, 1), fixed(0.5), group()]))
+  expect downloaded_rooms(tab) == ["-2.500", "Must grow", "None", "—"]
+  select(tab, "Row 3")
+  expect said(tab, ".about-room")
+    == "The machine is over its limit, and no change to this row alone would mend that."
+  select(tab, "Row 4")
+  expect said(tab, ".about-room") == "It hands up no error, so there’s nothing to scale."
+}
+
+test "a contribution that's wholly corrected has ample room, in the spreadsheet and the panel" {
+  tab = open_budget(budget_of(1, [stage([(:fixed, 100)]), inside(1, fixed(2))]))
+  expect downloaded_rooms(tab)[1] == "Ample"
+  select(tab, "Row 2")
+  expect said(tab, ".about-room")
+    == "It could grow until a contribution reached 10000 nm, and the machine would still fit."
 }
 
 test "a correction with a tiny error can't be allowed more than the machine's limit" {

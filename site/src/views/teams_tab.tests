@@ -1,6 +1,7 @@
 import test_tabs { css, open_tab }
 import ../pages { open_budget }
-import ../rules/builders { budget_of, fixed }
+import ../rules/budget { Row }
+import ../rules/builders { allowed, budget_of, fixed, group }
 
 with test_tabs
 
@@ -27,4 +28,14 @@ test "rows without a team are listed together, and an empty budget has no teams"
   tab.click("New")
   tab.click("Empty budget")
   expect tab.is_visible("There are no rows, so there are no teams.")
+}
+
+test "teams that differ in case are two teams, and a group's allowance isn't in a team's Allowed" {
+  tab = open_budget(budget_of(1, [
+    Row { ..allowed(:locked(0.4), group()), team: "Optics" },
+    Row { ..allowed(:open(0.3), fixed(0.2)), team: "optics" },
+  ]))
+  tab.click("Teams")
+  expect tab.texts(css(".team")) == ["optics", "Optics"]
+  expect tab.texts(css("td .figure")) == ["1", "0.200", "0.300", "0", "0.000", "0.000"]
 }

@@ -18,6 +18,18 @@ test "starting afresh is kept after a reload, and can be undone and redone" {
   expect names(tab) == []
 }
 
+test "Undo goes back 200 changes, and no further" {
+  set_time_limit(5m)
+  tab = open_tab("/")
+  for step in 0..205 { enter(tab, "Limit", "2.{step.zero_pad(3)}") }
+  for _ in 0..200 {
+    expect tab.is_enabled("Undo")
+    tab.click("Undo")
+  }
+
+  expect tab.is_disabled("Undo") and tab.value("Limit") == "2.004"
+}
+
 test "a file is opened and downloaded again unchanged" {
   tab = open_tab("/")
   text = files.write(budget_of(5, [fixed(1), fixed(2)]))
