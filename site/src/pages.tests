@@ -14,6 +14,12 @@ pub fn open_budget(it: Budget, language: Str = "en-US") -> BrowserTab {
   tab
 }
 
+pub fn open_draft(it: Budget) -> BrowserTab {
+  tab = open_budget(it)
+  tab.click("Draft allowances")
+  tab
+}
+
 pub fn names(tab: BrowserTab) -> List<Text> { tab.texts(css(".cells .title")) }
 
 pub fn enter(tab: BrowserTab, field: Str, text: Str) {
@@ -32,9 +38,13 @@ pub fn choose_new(tab: BrowserTab, item: Str) {
   tab.click(role(:menuitem, item))
 }
 
-pub fn download_sheet(tab: BrowserTab) -> Text {
+pub fn download_budget(tab: BrowserTab) -> Text { download(tab, "Budget file (JSON)") }
+
+pub fn download_sheet(tab: BrowserTab) -> Text { download(tab, "Spreadsheet (CSV)") }
+
+fn download(tab: BrowserTab, item: Str) -> Text {
   tab.click("Download")
-  tab.click("Spreadsheet (CSV)")
+  tab.click(item)
   tab.downloads().last()?.text() else panic("nothing was downloaded")
 }
 

@@ -8,11 +8,9 @@ test "the spreadsheet has the machine and every row, and no name runs as a formu
   it.rows[1].team = "Optics"
   it.rows[3].name = "=SUM(A1)"
   tab = open_budget(it)
-  tab.click("Download")
-  tab.click("Spreadsheet (CSV)")
+  rows = csv.rows(download_sheet(tab), ',')
 
   expect tab.downloads()[0].name == "test.csv"
-  rows = csv.rows(tab.downloads()[0].body.utf8_lossy(), ',')
   expect rows[1..].map(row => row.join(",")) == [
     "Test,,,Whole machine,5.000,-1.000,4.000,,Over by 1.000",
     "Row 1,,Optics,Group,3.000,-3.000,,,No allowance",

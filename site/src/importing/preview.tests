@@ -1,12 +1,9 @@
 import ../rules/example
+import ./imports { outcome }
 import ./sheet
 
-fn outcome(it: Budget, lines: [Text], team: Str? = none) -> Outcome {
-  of(it, matching.matches(it, sheet.read(lines.join("\n")), true), team)
-}
-
 fn ready(it: Budget, lines: [Text], team: Str? = none) -> Preview {
-  :ready(shown) = outcome(it, lines, team: team) else panic("the sheet was refused")
+  :ready(shown) = outcome(it, lines.join("\n"), team, true) else panic("the sheet was refused")
 
   shown
 }
@@ -63,8 +60,8 @@ test "one team's rows go by the budget, and bring the new groups that they need"
 }
 
 test "a fault in another team's line stops the import, and a line lists all of its faults" {
-  lines: List<Text> = ["Row,Inside,Error (nm),Allowance (nm)", "Servo error,Wafer stage,x,y"]
-  expect outcome(example.scanner(), lines, team: "Optics") == :faulty([
+  text = "Row,Inside,Error (nm),Allowance (nm)\nServo error,Wafer stage,x,y"
+  expect outcome(example.scanner(), text, "Optics", true) == :faulty([
     Fault { line: 2, reason: "The Error “x” isn't a number. The Allowance “y” isn't a number." },
   ])
 }
@@ -83,6 +80,6 @@ test "only rows that needed no attention before are flagged, new ones included" 
 test "a sheet can nest rows 12 deep, but no deeper" {
   nested = List.filled_by(14, depth => "G,{List.filled(depth, "G").join(" / ")},Group")
   expect ready(example.blank(), ["Row,Inside,Kind"] + nested[..13].reversed()).plan.added.size == 13
-  expect outcome(example.blank(), ["Row,Inside,Kind"] + nested)
+  expect outcome(example.blank(), "Row,Inside,Kind\n{nested.join("\n")}", none, true)
     == :refused("“G” can't be more than 12 groups deep.")
 }

@@ -7,13 +7,7 @@ import ../rules/editing
 import ../rules/report
 import ../rules/units { Id }
 import ../spreadsheet
-import ./matching
-import ./preview { Outcome }
-import ./sheet
-
-fn outcome(it: Budget, text: Str, team: Str?, takes_allowances: Bool) -> Outcome {
-  preview.of(it, matching.matches(it, sheet.read(text), takes_allowances), team)
-}
+import ./imports { outcome }
 
 // Names are made of the pieces that mean something to CSV, to a spreadsheet or to an import.
 const pieces: List<Text> = [
@@ -108,7 +102,7 @@ fn drifted(theirs: Budget, drifts: [Drift]) -> Budget {
   ours
 }
 
-// The row that the ticket calls for, or none if the budget shouldn't have it.
+// The row as an import should leave it, or none if the budget shouldn't have it.
 fn modeled(ours: Budget, theirs: Budget, id: Id, team: Str?, takes_allowances: Bool) -> Row? {
   sent = theirs.rows[id]
   offered = if takes_allowances { sent.allowance.amount() } else { none }

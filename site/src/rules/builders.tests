@@ -47,6 +47,14 @@ pub fn inside(parent: Id, row: Row) -> Row { Row { ..row, parent } }
 
 pub fn allowed(allowance: Allowance, row: Row) -> Row { Row { ..row, allowance } }
 
+// Puts the whole machine under one stage, which removes these shares of fixed, random and heat.
+pub fn corrected_by(take it: Budget, shares: (Share, Share, Share)) -> Budget {
+  for _, edit row in it.rows { row.parent = row.parent else 999 }
+  it.rows[999] = stage([(:fixed, shares.0), (:random, shares.1), (:cause(heat), shares.2)])
+  it.order.push(999)
+  it
+}
+
 fn row_of(kind: Kind) -> Row { Row { name: "", kind } }
 
 type Thousandths = Int where 0 <= it <= 5000

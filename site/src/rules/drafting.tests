@@ -1,7 +1,7 @@
 import ./budget { Basis, Row }
 import ./builders {
-  Sketch, allowed, budget_of, fixed, group, heat, inside, minus, plus, pressure, random, sketched,
-  stage,
+  Sketch, allowed, budget_of, corrected_by, fixed, group, heat, inside, minus, plus, pressure,
+  random, sketched, stage,
 }
 import ./corrections
 import ./editing
@@ -380,14 +380,6 @@ test "the machine still fits if locked groups go on to use what's set aside for 
     expect model.combined(delivered + late_parts(made, pick))
       < model.as_float(policy.available(6)) + 0.0001
   }
-}
-
-// Puts the whole machine under one stage, which removes these shares of fixed, random and heat.
-fn corrected_by(take it: Budget, shares: (Share, Share, Share)) -> Budget {
-  for _, edit row in it.rows { row.parent = row.parent else 999 }
-  it.rows[999] = stage([(:fixed, shares.0), (:random, shares.1), (:cause(heat), shares.2)])
-  it.order.push(999)
-  it
 }
 
 // Each group spends what's set aside for it in one way.

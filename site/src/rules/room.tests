@@ -1,6 +1,6 @@
 import ./budget { Contribution }
 import ./builders {
-  Sketch, budget_of, fixed, group, heat, inside, minus, plus, random, sketched, stage,
+  Sketch, budget_of, corrected_by, fixed, group, heat, inside, minus, plus, random, sketched, stage,
 }
 import ./corrections
 import ./curve
@@ -198,10 +198,7 @@ test "in the model, a row is out of reach only if no size fits, and ample only i
   for varied in variations(it) { expect_reach_as_modeled(varied) }
 
   // Room is seldom ample without a strong correction over the whole machine.
-  var corrected = Budget { ..it, limit: 12 }
-  for _, edit row in corrected.rows { row.parent = row.parent else 999 }
-  corrected.rows[999] = stage([(:fixed, 99.9), (:random, 99.9), (:cause(heat), 99.9)])
-  expect_reach_as_modeled(corrected)
+  expect_reach_as_modeled(corrected_by(Budget { ..it, limit: 12 }, (99.9, 99.9, 99.9)))
 }
 
 fn expect_reach_as_modeled(it: Budget) {

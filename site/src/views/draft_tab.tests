@@ -1,5 +1,5 @@
 import test_tabs { BrowserTab, css, open_tab }
-import ../pages { choose_new, enter, open_budget, open_file, total }
+import ../pages { choose_new, download_budget, enter, open_draft, open_file, total }
 import ../rules/budget { Row }
 import ../rules/builders { allowed, budget_of, fixed, group, heat, inside, minus, plus, random }
 import ../rules/example
@@ -7,12 +7,6 @@ import ../rules/files
 import ../rules/units { Amount }
 
 with test_tabs
-
-fn open_draft(it: Budget) -> BrowserTab {
-  tab = open_budget(it)
-  tab.click("Draft allowances")
-  tab
-}
 
 fn drafts(tab: BrowserTab) -> List<Text> { tab.texts(css("b.draft")) }
 
@@ -209,11 +203,10 @@ test "the draft's settings travel in the budget's file, and an older file has th
   tab = open_draft(example.scanner())
   enter(tab, "Reserve", "10")
   tab.type("Proportions", "The same for every contribution")
-  tab.click("Download")
-  tab.click("Budget file (JSON)")
+  downloaded = download_budget(tab)
   choose_new(tab, "Empty budget")
   expect settings(tab) == "errors 0% on"
-  open_file(tab, tab.downloads()[0].text())
+  open_file(tab, downloaded)
   expect settings(tab) == "equal 10% on" and tab.is_visible("Hold back 10%, leaving 1.440 nm")
   open_file(
     tab,

@@ -1,5 +1,5 @@
 import test_tabs { BrowserTab, css }
-import ../pages { enter, open_budget, saved, select, total }
+import ../pages { enter, open_budget, open_draft, saved, select, total }
 import ../rules/budget { Budget, Policy, Row }
 import ../rules/builders { allowed, budget_of, fixed, group, heat, inside, minus, plus, stage }
 import ../rules/editing
@@ -11,12 +11,6 @@ with test_tabs
 
 const button = "Round allowances"
 const if_used = "If every contribution used its allowance, the overall error would be"
-
-fn open_draft(it: Budget) -> BrowserTab {
-  tab = open_budget(it)
-  tab.click("Draft allowances")
-  tab
-}
 
 // The figure in each row's field, by the row's name.
 fn allowances(tab: BrowserTab) -> Map<Text, Text> {

@@ -1,5 +1,5 @@
 import test_tabs { css, open_tab }
-import ../pages { open_budget }
+import ../pages { choose_new, open_budget }
 import ../rules/budget { Row }
 import ../rules/builders { allowed, budget_of, fixed, group }
 
@@ -25,8 +25,7 @@ test "rows without a team are listed together, and an empty budget has no teams"
   tab.click("Teams")
   expect tab.texts(css(".team")) == ["No team"]
     and tab.texts(css("td .figure")) == ["2", "3.000", "3.000"]
-  tab.click("New")
-  tab.click("Empty budget")
+  choose_new(tab, "Empty budget")
   expect tab.is_visible("There are no rows, so there are no teams.")
 }
 

@@ -1,5 +1,5 @@
 import test_tabs { BrowserTab, css, open_tab, role }
-import ../pages { choose_new, enter, names, open_budget, saved }
+import ../pages { choose_new, download_budget, enter, names, open_budget, saved }
 import ../rules/builders { budget_of, fixed, group, inside }
 
 with test_tabs
@@ -7,8 +7,7 @@ with test_tabs
 test "starting afresh is kept after a reload, and can be undone and redone" {
   tab = open_budget(budget_of(5, [fixed(1)]))
   expect tab.is_disabled("Undo") and tab.is_disabled("Redo")
-  tab.click("New")
-  tab.click("Empty budget")
+  choose_new(tab, "Empty budget")
   expect names(tab) == []
   tab.click("Undo")
   expect names(tab) == ["Row 1"]
@@ -33,22 +32,14 @@ test "Undo goes back 200 changes, and no further" {
 test "a file is opened and downloaded again unchanged" {
   tab = open_tab("/")
   text = files.write(budget_of(5, [fixed(1), fixed(2)]))
-  tab.add_file("mine.json", "application/json", text.bytes)
-  tab.type(css("input[accept*=json]"), "mine.json")
+  pages.open_file(tab, text)
   expect names(tab) == ["Row 1", "Row 2"]
-  tab.click("Download")
-  tab.click("Budget file (JSON)")
-  expect tab.downloads().map(file => "{file.name} {file.body.utf8_lossy()}") == ["test.json {text}"]
+  expect download_budget(tab) == text and tab.downloads().map(file => file.name) == ["test.json"]
 }
 
 test "a damaged file leaves the budget alone" {
   tab = open_budget(budget_of(5, [fixed(1)]))
-  tab.add_file(
-    "loop.json",
-    "application/json",
-    files.write(budget_of(1, [inside(1, group())])).bytes,
-  )
-  tab.type(css("input[accept*=json]"), "loop.json")
+  pages.open_file(tab, files.write(budget_of(1, [inside(1, group())])))
   expect tab.is_visible("That file can't be opened. “Row 1” is inside itself.")
   expect names(tab) == ["Row 1"] and tab.is_disabled("Undo")
 }
@@ -61,11 +52,9 @@ test "damaged storage is reported" {
 test "two tabs show the same budget, and neither can undo the other's work" {
   first = open_budget(budget_of(5, [fixed(1)]))
   second = open_tab("/")
-  first.click("New")
-  first.click("Empty budget")
+  choose_new(first, "Empty budget")
   expect names(second) == [] and first.is_enabled("Undo")
-  second.click("New")
-  second.click("Example scanner")
+  choose_new(second, "Example scanner")
   expect names(first)[0] == "Wafer stage" and first.is_disabled("Undo")
 }
 
