@@ -93,7 +93,7 @@ test "locks don't clash if a free row can cancel exactly what's over" {
   expect figures(applied(budget_of(5, locks + [minus(heat, 3)]))) == [5, 1, 1]
 }
 
-test "nor do they if several free rows can, with only some of those rounded up" {
+test "locks don't clash if several free rows can cancel what's over, with only some rounded up" {
   locks = [allowed(:locked(5), random(5)), allowed(:locked(1.005), plus(heat, 1))]
   expect figures(applied(budget_of(5, locks + [minus(heat, 1), minus(heat, 1)])))
     == [5, 1.005, 0.503, 0.502]

@@ -1,4 +1,6 @@
-import ./builders { allowed, budget_of, fixed, group, heat, inside, plus, pressure, random, stage }
+import ./builders {
+  Sketch, allowed, budget_of, fixed, group, heat, inside, plus, pressure, random, sketched, stage,
+}
 import ./soundness
 import ./totals
 
@@ -15,6 +17,23 @@ test "a row can't go inside itself or inside a contribution" {
   expect move_row(edit it, 1, 1, none) fails Refusal.inside_itself
   expect move_row(edit it, 1, 2, none) fails Refusal.inside_itself
   expect move_row(edit it, 2, 3, none) fails Refusal.not_a_group
+}
+
+fn stage_ids_above(it: Budget, id: Id) -> List<Id> {
+  it.groups_above(id).filter(group => it.rows[group].kind is :stage(_))
+}
+
+test "a row or a whole group can move anywhere under the same stages" (sketches: List<Sketch>) {
+  before = sketched(1, sketches)
+  for id in before.order {
+    for parent in before.order.filter(other => before.rows[other].kind is :group) {
+      var after = copy before
+      move_row(edit after, id, parent, none) catch _ { continue }
+      if stage_ids_above(after, id) == stage_ids_above(before, id) {
+        expect totals.tally(after, none) == totals.tally(before, none)
+      }
+    }
+  }
 }
 
 test "a contribution that leaves a stage loses its correction" {

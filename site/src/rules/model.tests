@@ -1,11 +1,8 @@
 // A slow, plain model of a budget. Unlike the real code, it goes down the tree and uses floats. It
 // calls none of that code, so that a slip there can't change both.
 import ./budget { Budget }
-import ./builders { Sketch, sketched }
 import ./combining { Source }
 import ./corrections { Correction }
-import ./editing
-import ./totals
 import ./units { Id, Nm }
 
 pub data Part { id: Id, source: Source, nm: F64 }
@@ -64,30 +61,4 @@ pub fn combined(parts: [Part]) -> F64 {
   for _, net in nets { squares += net * net }
 
   direct + squares.sqrt()
-}
-
-test "each row's error is the model's, rounded up to a picometer" (sketches: List<Sketch>) {
-  it = sketched(1, sketches)
-  tops: List<Id?> = [none]
-  for top in tops + it.order.map(id => some(id)) {
-    excess = as_float(totals.error_of(it, top)) - combined(parts_of(it, top))
-    expect -0.00002 < excess < 0.00102
-  }
-}
-
-test "a row or a whole group can move anywhere under the same stages" (sketches: List<Sketch>) {
-  before = sketched(1, sketches)
-  for id in before.order {
-    for parent in before.order.filter(other => before.rows[other].kind is :group) {
-      var after = copy before
-      editing.move_row(edit after, id, parent, none) catch _ { continue }
-      if stages_above(after, id) == stages_above(before, id) {
-        expect totals.tally(after, none) == totals.tally(before, none)
-      }
-    }
-  }
-}
-
-fn stages_above(it: Budget, id: Id) -> List<Id> {
-  it.groups_above(id).filter(group => it.rows[group].kind is :stage(_))
 }

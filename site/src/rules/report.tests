@@ -27,7 +27,7 @@ test "no allowance is passed as sound while the machine is over its limit" {
   expect lines(it).map(line => line.standing) == [:beyond_room(2.5), :no_room(0.25)]
 }
 
-test "nor is that of a row which has to grow, or of a group with no error" {
+test "over the limit, a row that has to grow and a group with no error both have no room" {
   it = budget_of(3, [
     plus(heat, 6),
     allowed(:open(1.5), minus(heat, 1)),
@@ -90,7 +90,7 @@ test "a row that's corrected away doesn't make its stage's room ample" {
   }
 }
 
-test "nor do large rows that all but cancel, unless their cause is corrected away" {
+test "large rows that all but cancel give their group ample room only if they're corrected away" {
   pair = [inside(1, plus(heat, 3000)), inside(1, minus(heat, 2999.8))]
   var it = budget_of(1, [allowed(:open(5), group())] + pair + [stage([(:cause(heat), 100)])])
   line = lines(it)[0]

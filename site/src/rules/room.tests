@@ -278,7 +278,7 @@ test "a group with a tiny error has no more room than the machine does" {
     == :spare(9.998)
 }
 
-test "nor does the largest budget, even if a group hands up a femtometer of it" {
+test "the largest budget gives a group its true room, even one that hands up a femtometer" {
   set_time_limit(120s)
   full = budget_of(10_000, [group()] + List.filled(299, inside(1, random(10_000))))
   expect room_in(full, 1) == :excess(162_916.165)

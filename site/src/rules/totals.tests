@@ -1,4 +1,7 @@
-import ./builders { budget_of, fixed, group, heat, inside, minus, plus, pressure, random, stage }
+import ./builders {
+  Sketch, budget_of, fixed, group, heat, inside, minus, plus, pressure, random, sketched, stage,
+}
+import ./model
 
 test "an empty budget and an empty group have no error" {
   expect overall_error(budget_of(1, [])) == 0
@@ -58,4 +61,13 @@ test "a stage that names a contribution outside it leaves that alone" {
 test "correcting one side of a cancellation makes the total worse" {
   it = budget_of(10, [stage([(:cause(heat), 100)]), inside(1, minus(heat, 3)), plus(heat, 3)])
   expect overall_error(it) == 3
+}
+
+test "each row's error is the model's, rounded up to a picometer" (sketches: List<Sketch>) {
+  it = sketched(1, sketches)
+  tops: List<Id?> = [none]
+  for top in tops + it.order.map(id => some(id)) {
+    excess = model.as_float(error_of(it, top)) - model.combined(model.parts_of(it, top))
+    expect -0.00002 < excess < 0.00102
+  }
 }

@@ -145,7 +145,7 @@ test "locking one group takes nothing from another team" {
   }
 }
 
-test "nor does it in a draft that doesn't count on cancellation, even after a reload" {
+test "locking a group in a cautious draft takes nothing from another team, even after a reload" {
   agreed: List<Text> = ["3.000", "3.000", "1.000", "4.473", "2.000", "4.000"]
   tab = open_draft(stage_and_lens(5))
   tab.click("Count on shared errors canceling")
