@@ -3,6 +3,7 @@ import unicode { name_key }
 import ../rules/budget { Budget }
 import ../rules/plans { NewRow, Plan, Request }
 import ../rules/report
+import ../rules/tree
 import ../rules/units { Id }
 import ./matching { Match, Place }
 
@@ -63,7 +64,7 @@ pub fn teams(budget: Budget, found: [Match]) -> List<Text> {
 // A new row's "optics" joins the team Optics, and doesn't start another.
 fn team_spellings(budget: Budget, found: [Match]) -> Map<Text, Text> {
   var spellings = Map<Text, Text>()
-  for team in report.outline(budget, none).map(id => report.team_of(budget, id)) {
+  for team in tree.outline(budget, none).map(id => tree.team_of(budget, id)) {
     _ = spellings.get_or_insert(name_key(team), team)
   }
 
@@ -83,7 +84,7 @@ fn team_of(budget: Budget, found: [Match], start: Size) -> Text? {
     match found[at].target {
       :unclear => return none
       :new(_) if not found[at].line.team.is_empty() => return found[at].line.team
-      :existing(id) | :new(:row(id)) => return report.team_of(budget, id)
+      :existing(id) | :new(:row(id)) => return tree.team_of(budget, id)
       :new(:top) => return ""
       :new(:added(group)) => at = group
     }

@@ -1,4 +1,5 @@
 import ../rules/example
+import ../rules/tree
 import ./imports { outcome }
 import ./sheet
 
@@ -11,7 +12,7 @@ fn ready(it: Budget, lines: [Text], team: Str? = none) -> Preview {
 fn added(shown: Preview) -> List<Text> {
   after = shown.plan.after
 
-  shown.plan.added.map(id => "{after.rows[id].name} of {report.team_of(after, id)}")
+  shown.plan.added.map(id => "{after.rows[id].name} of {tree.team_of(after, id)}")
 }
 
 const several_teams: List<Text> = [
@@ -34,7 +35,7 @@ test "new rows go last in their groups, in the sheet's order, and take or inheri
     "Seal of Stages",
   ]
 
-  names = report.outline(after, none).map(id => after.rows[id].name)
+  names = tree.outline(after, none).map(id => after.rows[id].name)
   expect names[4..7] == ["Base frame shake", "Seal", "Reticle stage"]
   expect names[20..] == ["Rack", "Shelf", "Pump", "Fan", "Cable"]
   expect after.rows[2].team == "" and after.rows[4].team == "Thermal" and after.rows[205].team == ""

@@ -4,7 +4,7 @@ import unicode
 import ../rules/budget { Allowance, Budget, Row }
 import ../rules/builders { Sketch, heat, pressure, sketched }
 import ../rules/editing
-import ../rules/report
+import ../rules/tree
 import ../rules/units { Id }
 import ../spreadsheet
 import ./imports { outcome }
@@ -106,14 +106,14 @@ fn drifted(theirs: Budget, drifts: [Drift]) -> Budget {
 fn modeled(ours: Budget, theirs: Budget, id: Id, team: Str?, takes_allowances: Bool) -> Row? {
   sent = theirs.rows[id]
   offered = if takes_allowances { sent.allowance.amount() } else { none }
-  chosen = theirs.order.filter(it => team is none or team == report.team_of(theirs, it))
+  chosen = theirs.order.filter(it => team is none or team == tree.team_of(theirs, it))
 
   var row = copy ours.rows.get(id) else {
     if not chosen.any(it => theirs.is_within(it, id)) { return none }
 
     kind = if sent.kind is :stage(_) { builders.stage([]).kind } else { sent.kind }
     allowance: Allowance = if offered is some(amount) { :open(amount) } else { :unset }
-    return Row { ..sent, kind, team: report.team_of(theirs, id), allowance }
+    return Row { ..sent, kind, team: tree.team_of(theirs, id), allowance }
   }
 
   if not chosen.has(id) { return row }

@@ -1,7 +1,7 @@
 // How each shared cause's contributions add up, after corrections.
 import ./budget { Budget }
-import ./report
 import ./totals
+import ./tree
 import ./units { Id, Nm }
 
 // `from` and `to` are the cause's running total in femtometers, before and after this contribution.
@@ -11,7 +11,7 @@ pub data Push { key id: Id, from: Int, to: Int, is_corrected: Bool }
 pub data Balance { key id: Id, name: Text, pushes: List<Push>, net: Nm, gross: Nm }
 
 pub fn balances(budget: Budget) -> List<Balance> {
-  feeds = report.outline(budget, none).filter_map(id => totals.feed(budget, id, none))
+  feeds = tree.outline(budget, none).filter_map(id => totals.feed(budget, id, none))
 
   budget.causes.map((id, name) => {
     var pushes = List<Push>(), net = 0, gross = 0

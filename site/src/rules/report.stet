@@ -1,9 +1,9 @@
 // The figures that the page shows for each row.
 import ./budget { Allowance, Budget, Row }
-import ./corrections { Target }
 import ./meaning
 import ./room { Growth, Room }
 import ./totals { Feed }
+import ./tree
 import ./units { Amount, Id, Nm }
 
 // How a row's allowance compares with its error and with its room.
@@ -99,7 +99,7 @@ pub fn lines(budget: Budget) -> List<Line> {
   all = totals.feeds(budget, none)
   spare = units.femtometers(budget.limit) - totals.femtometers_of(budget, none)
 
-  outline(budget, none).map(id => line_for(budget, all, spare, id))
+  tree.outline(budget, none).map(id => line_for(budget, all, spare, id))
 }
 
 // `spare` is the femtometers that the machine has left.
@@ -135,7 +135,7 @@ fn line_for(budget: Budget, all: [Feed], spare: Int, id: Id) -> Line {
     judged = :beyond_room(0.001)
   }
 
-  Line { id, row, team: team_of(budget, id), error, room: reach, ceiling, standing: judged }
+  Line { id, row, team: tree.team_of(budget, id), error, room: reach, ceiling, standing: judged }
 }
 
 // Whether the row is a group which, scaled to this size, would take the machine past its limit.
@@ -150,45 +150,6 @@ fn overshoots(budget: Budget, id: Id, found: read Growth?, size: Nm) -> Bool {
   proof room.scaled_as_meant(budget, id, growth, size.units * 1000)
 
   budget.rows[id].can_hold_rows() and not growth.fits_at(size, budget.limit)
-}
-
-// The rows inside `parent` at any depth, in reading order.
-pub fn outline(budget: Budget, parent: Id?) -> List<Id> {
-  children = budget.order.filter(id => budget.rows[id].parent == parent)
-
-  children.flat_map(id => [id] + outline(budget, id))
-}
-
-// The nearest team that's named, on the row or above it. It's empty if there's none.
-pub fn team_of(budget: Budget, id: Id) -> Text {
-  teams = ([id] + budget.groups_above(id)).map(it => budget.rows[it].team)
-
-  teams.first_where(team => not team.is_empty()) else ""
-}
-
-// Each team that a row names, once, in the order in which they're first met.
-pub fn team_names(budget: Budget) -> List<Text> {
-  var names = List<Text>()
-  for id in outline(budget, none) {
-    team = budget.rows[id].team
-    if not team.is_empty() and not names.has(team) { names.push(team) }
-  }
-
-  names
-}
-
-// The groups that a row could move into.
-pub fn homes_for(budget: Budget, id: Id) -> List<Id> {
-  outline(budget, none)
-    .filter(it => budget.rows[it].can_hold_rows() and not budget.is_within(it, id))
-}
-
-// What a stage could aim at: each kind of error, and then each contribution beneath it.
-pub fn targets_for(budget: Budget, stage: Id) -> List<Target> {
-  kinds = budget.sources(:plus).map(corrections.target_for)
-  beneath = outline(budget, stage).filter(id => not budget.rows[id].can_hold_rows())
-
-  kinds + beneath.map(id => Target.contribution(id))
 }
 
 pub fn standing(error: Nm, allowance: Allowance, ceiling: Nm?, machine_fits: Bool) -> Standing {

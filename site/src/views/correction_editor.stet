@@ -4,7 +4,7 @@ import ../rules/budget { Kind }
 import ../rules/corrections { Correction, Target }
 import ../rules/editing
 import ../rules/entries
-import ../rules/report
+import ../rules/tree
 import ../rules/units { Id, Share }
 import ../wording
 import ../workspace
@@ -64,7 +64,7 @@ view ShareField(stage: Id, target: Target, share: Share) {
 }
 
 view TargetPicker(stage: Id, correction: Correction) {
-  targets = report.targets_for(workspace.budget, stage).filter(it => not correction.shares.has(it))
+  targets = tree.targets_for(workspace.budget, stage).filter(it => not correction.shares.has(it))
   unpicked: Int? = none
 
   if targets.is_empty() { return }

@@ -4,8 +4,8 @@ import extra/data_table { Column, column }
 import ../importing/preview { Preview }
 import ../rules/budget { Budget }
 import ../rules/plans { Change, Plan }
-import ../rules/report
 import ../rules/totals
+import ../rules/tree
 import ../rules/units { Amount, Id }
 import ../wording
 import ./marks { StandingMark }
@@ -139,7 +139,7 @@ fn new_line(shown: Preview, id: Id) -> NewLine {
     id,
     name: row.name,
     inside: wording.path(after, row.parent),
-    team: report.team_of(after, id),
+    team: tree.team_of(after, id),
     kind: wording.kind(after, row.kind),
     error: new_error(shown, id),
     allowance: figure(row.allowance.amount()),

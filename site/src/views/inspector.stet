@@ -8,12 +8,13 @@ import ../rules/budget { Contribution, Kind }
 import ../rules/editing
 import ../rules/entries
 import ../rules/report { Line }
+import ../rules/tree
 import ../rules/units { Id }
 import ../undo_keys
 import ../wording
 import ../workspace
-import ./correction_editor { CorrectionEditor }
 import ./controls { AllowanceInput, LockButton, NameField, NumberField }
+import ./correction_editor { CorrectionEditor }
 import ./marks { KindIcon }
 import ./room_chart { RoomChart }
 
@@ -57,7 +58,7 @@ pub view Inspector(line: Line) {
 
 fn delete(line: Line) {
   (id, name) = (line.id, copy line.row.name)
-  inside = report.outline(workspace.budget, id).size
+  inside = tree.outline(workspace.budget, id).size
   workspace.change(it => editing.remove_row(edit it, id))
 
   also = if inside == 0 { "" } else { " and the {inside.with_noun("row")} in it" }
@@ -111,8 +112,8 @@ view TeamField(line: Line) {
   // This is none until something is typed, so that the field follows Undo.
   var typed: Text? = none
   live known =
-    report.team_names(workspace.budget).filter(name => text_search.contains(name, @typed else ""))
-  live inherited = line.row.parent.map(parent => report.team_of(workspace.budget, parent)) else ""
+    tree.team_names(workspace.budget).filter(name => text_search.contains(name, @typed else ""))
+  live inherited = line.row.parent.map(parent => tree.team_of(workspace.budget, parent)) else ""
 
   fn assign(team: Str) {
     id = line.id
@@ -142,7 +143,7 @@ view ParentField(line: Line) {
     "Inside"
     <select value={line.row.parent} on.change={moving.move_row(line.id, value, none)}>
       <option value="">"The whole machine"</option>
-      for id in report.homes_for(workspace.budget, line.id) key id {
+      for id in tree.homes_for(workspace.budget, line.id) key id {
         <option value={id}>{workspace.budget.rows[id].name}</option>
       }
     </select>
