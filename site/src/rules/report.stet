@@ -4,7 +4,7 @@ import ./meaning
 import ./room { Growth, Room }
 import ./totals { Feed }
 import ./tree
-import ./units { Amount, Id, Nm }
+import ./units { Amount, Id, Nm, picometer }
 
 // How a row's allowance compares with its error and with its room.
 pub type Standing =
@@ -102,7 +102,6 @@ pub fn lines(budget: Budget) -> List<Line> {
   tree.outline(budget, none).map(id => line_for(budget, all, spare, id))
 }
 
-// `spare` is the femtometers that the machine has left.
 fn line_for(budget: Budget, all: [Feed], spare: Int, id: Id) -> Line {
   proved require all == meaning.feeds(budget, none)
   proved require spare == budget.limit.units * 1000 - meaning.error(budget, none)
@@ -110,46 +109,85 @@ fn line_for(budget: Budget, all: [Feed], spare: Int, id: Id) -> Line {
   claim if result.standing is :within(_) { result.is_safe_in(budget) }
 
   row = budget.rows[id]
-  error = totals.error_of(budget, id)
   growth = room.growth_of(budget, all, id)
-  reach = room.room_of(budget, id, growth)
+  figures = Figures {
+    error: totals.error_of(budget, id),
+    room: room.room_of(budget, id, growth),
+    allowance: row.allowance,
+    spare,
+  }
+
   proof if meaning.knows_its_causes(budget) and row.kind is :contribution(own) {
-    room.fits_within_room(budget, id, own.size, reach, row.allowance.amount() else own.size)
+    room.fits_within_room(budget, id, own.size, figures.room, row.allowance.amount() else own.size)
   }
 
-  // A group's error was rounded up, so adding its room can overshoot by a picometer.
-  grown = reach.change().map(change => error + change)
-  ceiling =
-    grown.map(size => if overshoots(budget, id, growth, size) { size - 0.001 } else { size })
-
-  // A group with no error shows no room, but its allowance still has to fit.
-  most: Nm? = if growth is none and spare >= 0 {
-    room.most_to_set_aside(budget, id, spare)
-  } else {
-    ceiling
+  prove every size: Int {
+    if growth is some(it) { it.scaled(size) == meaning.error_if_scaled(budget, id, size) }
+  } by {
+    if growth is some(it) { room.scaled_as_meant(budget, id, it, size) }
   }
 
-  // Each kind of error in a group is cut separately, so a size just under its ceiling may not fit.
-  var judged = standing(error, row.allowance, most, spare >= 0)
-  if judged is :within(margin) and overshoots(budget, id, growth, error + margin) {
-    judged = :beyond_room(0.001)
+  (ceiling, judged) = match growth {
+    some(_) if not row.can_hold_rows() => judge_contribution(figures)
+    some(scalable) => judge_group(figures, scalable, budget.limit)
+    none => (none, judge_group_with_no_error(figures, budget, id))
   }
 
-  Line { id, row, team: tree.team_of(budget, id), error, room: reach, ceiling, standing: judged }
+  Line {
+    id,
+    row,
+    team: tree.team_of(budget, id),
+    error: figures.error,
+    room: figures.room,
+    ceiling,
+    standing: judged,
+  }
 }
 
-// Whether the row is a group which, scaled to this size, would take the machine past its limit.
-fn overshoots(budget: Budget, id: Id, found: read Growth?, size: Nm) -> Bool {
-  proved require budget.rows.has(id) and room.is_growth_of(budget, id, found)
-  claim result
-    == (meaning.is_holder(budget.rows[id])
-      and found is not none
-      and meaning.error_if_scaled(budget, id, size.units * 1000) > budget.limit.units * 1000)
+// What a row is judged on. `spare` is the femtometers that the machine has left.
+data Figures { error: Nm, room: Room, allowance: Allowance, spare: Int }
 
-  growth = found else return false
-  proof room.scaled_as_meant(budget, id, growth, size.units * 1000)
+fn Figures.machine_fits(self) -> Bool { @spare >= 0 }
 
-  budget.rows[id].can_hold_rows() and not growth.fits_at(size, budget.limit)
+fn Figures.error_plus_room(self) -> Nm? { @room.change().map(change => @error + change) }
+
+fn Figures.standing_under(self, ceiling: Nm?) -> Standing {
+  standing(@error, @allowance, ceiling, @machine_fits())
+}
+
+// A contribution's error is exact, and every size from there to its ceiling fits.
+fn judge_contribution(figures: Figures) -> (Nm?, Standing) {
+  ceiling = figures.error_plus_room()
+
+  (ceiling, figures.standing_under(ceiling))
+}
+
+// A group's figures are rounded, so its ceiling and its allowance are each tried, by scaling it.
+fn judge_group(figures: Figures, growth: Growth, limit: Nm) -> (Nm?, Standing) {
+  // Its error was rounded up, so adding its room can overshoot by a picometer.
+  ceiling = figures.error_plus_room()
+    .map(size => if growth.fits_at(size, limit) { size } else { size - picometer })
+
+  // Each kind of error in it is cut separately, so an allowance under the ceiling may still not
+  // fit. The group is then held to a picometer less than that allowance.
+  if figures.machine_fits()
+      and figures.allowance.amount() is some(all)
+      and figures.error <= all <= (ceiling else all)
+      and not growth.fits_at(all, limit) {
+    return (ceiling, figures.standing_under(all - picometer))
+  }
+
+  (ceiling, figures.standing_under(ceiling))
+}
+
+// A group with no error has no room or ceiling to show. Its allowance still has to fit, as it would
+// if a draft set it aside.
+fn judge_group_with_no_error(figures: Figures, budget: Budget, id: Id) -> Standing {
+  proved require figures.spare == budget.limit.units * 1000 - meaning.error(budget, none)
+
+  if not figures.machine_fits() { return figures.standing_under(none) }
+
+  figures.standing_under(room.most_to_set_aside(budget, id, figures.spare))
 }
 
 pub fn standing(error: Nm, allowance: Allowance, ceiling: Nm?, machine_fits: Bool) -> Standing {

@@ -12,6 +12,7 @@ pub type SignedAmount = Nm where -10_000 <= it <= 10_000
 pub type Percent = Decimal(1)
 pub type Share = Percent where 0 <= it <= 100
 
+pub const picometer: Nm = 0.001
 pub const max_picometers = 10_000_000
 
 // What's left of an Amount after corrections is counted in femtometers, a thousand times finer.
