@@ -12,11 +12,8 @@ import ./search
 import ./totals { Feed }
 import ./units { Amount, Id, Nm }
 
+part growth
 part proofs/room
-
-// In femtometers. A group can hand up no more than a whole budget of the largest contributions.
-const largest_contribution = units.max_picometers * units.femtometers_per_picometer
-const largest_group = editing.max_rows * largest_contribution
 
 pub type Room =
   // The machine fits, and would if the row grew by this much.
@@ -109,108 +106,6 @@ pub spec fn fits_scaled(budget: Budget, id: Id, size: Amount) -> Bool {
 
 pub spec fn fits_using(budget: Budget, group: Id, size: Amount) -> Bool {
   meaning.error_if_used(budget, group, size) <= budget.limit.units * 1000
-}
-
-// How the machine's error depends on one row, whose error today is `own` femtometers.
-pub type Growth {
-  others: Tally,
-  causes: List<Id>,
-  own: Int,
-  today: List<Term>,
-  rates: List<Rate>,
-  // The largest error that the row is scaled to.
-  largest: Int,
-  other_terms: ProofOnly<List<Term>>,
-}
-  claim meaning.is_tally(@others, :signed, @other_terms, @causes)
-
-// `all` is every contribution as the whole machine sees it. Gives none if there's nothing to scale.
-pub fn growth_of(budget: Budget, all: [Feed], id: Id) -> Growth? {
-  require budget.rows.has(id)
-  proved require all == meaning.feeds(budget, none)
-  claim is_growth_of(budget, id, result)
-
-  members = totals.feeds(budget, id)
-  causes = budget.causes.keys()
-  own_terms = members.map(it => it.term())
-  prove own_terms == meaning.terms(budget, id)
-  own = allowances.error_with(:signed, own_terms, causes)
-  rates = try scaling.rates(budget, id, members, own)
-
-  ids = Set.of(members.map(it => it.id))
-  prove every it in all { ids.has(it.id) == meaning.is_within(budget, it.id, id) }
-  outside = all.filter(it => not ids.has(it.id)).map(it => it.term())
-  prove outside == terms_outside(budget, id)
-  inside = all.filter(it => ids.has(it.id))
-  prove inside == feeds_inside(budget, id)
-
-  Growth {
-    others: combining.tally(outside, causes),
-    causes,
-    own,
-    today: inside.map(it => it.term()),
-    rates,
-    largest: if budget.rows[id].can_hold_rows() { largest_group } else { largest_contribution },
-    other_terms: proof_only(outside),
-  }
-}
-
-// The machine's error in femtometers, if the row's error changed by this many picometers.
-pub fn Growth.error_after(self, change: Int) -> Int {
-  claim result == @grown(change)
-
-  @tally_after(change).error()
-}
-
-// Whether the machine would fit with the row's error at this size.
-pub fn Growth.fits_at(self, size: Nm, limit: Nm) -> Bool {
-  require size >= 0
-  claim result == (@scaled(size.units * 1000) <= limit.units * 1000)
-
-  @tally_at(units.femtometers(size)).error() <= units.femtometers(limit)
-}
-
-fn Growth.tally_after(self, change: Int) -> Tally {
-  claim result.error() == @grown(change)
-
-  @tally_at(max(@own + change * 1000, 0))
-}
-
-fn Growth.tally_at(self, own: Int) -> Tally {
-  require own >= 0
-  claim result.error() == @scaled(own)
-
-  terms = if own == @own { copy @today } else { scaling.terms_at(@rates, own) }
-  inside = combining.tally(terms, @causes)
-  total = @others.plus(inside)
-  proof tallies_add(@others, inside, total, @other_terms, terms, @causes)
-
-  total
-}
-
-// The change in picometers that takes the row to nothing.
-pub fn Growth.least_change(self) -> Int { -@own.ceil_div(1000) }
-
-pub fn Growth.greatest_change(self) -> Int { (@largest - @own) / 1000 }
-
-pub fn Growth.room(self, limit: Nm) -> Room {
-  claim @has_room(result, limit.units * 1000)
-
-  most = units.femtometers(limit)
-  fits_today = @error_after(0) <= most
-  if fits_today and @fits_at(10_000, limit) { return :ample }
-
-  change = search.largest_fitting(
-    @least_change(),
-    @greatest_change(),
-    0,
-    most,
-    it => @tally_after(it),
-  ) else return :out_of_reach
-
-  if change < 0 { return :excess(Nm.units(-change)) }
-
-  if fits_today { :spare(Nm.units(change)) } else { :counterweight(Nm.units(change)) }
 }
 
 // `found` is what `growth_of` gave for the row.

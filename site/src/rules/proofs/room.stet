@@ -1,55 +1,6 @@
 // The lemmas which show that the search's answer is a row's room.
 part of room
 
-pub spec fn Growth.grown(self, change: Int) -> Int { @scaled(max(@own + change * 1000, 0)) }
-
-pub spec fn Growth.scaled(self, own: Int) -> Int {
-  inside = if own == @own { @today[..] } else { scaling.scaled_terms(@rates, own) }
-
-  meaning.combined(:signed, @other_terms + inside, @causes)
-}
-
-pub spec fn Growth.describes(self, budget: Budget, id: Id) -> Bool {
-  budget.rows.has(id)
-    and @causes == budget.causes.keys()
-    and @other_terms == terms_outside(budget, id)
-    and @own == meaning.error(budget, id)
-    and @today == feeds_inside(budget, id).map(it => meaning.term(it, it.size))
-    and scaling.are_rates(@rates, budget, id)
-    and @largest == if is_holder(budget.rows[id]) { largest_group } else { largest_contribution }
-}
-
-pub spec fn is_growth_of(budget: Budget, id: Id, found: read Growth?) -> Bool {
-  require budget.rows.has(id)
-
-  (found is none) == (is_holder(budget.rows[id]) and not meaning.has_error(budget, id))
-    and if found is some(growth) { growth.describes(budget, id) }
-}
-
-pub spec fn Growth.has_room(self, room: Room, most: Int) -> Bool {
-  if (room is :ample) != (@grown(0) <= most and @scaled(largest_contribution) <= most) {
-    return false
-  }
-
-  match room {
-    :spare(more) => 0 <= more.units <= @greatest_change()
-      and @grown(0) <= most
-      and @grown(more.units) <= most
-      and (more.units == @greatest_change() or @grown(more.units + 1) > most)
-    :ample => true
-    :excess(less) => less > 0
-      and -less.units >= @least_change()
-      and @grown(0) > most
-      and @grown(-less.units) <= most < @grown(1 - less.units)
-    :counterweight(more) => more > 0
-      and more.units <= @greatest_change()
-      and @grown(more.units) <= most < @grown(0)
-      and (more.units == @greatest_change() or @grown(more.units + 1) > most)
-    :out_of_reach => @grown(0) > most
-    :nothing_to_scale => false
-  }
-}
-
 proof fn tallies_add(
   one: Tally,
   other: Tally,
