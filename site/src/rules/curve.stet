@@ -14,10 +14,11 @@ pub data Sample { own: Nm, overall: Nm }
 pub fn samples(budget: Budget, line: Line) -> List<Sample> {
   growth = room.growth_of(budget, totals.feeds(budget, none), line.id) else return []
   first = growth.least_change()
-  last = min(first + max(line.extent().units * 5 / 4, 4), growth.greatest_change())
+  reach = Nm.units(max(line.extent().units * 5 / 4, 4))
+  width = min(reach, growth.greatest_change() - first)
 
   List.filled_by(segments + 1, i => {
-    change = first + (last - first) * i / segments
-    Sample { own: Nm.units(change - first), overall: units.rounded_up(growth.error_after(change)) }
+    own = Nm.units(width.units * i / segments)
+    Sample { own, overall: units.rounded_up(growth.femtometers_if_grown(first + own)) }
   })
 }

@@ -1,27 +1,36 @@
 // Works out what the machine's error would be with one row at another size, and so finds its room.
+//
+// As in meaning.stet, a row is "grown" by a change in its own error, and "scaled" to a new one.
 part of room
+
+// A row's room is ample if the machine would fit with the row's error at this.
+const largest_allowance: Amount = 10_000
 
 // In femtometers. A group can hand up no more than a whole budget of the largest contributions.
 const largest_contribution = units.max_picometers * units.femtometers_per_picometer
 const largest_group = editing.max_rows * largest_contribution
 
-// How the machine's error depends on one row, whose error today is `own` femtometers.
+// How the machine's error depends on one row.
 pub type Growth {
   others: Tally,
   causes: List<Id>,
+  // The row's error today, and the largest that it's scaled to, in femtometers.
   own: Int,
+  largest: Int,
   today: List<Term>,
   rates: List<Rate>,
-  // The largest error that the row is scaled to.
-  largest: Int,
   other_terms: ProofOnly<List<Term>>,
 }
   claim meaning.is_tally(@others, :signed, @other_terms, @causes)
 
-pub spec fn Growth.grown(self, change: Int) -> Int { @scaled(max(@own + change * 1000, 0)) }
+// The machine's error in femtometers, if the row's own error changed by this much.
+pub spec fn Growth.error_if_grown(self, picometers: Int) -> Int {
+  @error_if_scaled(max(@own + picometers * 1000, 0))
+}
 
-pub spec fn Growth.scaled(self, own: Int) -> Int {
-  inside = if own == @own { @today[..] } else { scaling.scaled_terms(@rates, own) }
+// The same if its own error were this much.
+pub spec fn Growth.error_if_scaled(self, femtometers: Int) -> Int {
+  inside = if femtometers == @own { @today[..] } else { scaling.scaled_terms(@rates, femtometers) }
 
   meaning.combined(:signed, @other_terms + inside, @causes)
 }
@@ -43,26 +52,28 @@ pub spec fn is_growth_of(budget: Budget, id: Id, found: read Growth?) -> Bool {
     and if found is some(growth) { growth.describes(budget, id) }
 }
 
+// What each answer promises, for a limit of `most` femtometers.
 pub spec fn Growth.has_room(self, room: Room, most: Int) -> Bool {
-  if (room is :ample) != (@grown(0) <= most and @scaled(largest_contribution) <= most) {
+  fits_today = @error_if_grown(0) <= most
+  if (room is :ample) != (fits_today and @error_if_scaled(largest_allowance.units * 1000) <= most) {
     return false
   }
 
   match room {
-    :spare(more) => 0 <= more.units <= @greatest_change()
-      and @grown(0) <= most
-      and @grown(more.units) <= most
-      and (more.units == @greatest_change() or @grown(more.units + 1) > most)
+    :spare(more) => 0 <= more <= @greatest_change()
+      and fits_today
+      and @error_if_grown(more.units) <= most
+      and (more == @greatest_change() or @error_if_grown(more.units + 1) > most)
     :ample => true
     :excess(less) => less > 0
-      and -less.units >= @least_change()
-      and @grown(0) > most
-      and @grown(-less.units) <= most < @grown(1 - less.units)
-    :counterweight(more) => more > 0
-      and more.units <= @greatest_change()
-      and @grown(more.units) <= most < @grown(0)
-      and (more.units == @greatest_change() or @grown(more.units + 1) > most)
-    :out_of_reach => @grown(0) > most
+      and -less >= @least_change()
+      and not fits_today
+      and @error_if_grown(-less.units) <= most < @error_if_grown(1 - less.units)
+    :counterweight(more) => 0 < more <= @greatest_change()
+      and not fits_today
+      and @error_if_grown(more.units) <= most
+      and (more == @greatest_change() or @error_if_grown(more.units + 1) > most)
+    :out_of_reach => not fits_today
     :nothing_to_scale => false
   }
 }
@@ -91,39 +102,40 @@ pub fn growth_of(budget: Budget, all: [Feed], id: Id) -> Growth? {
     others: combining.tally(outside, causes),
     causes,
     own,
+    largest: if budget.rows[id].can_hold_rows() { largest_group } else { largest_contribution },
     today: inside.map(it => it.term()),
     rates,
-    largest: if budget.rows[id].can_hold_rows() { largest_group } else { largest_contribution },
     other_terms: proof_only(outside),
   }
 }
 
-// The machine's error in femtometers, if the row's error changed by this many picometers.
-pub fn Growth.error_after(self, change: Int) -> Int {
-  claim result == @grown(change)
+// The machine's error, if the row's own changed by this much.
+pub fn Growth.femtometers_if_grown(self, change: Nm) -> Int {
+  claim result == @error_if_grown(change.units)
 
-  @tally_after(change).error()
+  @tally_if_grown(change).error()
 }
 
 // Whether the machine would fit with the row's error at this size.
-pub fn Growth.fits_at(self, size: Nm, limit: Nm) -> Bool {
+pub fn Growth.fits_scaled(self, size: Nm, limit: Nm) -> Bool {
   require size >= 0
-  claim result == (@scaled(size.units * 1000) <= limit.units * 1000)
+  claim result == (@error_if_scaled(size.units * 1000) <= limit.units * 1000)
 
-  @tally_at(units.femtometers(size)).error() <= units.femtometers(limit)
+  @tally_if_scaled(units.femtometers(size)).error() <= units.femtometers(limit)
 }
 
-fn Growth.tally_after(self, change: Int) -> Tally {
-  claim result.error() == @grown(change)
+fn Growth.tally_if_grown(self, change: Nm) -> Tally {
+  claim result.error() == @error_if_grown(change.units)
 
-  @tally_at(max(@own + change * 1000, 0))
+  @tally_if_scaled(max(@own + units.femtometers(change), 0))
 }
 
-fn Growth.tally_at(self, own: Int) -> Tally {
-  require own >= 0
-  claim result.error() == @scaled(own)
+// A group's error isn't a whole number of picometers, so this can't take an Nm.
+fn Growth.tally_if_scaled(self, femtometers: Int) -> Tally {
+  require femtometers >= 0
+  claim result.error() == @error_if_scaled(femtometers)
 
-  terms = if own == @own { copy @today } else { scaling.terms_at(@rates, own) }
+  terms = if femtometers == @own { copy @today } else { scaling.terms_at(@rates, femtometers) }
   inside = combining.tally(terms, @causes)
   total = @others.plus(inside)
   proof tallies_add(@others, inside, total, @other_terms, terms, @causes)
@@ -131,27 +143,30 @@ fn Growth.tally_at(self, own: Int) -> Tally {
   total
 }
 
-// The change in picometers that takes the row to nothing.
-pub fn Growth.least_change(self) -> Int { -@own.ceil_div(1000) }
+// The change that takes the row to nothing.
+pub fn Growth.least_change(self) -> Nm { -units.rounded_up(@own) }
 
-pub fn Growth.greatest_change(self) -> Int { (@largest - @own) / 1000 }
+pub fn Growth.greatest_change(self) -> Nm {
+  Nm.units((@largest - @own) / units.femtometers_per_picometer)
+}
 
 pub fn Growth.room(self, limit: Nm) -> Room {
   claim @has_room(result, limit.units * 1000)
 
   most = units.femtometers(limit)
-  fits_today = @error_after(0) <= most
-  if fits_today and @fits_at(10_000, limit) { return :ample }
+  fits_today = @femtometers_if_grown(0) <= most
+  if fits_today and @fits_scaled(largest_allowance, limit) { return :ample }
 
-  change = search.largest_fitting(
-    @least_change(),
-    @greatest_change(),
+  picometers = search.largest_fitting(
+    @least_change().units,
+    @greatest_change().units,
     0,
     most,
-    it => @tally_after(it),
+    it => @tally_if_grown(Nm.units(it)),
   ) else return :out_of_reach
 
-  if change < 0 { return :excess(Nm.units(-change)) }
+  change = Nm.units(picometers)
+  if change < 0 { return :excess(-change) }
 
-  if fits_today { :spare(Nm.units(change)) } else { :counterweight(Nm.units(change)) }
+  if fits_today { :spare(change) } else { :counterweight(change) }
 }

@@ -291,14 +291,15 @@ pub spec fn scaled_terms(budget: Budget, id: Id, own: Int) -> [Term] {
   sources.map(it => scaled_term(it, rate(budget, id, it), own, is_beyond))
 }
 
-pub spec fn scaled_term(source: Source, per_picometer: Int, own: Int, is_beyond: Bool) -> Term {
-  size = if is_beyond { max_magnitude } else { arriving_at(per_picometer, own) }
+pub spec fn scaled_term(source: Source, arrival_rate: Int, own: Int, is_beyond: Bool) -> Term {
+  size = if is_beyond { max_magnitude } else { arriving_at(arrival_rate, own) }
 
   Term { source, size: min(max(size, 0), max_magnitude) }
 }
 
-pub spec fn arriving_at(per_picometer: Int, own: Int) -> Int {
-  per_picometer * own / 1_000_000_000_000_000_000
+// The femtometers that arrive from `own` femtometers of a row's error. `rate` gives the rate.
+pub spec fn arriving_at(arrival_rate: Int, own: Int) -> Int {
+  arrival_rate * own / 1_000_000_000_000_000_000
 }
 
 pub spec fn sources_in(budget: Budget, id: Id) -> [Source] {

@@ -77,7 +77,7 @@ pub spec fn Standing.is_right_with_no_error(
 pub spec fn Line.is_safe_in(self, budget: Budget) -> Bool {
   meaning.fits(budget)
     and if meaning.knows_its_causes(budget) and not meaning.is_holder(@row) {
-      meaning.allowance_of(budget, @id) is some(all) and room.fits_at(budget, @id, all)
+      meaning.allowance_of(budget, @id) is some(all) and room.fits_resized(budget, @id, all)
     }
     and if meaning.is_holder(@row) {
       meaning.allowance_of(budget, @id) is some(all)
@@ -122,7 +122,9 @@ fn line_for(budget: Budget, all: [Feed], spare: Int, id: Id) -> Line {
   }
 
   prove every size: Int {
-    if growth is some(it) { it.scaled(size) == meaning.error_if_scaled(budget, id, size) }
+    if growth is some(it) {
+      it.error_if_scaled(size) == meaning.error_if_scaled(budget, id, size)
+    }
   } by {
     if growth is some(it) { room.scaled_as_meant(budget, id, it, size) }
   }
@@ -166,14 +168,14 @@ fn judge_contribution(figures: Figures) -> (Nm?, Standing) {
 fn judge_group(figures: Figures, growth: Growth, limit: Nm) -> (Nm?, Standing) {
   // Its error was rounded up, so adding its room can overshoot by a picometer.
   ceiling = figures.error_plus_room()
-    .map(size => if growth.fits_at(size, limit) { size } else { size - picometer })
+    .map(size => if growth.fits_scaled(size, limit) { size } else { size - picometer })
 
   // Each kind of error in it is cut separately, so an allowance under the ceiling may still not
   // fit. The group is then held to a picometer less than that allowance.
   if figures.machine_fits()
       and figures.allowance.amount() is some(all)
       and figures.error <= all <= (ceiling else all)
-      and not growth.fits_at(all, limit) {
+      and not growth.fits_scaled(all, limit) {
     return (ceiling, figures.standing_under(all - picometer))
   }
 

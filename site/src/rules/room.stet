@@ -1,7 +1,7 @@
 // A row's room is how far its own error can grow, while every other row stays as it is, before the
 // machine passes its limit. A group grows by scaling everything in it alike.
 import ./allowances
-import ./budget { Budget }
+import ./budget { Budget, Row }
 import ./combining { Tally, Term }
 import ./editing
 import ./meaning { error_if_grown, feeds_inside, is_holder, terms_outside }
@@ -64,15 +64,23 @@ pub spec fn is_room_by_scaling(budget: Budget, id: Id, room: Room) -> Bool {
   }
 }
 
-pub spec fn is_last_to_fit(budget: Budget, id: Id, change: Int) -> Bool {
+pub spec fn is_last_to_fit(budget: Budget, id: Id, picometers: Int) -> Bool {
   require budget.rows.has(id)
 
   most = budget.limit.units * 1000
-  largest = if is_holder(budget.rows[id]) { 3_000_000_000_000 } else { 10_000_000_000 }
-  is_largest = meaning.error(budget, id) + (change + 1) * 1000 > largest
+  is_largest = meaning.error(budget, id) + (picometers + 1) * 1000 > largest_error(budget.rows[id])
 
-  error_if_grown(budget, id, change) <= most
-    and (error_if_grown(budget, id, change + 1) > most or (change >= 0 and is_largest))
+  error_if_grown(budget, id, picometers) <= most
+    and (error_if_grown(budget, id, picometers + 1) > most or (picometers >= 0 and is_largest))
+}
+
+// The most femtometers that a row can hand up. A contribution can be 10,000 nm, and a group no more
+// than a full budget's 300 of those. This uses none of the code's constants, so that it checks
+// them.
+pub spec fn largest_error(row: Row) -> Int {
+  nanometers = if is_holder(row) { 300 * 10_000 } else { 10_000 }
+
+  nanometers * 1_000_000
 }
 
 // For a contribution, even one of zero, the room settles whether each larger size fits.
@@ -82,9 +90,9 @@ pub spec fn is_room_of_contribution(budget: Budget, id: Id, today: Amount, room:
     :ample => fits_only_between(budget, id, today, 10_000)
     :excess(less) => less > 0 and fits_only_between(budget, id, today - less, today - less)
     :counterweight(more) => more > 0
-      and not fits_at(budget, id, today)
+      and not fits_resized(budget, id, today)
       and fits_only_between(budget, id, today + more, today + more)
-    :out_of_reach => not fits_at(budget, id, today)
+    :out_of_reach => not fits_resized(budget, id, today)
     :nothing_to_scale => false
   }
 }
@@ -92,18 +100,21 @@ pub spec fn is_room_of_contribution(budget: Budget, id: Id, today: Amount, room:
 // Every size from `low` to `high` fits, and none above those does.
 pub spec fn fits_only_between(budget: Budget, id: Id, low: Nm, high: Nm) -> Bool {
   0 <= low <= high <= 10_000 and every size: Amount {
-    if size >= low { fits_at(budget, id, size) == (size <= high) }
+    if size >= low { fits_resized(budget, id, size) == (size <= high) }
   }
 }
 
-pub spec fn fits_at(budget: Budget, id: Id, size: Amount) -> Bool {
+// Whether the machine would fit with a contribution entered at this size.
+pub spec fn fits_resized(budget: Budget, id: Id, size: Amount) -> Bool {
   meaning.error_if_resized(budget, id, size) <= budget.limit.units * 1000
 }
 
+// The same with any row scaled until its own error is this size.
 pub spec fn fits_scaled(budget: Budget, id: Id, size: Amount) -> Bool {
   meaning.error_if_scaled(budget, id, size.units * 1000) <= budget.limit.units * 1000
 }
 
+// The same with this much set aside for a group, and used.
 pub spec fn fits_using(budget: Budget, group: Id, size: Amount) -> Bool {
   meaning.error_if_used(budget, group, size) <= budget.limit.units * 1000
 }

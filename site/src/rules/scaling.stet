@@ -10,9 +10,11 @@ import ./totals { Feed }
 import ./units { Id }
 
 const billion = 1_000_000_000
-const per_picometer = billion * billion
-const per_femtometer = 1_000_000_000_000_000
-const too_much = i128(max_magnitude + 1) * per_picometer
+const quectometers_per_picometer = billion * billion
+const quectometers_per_femtometer = 1_000_000_000_000_000
+
+// A rate times a row's femtometers has to stay under this, for what arrives to fit in a term.
+const too_much = i128(max_magnitude + 1) * quectometers_per_picometer
 
 // The quectometers of one kind of error that arrive for each picometer of a row's own error.
 pub data Rate { source: Source, arriving: i128 } where arriving >= 0
@@ -22,11 +24,11 @@ pub spec fn are_rates(all: [Rate], budget: Budget, id: Id) -> Bool {
     and every it in all { it.arriving == meaning.rate(budget, id, it.source) }
 }
 
-// `members` are the row's contributions, and `own` is its error in femtometers. Gives none for a
-// group with no error.
-pub fn rates(budget: Budget, id: Id, members: [Feed], own: Int) -> List<Rate>? {
+// `members` are the row's contributions, and `femtometers` is its error. Gives none for a group
+// with no error.
+pub fn rates(budget: Budget, id: Id, members: [Feed], femtometers: Int) -> List<Rate>? {
   proved require budget.rows.has(id)
-  proved require members == meaning.feeds(budget, id) and own == meaning.error(budget, id)
+  proved require members == meaning.feeds(budget, id) and femtometers == meaning.error(budget, id)
   claim (result is none)
     == (meaning.is_holder(budget.rows[id]) and not meaning.has_error(budget, id))
   claim if result is some(found) { are_rates(found, budget, id) }
@@ -41,18 +43,19 @@ pub fn rates(budget: Budget, id: Id, members: [Feed], own: Int) -> List<Rate>? {
   prove lengths == independent.map(it => meaning.fine_part(budget, members, id, it))
   whole = merged(budget, members, id, :fixed) + root_sum_square(lengths)
   prove whole == meaning.fine_error(budget, id)
-  if own == 0 or whole < per_femtometer { return none }
+  if femtometers == 0 or whole < quectometers_per_femtometer { return none }
 
   ([Source.fixed] + independent).map(source => Rate {
     source,
-    arriving: per_whole(merged(budget, members, none, source), whole),
+    arriving: rate_for(merged(budget, members, none, source), whole),
   })
 }
 
-// This is long division, since the product doesn't fit in an i128, and `mul_div` is slow in a page.
-fn per_whole(part: i128, whole: i128) -> i128 {
+// The quectometers of `part` for each picometer of `whole`. This is long division, since the
+// product doesn't fit in an i128, and `mul_div` is slow in a page.
+fn rate_for(part: i128, whole: i128) -> i128 {
   require part >= 0 and whole > 0
-  claim result == part * per_picometer / whole
+  claim result == part * quectometers_per_picometer / whole
 
   first = part * billion
 
@@ -92,7 +95,7 @@ fn size_leaving(budget: Budget, it: Feed, top: Id?) -> i128 {
   claim result == meaning.fine_size(budget, it, top)
 
   groups = totals.groups_passed(budget, it.id, top) else panic("a group's rows are inside it")
-  var left = i128(it.size.units) * per_picometer
+  var left = i128(it.size.units) * quectometers_per_picometer
   for stage in budget.corrections_in(groups) {
     left = left * (1000 - stage.share_of(it.id, it.source).units) / 1000
   }
@@ -112,21 +115,25 @@ fn root_sum_square(lengths: [i128]) -> i128 {
 
 // What arrives if the row's own error is this many femtometers. Past the largest magnitude, all
 // the terms stop together, so that the machine's error never seems to fall again.
-pub fn terms_at(all: [Rate], own: Int) -> List<Term> {
-  require own >= 0
-  claim result == scaled_terms(all, own)
+pub fn terms_at(all: [Rate], femtometers: Int) -> List<Term> {
+  require femtometers >= 0
+  claim result == scaled_terms(all, femtometers)
 
-  steepest = (too_much - 1) / max(own, 1)
-  is_beyond = own > 0 and all.any(it => it.arriving > steepest)
+  steepest = (too_much - 1) / max(femtometers, 1)
+  is_beyond = femtometers > 0 and all.any(it => it.arriving > steepest)
 
   all.map(it => Term {
     source: it.source,
-    size: if is_beyond { max_magnitude } else { Int(it.arriving * own / per_picometer) },
+    size: if is_beyond {
+      max_magnitude
+    } else {
+      Int(it.arriving * femtometers / quectometers_per_picometer)
+    },
   })
 }
 
-pub spec fn scaled_terms(all: [Rate], own: Int) -> [Term] {
-  is_beyond = all.any(it => meaning.arriving_at(it.arriving, own) > max_magnitude)
+pub spec fn scaled_terms(all: [Rate], femtometers: Int) -> [Term] {
+  is_beyond = all.any(it => meaning.arriving_at(it.arriving, femtometers) > max_magnitude)
 
-  all.map(it => meaning.scaled_term(it.source, it.arriving, own, is_beyond))
+  all.map(it => meaning.scaled_term(it.source, it.arriving, femtometers, is_beyond))
 }

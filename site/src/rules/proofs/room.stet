@@ -30,13 +30,13 @@ proof fn scaled_row_has_room(budget: Budget, id: Id, growth: Growth, room: Room)
 
   // At today's size, the row and the rest make up the machine as it is.
   scaled_as_meant(budget, id, growth, growth.own)
-  prove growth.own >= 0 and growth.grown(0) == meaning.error(budget, none)
+  prove growth.own >= 0 and growth.error_if_grown(0) == meaning.error(budget, none)
 }
 
 pub proof fn scaled_as_meant(budget: Budget, id: Id, growth: Growth, own: Int) {
   require growth.describes(budget, id)
 
-  claim growth.scaled(own) == meaning.error_if_scaled(budget, id, own)
+  claim growth.error_if_scaled(own) == meaning.error_if_scaled(budget, id, own)
 
   resizing.parts_make_the_whole(budget, id)
   prove scaling.scaled_terms(growth.rates, own) == meaning.scaled_terms(budget, id, own)
@@ -57,7 +57,8 @@ proof fn contribution_has_room(budget: Budget, id: Id, today: Amount, growth: Gr
 
   grown_as_resized(budget, id, today, growth, today)
   grown_as_resized(budget, id, today, growth, 10_000)
-  prove growth.scaled(largest_contribution) == growth.grown(10_000_000 - today.units) by {
+  prove growth.error_if_scaled(largest_allowance.units * 1000)
+      == growth.error_if_grown(10_000_000 - today.units) by {
     own_error_is_its_size(budget, id, today)
   }
 
@@ -80,9 +81,10 @@ proof fn contribution_has_room(budget: Budget, id: Id, today: Amount, growth: Gr
 proof fn grown_as_resized(budget: Budget, id: Id, today: Amount, growth: Growth, size: Amount) {
   require is_contribution(budget, id, today) and growth.describes(budget, id)
 
-  claim growth.grown(size.units - today.units) == meaning.error_if_resized(budget, id, size)
-  claim growth.least_change() == -today.units
-  claim growth.greatest_change() == 10_000_000 - today.units
+  claim growth.error_if_grown(size.units - today.units)
+    == meaning.error_if_resized(budget, id, size)
+  claim growth.least_change() == -today
+  claim growth.greatest_change() == 10_000 - today
 
   own_error_is_its_size(budget, id, today)
   resizing.stands_alone(budget, id)
@@ -96,7 +98,7 @@ pub proof fn fits_within_room(budget: Budget, id: Id, today: Amount, room: Room,
 
   claim meaning.error(budget, id) == today.units * 1000
   claim if meaning.fits(budget) and size >= today {
-    fits_at(budget, id, size) or (room.change() is some(change) and size > today + change)
+    fits_resized(budget, id, size) or (room.change() is some(change) and size > today + change)
   }
 
   own_error_is_its_size(budget, id, today)
@@ -115,13 +117,13 @@ proof fn own_error_is_its_size(budget: Budget, id: Id, size: Amount) {
 
 proof fn ends_settle_the_rest(budget: Budget, id: Id, low: Amount, high: Amount) {
   require budget.rows.has(id) and not is_holder(budget.rows[id])
-  require low <= high and fits_at(budget, id, low) and fits_at(budget, id, high)
-  require if high < 10_000 { not fits_at(budget, id, high + 0.001) }
+  require low <= high and fits_resized(budget, id, low) and fits_resized(budget, id, high)
+  require if high < 10_000 { not fits_resized(budget, id, high + 0.001) }
 
   claim fits_only_between(budget, id, low, high)
 
   prove every size: Amount {
-    if size >= low { fits_at(budget, id, size) == (size <= high) }
+    if size >= low { fits_resized(budget, id, size) == (size <= high) }
   } by {
     // If a larger size fitted, so would the one just past `high`, which lies between the two.
     if size <= high {
@@ -135,7 +137,9 @@ proof fn ends_settle_the_rest(budget: Budget, id: Id, low: Amount, high: Amount)
 proof fn fits_in_between(budget: Budget, id: Id, low: Amount, size: Amount, high: Amount) {
   require budget.rows.has(id) and not is_holder(budget.rows[id]) and low <= size <= high
 
-  claim if fits_at(budget, id, low) and fits_at(budget, id, high) { fits_at(budget, id, size) }
+  claim if fits_resized(budget, id, low) and fits_resized(budget, id, high) {
+    fits_resized(budget, id, size)
+  }
 
   resizing.stands_alone(budget, id)
   spec own = feeds_inside(budget, id)[0]
