@@ -6,10 +6,21 @@ import ./rules/totals
 import ./rules/units { Nm }
 import ./wording
 
-pub const headings: List<Text> = [
-  "Row", "Inside", "Team", "Kind", "Error (nm)", "Room to grow (nm)", "Allowance (nm)", "Locked",
-  "Standing",
-]
+// The columns in the order in which they're written, and whether Import reads each one back.
+pub table Column | heading: Str        | is_imported: Bool {
+  row            | "Row"               | true
+  inside         | "Inside"            | true
+  team           | "Team"              | true
+  kind           | "Kind"              | true
+  error          | "Error (nm)"        | true
+  room           | "Room to grow (nm)" | false
+  allowance      | "Allowance (nm)"    | true
+  locked         | "Locked"            | false
+  standing       | "Standing"          | false
+}
+
+pub const headings: List<Text> = Column.all.map(it => Text(it.heading))
+pub const imported_columns: List<Column> = Column.all.filter(it => it.is_imported)
 
 // The columns ahead of the figures hold names, in which a point stays a point.
 const name_columns = 4

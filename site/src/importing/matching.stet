@@ -17,24 +17,16 @@ pub data Match { line: Line, target: Target, values: Values }
 // A row is known by its Inside and its name, and a group by its whole path.
 type Path = List<Text>
 type Address = (Path, Text)
+type RowsByAddress = Map<Address, List<Id>>
 
 pub fn matches(budget: Budget, from: Sheet, takes_allowances: Bool) -> List<Match> {
   rows = budget.order.group_by(id => {
     address(wording.path(budget, budget.rows[id].parent), budget.rows[id].name)
   })
 
-  var found = List<Match>()
-  for line in lines_to_read(budget, from, takes_allowances) {
-    ids = rows.get(address(line.inside, line.name)) else []
-    if line.has_too_many_cells {
-      found.push(overfull(line, ids))
-      continue
-    }
-
-    // If the Kind column was taken out, only its name tells the machine's line from a new row.
-    if ids.is_empty() and not from.has_kinds and has_title(budget, line) { continue }
-    found.push(match_line(budget, line, ids, from.takes_comma))
-  }
+  var found = lines_to_read(budget, rows, from, takes_allowances).map(line => {
+    match_line(budget, line, rows_for(line, rows), from.takes_comma())
+  })
 
   place_new_rows(budget, edit found)
   mark_repeats(edit found)
@@ -51,22 +43,41 @@ fn path(written: Str) -> Path {
   " {spaced} ".replace("/ ", "/  ").split_text(" / ").list().map(name_key)
 }
 
-fn lines_to_read(budget: Budget, from: Sheet, takes_allowances: Bool) -> List<Line> {
-  var lines = from.lines
-    .filter(it => not it.has_too_many_cells)
-    .map(it => Line { ..it, allowance: if takes_allowances { it.allowance } else { "" } })
-    .filter(it => [it.name, it.inside, it.team, it.kind, it.error, it.allowance].join("") != "")
+fn rows_for(line: Line, rows: RowsByAddress) -> List<Id> {
+  rows.get(address(line.inside, line.name)) else []
+}
 
-  // A cause can be called "Whole machine" too, and the lines of its rows have to be read.
-  if not budget.causes.any((_, name) => is_whole_machine(name)) {
-    lines.retain(it => not is_whole_machine(it.kind))
-  } else if lines.find_where(it => is_whole_machine(it.kind) and has_title(budget, it))
-      is some(at) {
-    lines.remove(at)
+// Every line is read, apart from the machine's and those with nothing in the columns that are read.
+// One with too many cells is read whatever it seems to hold, since its cells may be out of place.
+fn lines_to_read(
+  budget: Budget,
+  rows: RowsByAddress,
+  from: Sheet,
+  takes_allowances: Bool,
+) -> List<Line> {
+  machine = Set.of(machine_lines(budget, rows, from).map(it => it.number))
+
+  from.lines
+    .map(it => Line { ..it, allowance: if takes_allowances { it.allowance } else { "" } })
+    .filter(it => it.has_too_many_cells or not (is_blank(it) or machine.has(it.number)))
+}
+
+fn is_blank(line: Line) -> Bool {
+  [line.name, line.inside, line.team, line.kind, line.error, line.allowance].join("") == ""
+}
+
+// The download has a line for the whole machine, which is no row of the budget.
+fn machine_lines(budget: Budget, rows: RowsByAddress, from: Sheet) -> List<Line> {
+  // If the Kind column was taken out, only its name tells the machine's line from a new row.
+  if not from.has_kinds {
+    return from.lines.filter(it => has_title(budget, it) and rows_for(it, rows).is_empty())
   }
 
-  // A line with too many cells is never passed over, whatever it seems to hold.
-  (lines + from.lines.filter(it => it.has_too_many_cells)).sorted_by(it => it.number)
+  marked = from.lines.filter(it => is_whole_machine(it.kind) and not it.has_too_many_cells)
+  if not budget.causes.any((_, name) => is_whole_machine(name)) { return marked }
+
+  // A cause is called "Whole machine" too, and the lines of its rows have to be read.
+  if marked.first_where(it => has_title(budget, it)) is some(first) { [first] } else { [] }
 }
 
 fn is_whole_machine(kind: Str) -> Bool { name_key(kind) == name_key(wording.whole_machine) }
@@ -77,6 +88,8 @@ fn has_title(budget: Budget, line: Line) -> Bool {
 
 // `ids` are the rows that the line fits. A new row stays at the top until all the groups are known.
 fn match_line(budget: Budget, line: Line, ids: [Id], takes_comma: Bool) -> Match {
+  if line.has_too_many_cells { return overfull(line, ids) }
+
   match ids {
     [id] => Match {
       line,

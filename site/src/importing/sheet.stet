@@ -2,7 +2,7 @@
 import csv
 import unicode
 import ../rules/files { Unreadable }
-import ../spreadsheet
+import ../spreadsheet { Column, imported_columns }
 
 // `number` is the one that a spreadsheet shows beside the line. A cell that's missing is empty.
 pub data Line {
@@ -18,30 +18,23 @@ pub data Line {
 }
 
 // `ignored` has the headings that aren't read, apart from empty ones and the download's own.
-pub data Sheet { lines: List<Line>, ignored: List<Text>, takes_comma: Bool, has_kinds: Bool }
+pub data Sheet { lines: List<Line>, ignored: List<Text>, separator: csv.Separator, has_kinds: Bool }
 
-pub table Column | heading: Str {
-  row            | "Row"
-  inside         | "Inside"
-  team           | "Team"
-  kind           | "Kind"
-  error          | "Error (nm)"
-  allowance      | "Allowance (nm)"
-}
+// Whether a comma in a figure is a decimal mark.
+pub fn Sheet.takes_comma(self) -> Bool { @separator == ';' }
 
 // A sheet that's typed by hand may have a name such as 12" wafer, or a space after each comma.
 const leniency = csv.Leniency { quotes: :allow_bare, trim_around_quotes: true }
 
 pub fn read(text: Str) -> Sheet fails Unreadable {
   unmarked = text.strip_prefix("\u{feff}") else text
-  takes_comma = known_headings(unmarked, ';') > known_headings(unmarked, ',')
-  separator: csv.Separator = if takes_comma { ';' } else { ',' }
+  separator = separator_of(unmarked)
   repaired = csv.repair(unmarked, separator, leniency)
   var reader = csv.reader(repaired, separator)
 
   headings = read_headings(edit reader)
   if not headings.has(Column.row) { fail Unreadable { reason: "It has no “Row” heading." } }
-  for column in Column.all {
+  for column in imported_columns {
     if headings.count(it => it == column) > 1 {
       fail Unreadable { reason: "It has more than one “{column.heading}” heading." }
     }
@@ -50,13 +43,17 @@ pub fn read(text: Str) -> Sheet fails Unreadable {
   ignored = strange_headings(reader.row)
   var lines = List<Line>()
   while read_row(edit reader) {
-    lines.push(line_of(reader.row_number, reader.row, headings, takes_comma))
+    lines.push(line_of(reader.row_number, reader.row, headings, separator))
   }
 
-  Sheet { lines, ignored, takes_comma, has_kinds: headings.has(Column.kind) }
+  Sheet { lines, ignored, separator, has_kinds: headings.has(Column.kind) }
 }
 
 // Only the headings decide on the separator, since names and figures can hold either one.
+fn separator_of(text: Str) -> csv.Separator {
+  if known_headings(text, ';') > known_headings(text, ',') { ';' } else { ',' }
+}
+
 fn known_headings(text: Str, separator: csv.Separator) -> Int {
   repaired = csv.repair(text, separator, leniency)
   var reader = csv.reader(repaired, separator)
@@ -70,7 +67,7 @@ fn read_headings(edit reader: csv.Reader) -> List<Column?> fails Unreadable {
   if not read_row(edit reader) { return [] }
 
   reader.row.map(cell => {
-    Column.all.first_where(it => unicode.name_key(it.heading) == unicode.name_key(cell))
+    imported_columns.first_where(it => unicode.name_key(it.heading) == unicode.name_key(cell))
   })
 }
 
@@ -96,7 +93,7 @@ fn read_row(edit reader: csv.Reader) -> Bool fails Unreadable {
   }
 }
 
-fn line_of(number: Int, row: [Text], headings: [Column?], takes_comma: Bool) -> Line {
+fn line_of(number: Int, row: [Text], headings: [Column?], separator: csv.Separator) -> Line {
   cells = row.map(cell => Text(unicode.trim(csv.unescape_formula(cell))))
 
   Line {
@@ -107,7 +104,7 @@ fn line_of(number: Int, row: [Text], headings: [Column?], takes_comma: Bool) -> 
     kind: cell_at(cells, headings.find(Column.kind)),
     error: cell_at(cells, headings.find(Column.error)),
     allowance: cell_at(cells, headings.find(Column.allowance)),
-    has_too_many_cells: not takes_comma and cells.size > headings.size,
+    has_too_many_cells: separator == ',' and cells.size > headings.size,
   }
 }
 

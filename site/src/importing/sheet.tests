@@ -21,9 +21,9 @@ test "lines are numbered as a spreadsheet's rows are, blank or not" {
 
 test "the headings decide on the separator, and so on the decimal mark" {
   semicolons = "Row;Notes, if any, in short;Error (nm)\na, b, c;;0,5"
-  expect cells(semicolons) == ["2|a, b, c||||0,5|"] and read(semicolons).takes_comma
+  expect cells(semicolons) == ["2|a, b, c||||0,5|"] and read(semicolons).takes_comma()
   commas = "Row,Error (nm)\na;b;c,1\nd;e;f,2"
-  expect cells(commas) == ["2|a;b;c||||1|", "3|d;e;f||||2|"] and not read(commas).takes_comma
+  expect cells(commas) == ["2|a;b;c||||1|", "3|d;e;f||||2|"] and not read(commas).takes_comma()
   expect cells("\"Row\";\"Kind\"\n\"a\";\"b\"") == ["2|a|||b||"]
 }
 

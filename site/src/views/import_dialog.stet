@@ -5,8 +5,9 @@ import widgets/dialog
 import widgets/toasts
 import ../importing/matching
 import ../importing/preview { Fault }
-import ../importing/sheet { Column, Sheet }
+import ../importing/sheet { Sheet }
 import ../rules/plans { Plan }
+import ../spreadsheet
 import ../wording
 import ../workspace
 import ./import_preview { ImportPreview }
@@ -119,6 +120,7 @@ view TeamChoice(teams: List<Text>, edit team: Text?) {
 
 view Ignored(headings: [Text]) {
   named = wording.listed(headings.map(it => "“{it}”"))
+  imported = wording.listed(spreadsheet.imported_columns.map(it => Text(it.heading)))
 
   <p class="alert warning ignored" role="alert">
     if headings.size == 1 {
@@ -126,7 +128,7 @@ view Ignored(headings: [Text]) {
     } else {
       "The columns {named} are ignored."
     }
-    " Import reads {wording.listed(Column.all.map(it => Text(it.heading)))}."
+    " Import reads {imported}."
   </p>
 }
 
