@@ -4,6 +4,7 @@ import widgets/tabs
 import widgets/toasts
 import widgets/tooltips
 import ./navigation { Tab }
+import ./saving
 import ./undo_keys
 import ./views/budget_tab { BudgetTab }
 import ./views/causes_tab { CausesTab }
@@ -19,13 +20,13 @@ view Page() {
   <main class="page" on.keydown={undo_keys.step_history(event)}>
     <TopBar/>
     if workspace.is_unreadable {
-      <Unreadable storage_key={workspace.budget_key}>
+      <Unreadable storage_key={saving.budget_key}>
         "The budget that this browser had saved can't be read, so this is the example. "
         "Your next change will replace it."
       </Unreadable>
     }
     if workspace.is_kept_unreadable {
-      <Unreadable storage_key={workspace.kept_key}>
+      <Unreadable storage_key={saving.kept_key}>
         "The earlier budget that this browser had kept can't be read, so it isn't in the New menu."
       </Unreadable>
     }

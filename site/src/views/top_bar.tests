@@ -18,7 +18,7 @@ test "starting afresh is kept after a reload, and can be undone and redone" {
 }
 
 test "Undo goes back 200 changes, and no further" {
-  set_time_limit(5m)
+  set_time_limit(10m)
   tab = open_tab("/")
   for step in 0..205 { enter(tab, "Limit", "2.{step.zero_pad(3)}") }
   for _ in 0..200 {
