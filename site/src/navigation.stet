@@ -1,4 +1,4 @@
-// Which of the page's tabs is showing.
+// Which of the page's tabs is showing, and which row is selected.
 import ./rules/units { Id }
 import ./workspace
 
@@ -10,10 +10,15 @@ pub table Tab | label: Str {
 }
 
 pub var tab = Tab.budget
+var selected_id: Id? = none
+
+pub live selected = workspace.lines.first_where(line => @selected_id == line.id)
 
 pub fn show(next: Tab) { @tab = next }
 
+pub fn select(id: Id?) { @selected_id = id }
+
 pub fn show_row(id: Id) {
-  workspace.select(id)
+  select(id)
   @tab = :budget
 }

@@ -19,7 +19,8 @@ pub helper saved_desk(on.outside_change) {
     on.outside_change: on.outside_change(),
   )
 
-  // The slot takes what `write_kept` writes for an outside change too, so that has to be told apart.
+  // The slot takes what `write_kept` writes for an outside change too, so that has to be told
+  // apart.
   var last_written: Text? = none
 
   live kept_slot = storage.slot(

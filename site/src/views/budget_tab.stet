@@ -1,5 +1,6 @@
 // The tree of rows, with the buttons that add to it and the panel beside it.
 import icons { Icon }
+import ../navigation
 import ../rules/budget { Contribution, Kind, Row }
 import ../rules/corrections { Correction }
 import ../rules/editing
@@ -20,7 +21,7 @@ pub view BudgetTab() {
         <BudgetTree/>
       }
     </div>
-    if workspace.selected is some(line) {
+    if navigation.selected is some(line) {
       <aside class="sheet panel selected" aria-label="Selected row">
         <Inspector key={line.id} line={line}/>
       </aside>
@@ -63,7 +64,7 @@ view AddButtons() {
 
 // A new row goes inside the selected group, or beside the selected contribution.
 fn destination() -> Id? {
-  line = try workspace.selected
+  line = try navigation.selected
   if line.row.can_hold_rows() { line.id } else { line.row.parent }
 }
 
@@ -74,6 +75,6 @@ fn add(name: Str, kind: Kind) {
   id = added else return
   if not workspace.budget.rows.has(id) { return }
 
-  workspace.select(id)
+  navigation.select(id)
   controls.start_naming("row-name")
 }

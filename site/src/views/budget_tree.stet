@@ -4,6 +4,7 @@ import extra/tree_view
 import extra/tree_view/movable { Movable }
 import extra/viewers/trees
 import ../moving
+import ../navigation
 import ../rules/report { Line }
 import ../rules/units { Nm }
 import ../wording
@@ -13,12 +14,12 @@ import ./marks { KindIcon, StandingMark }
 pub view BudgetTree() {
   live outline =
     trees.from_records(workspace.lines, item_for, line => line.row.parent.map(id => "{id}"))
-  live selected: Text? = workspace.selected.map(line => "{line.id}")
+  live selected: Text? = navigation.selected.map(line => "{line.id}")
   live tree = tree_view.tree(
     @outline,
     selected: @selected,
     selects_branches: true,
-    on.select: workspace.select(value.to_int()),
+    on.select: navigation.select(value.to_int()),
   )
 
   <div class="headings" aria-hidden="true">

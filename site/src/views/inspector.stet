@@ -4,6 +4,7 @@ import text_search
 import widgets/combobox { Combobox }
 import widgets/toasts
 import ../moving
+import ../navigation
 import ../rules/budget { Contribution, Kind }
 import ../rules/editing
 import ../rules/entries
@@ -41,7 +42,7 @@ pub view Inspector(line: Line) {
       class="ghost icon"
       aria-label="Close"
       data-tip="Close"
-      on.click={workspace.select(none)}
+      on.click={navigation.select(none)}
     >
       <Icon name={icons.x}/>
     </button>

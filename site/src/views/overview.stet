@@ -20,7 +20,7 @@ pub view Overview() {
     <section>
       <h2>"Needs attention"</h2>
       for line in flagged[..min(flagged.size, most_flagged)] {
-        <button class="plain flagged" on.click={workspace.select(line.id)}>
+        <button class="plain flagged" on.click={navigation.select(line.id)}>
           <span>{line.row.name}</span>
           <StandingMark standing={line.standing}/>
         </button>

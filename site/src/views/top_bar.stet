@@ -4,6 +4,7 @@ import icons { Icon }
 import uploads
 import widgets/menus { Menu, MenuItem }
 import widgets/toasts
+import ../navigation
 import ../rules/budget { Budget }
 import ../rules/example
 import ../rules/files
@@ -40,7 +41,7 @@ pub view TopBar() {
         <MenuItem on.click={start(example.scanner())}>"Example scanner"</MenuItem>
         if workspace.kept is some(kept) {
           <hr/>
-          <MenuItem on.click={if workspace.swap() { say_opened() }}>
+          <MenuItem on.click={if workspace.swap() { show_opened() }}>
             {kept.title}
           </MenuItem>
         }
@@ -66,10 +67,12 @@ pub view TopBar() {
 }
 
 fn start(budget: Budget) {
-  if workspace.open(budget) { say_opened() }
+  if workspace.open(budget) { show_opened() }
 }
 
-fn say_opened() {
+// The selected row's id would mean some other row in this budget.
+fn show_opened() {
+  navigation.select(none)
   toasts.show("Opened “{workspace.budget.title}”. Undo brings back the budget that you had.")
 }
 

@@ -1,5 +1,5 @@
 import test_tabs { BrowserTab, css, open_tab, role }
-import ../pages { choose_new, download_budget, enter, names, open_budget, saved }
+import ../pages { choose_new, download_budget, enter, names, open_budget, saved, select }
 import ../rules/builders { budget_of, fixed, group, inside }
 
 with test_tabs
@@ -120,6 +120,16 @@ test "whatever replaces my budget, the two can be swapped back and forth across 
   choose_new(tab, "Mine")
   tab.reload()
   expect saved(tab) == titled("Mine") and offered(tab) == left
+}
+
+test "whatever replaces my budget, no row is left selected, unless my budget had to stay" {
+  set_time_limit(120s)
+  tab = open_two()
+  select(tab, "Row 1")
+  is_full = each(false, true)
+  tab.set_storage_full(is_full)
+  replace_with(tab, each("Example scanner", "A file", "Earlier"))
+  expect tab.count(css("[aria-label='Selected row']")) == if is_full { 1 } else { 0 }
 }
 
 test "undoing or redoing a replacement loses neither budget" {
