@@ -10,6 +10,9 @@ import ./rules/units { Id, Nm }
 // The Kind of the spreadsheet's line for the overall error.
 pub const whole_machine = "Whole machine"
 
+// What stands in a table where there's no figure to show.
+pub const no_figure = "—"
+
 pub fn listed(items: [Text]) -> Text {
   if items.size < 2 { return items.join("") }
   last = items.size - 1
@@ -34,6 +37,8 @@ pub fn directed(from: Source, size: Nm) -> Text {
 pub fn error(of: Kind, size: Nm) -> Text {
   if of is :contribution(it) { directed(it.source, size) } else { "{size}" }
 }
+
+pub fn allowance(amount: Nm?) -> Text { amount.map(it => "{it}") else no_figure }
 
 pub fn source(budget: Budget, it: Source) -> Text {
   match it {
@@ -76,7 +81,7 @@ pub fn room(it: Room) -> Text {
     :excess(less) => "Cut {less}"
     :counterweight(_) => "Must grow"
     :out_of_reach => "None"
-    :nothing_to_scale => "—"
+    :nothing_to_scale => no_figure
   }
 }
 

@@ -19,13 +19,21 @@ pub fn promised_error(budget: Budget, top: Id?, outlook: Outlook) -> Nm {
   terms = totals.feeds(budget, top).map(it => promised_term(budget, it))
   prove terms == promised
 
-  units.rounded_up(error_with(outlook, terms, budget.causes.keys()))
+  combined_error(budget, outlook, terms)
 }
 
 pub fn promised_term(budget: Budget, feed: Feed) -> Term {
   feed.term_at(budget.rows[feed.id].allowance.amount() else feed.size)
 }
 
+// What these terms come to, as a length that can be shown.
+pub fn combined_error(budget: Budget, outlook: Outlook, terms: [Term]) -> Nm {
+  claim result.units == meaning.combined(outlook, terms, budget.causes.keys()).ceil_div(1000)
+
+  units.rounded_up(error_with(outlook, terms, budget.causes.keys()))
+}
+
+// The same in femtometers, before it's rounded up.
 pub fn error_with(outlook: Outlook, terms: [Term], causes: [Id]) -> Int {
   claim result == meaning.combined(outlook, terms, causes)
 

@@ -1,5 +1,5 @@
 // Drafts revised allowances around the locked ones.
-import ./allowances { Outlook, error_with, promised_error, promised_term }
+import ./allowances { Outlook, combined_error, promised_error, promised_term }
 import ./budget { Allowance, Budget, Policy, Row }
 import ./editing { keeps_locks }
 import ./meaning { allowance_of, committed, is_holder, is_tree }
@@ -76,7 +76,7 @@ pub fn Draft.worst_error(self) -> Nm {
   prove terms
     == meaning.promised_terms(@revised, none) + meaning.terms_beside(@revised, @set_aside, none)
 
-  units.rounded_up(error_with(:cautious, terms, @revised.causes.keys()))
+  combined_error(@revised, :cautious, terms)
 }
 
 // `delivered` has each contribution's error, and what each group uses of what's set aside for it.

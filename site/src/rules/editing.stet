@@ -11,15 +11,15 @@ import ./units { Amount, Id, Share }
 pub const max_rows = 300
 pub const max_causes = 12
 
-pub table Refusal | message: Str {
+pub table Refusal | message: Text {
   gone            | "That row or cause is no longer in the budget."
   not_a_group     | "Only a group or a correction stage can hold other rows."
   inside_itself   | "A group can't go inside itself."
   locked          | "Unlock that allowance first."
   nothing_to_lock | "Enter an allowance first, and then lock it."
   cause_in_use    | "Some contributions still come from that cause."
-  too_many_rows   | "A budget can have up to 300 rows."
-  too_many_causes | "A budget can have up to 12 shared causes."
+  too_many_rows   | "A budget can have up to {max_rows} rows."
+  too_many_causes | "A budget can have up to {max_causes} shared causes."
 }
 
 pub fn add_row(edit it: Budget, row: Row) -> Id {

@@ -3,7 +3,7 @@
 // A locked group is a small budget of its own, so those are shared out first, from the inside out.
 // Each time, the contributions that are still free are scaled together, as far as the limit allows,
 // unless the allowances that they have are already a way to meet it.
-import ./allowances { error_with }
+import ./allowances { combined_error }
 import ./budget { Allowance, Budget, Policy }
 import ./combining { Term }
 import ./drafting { Conflict }
@@ -202,7 +202,7 @@ pub fn Sharing.allowance_for(self, id: Id) -> Allowance {
   terms = totals.feeds(@budget, id).map(it => it.term_at(@settled[it.id]))
     + totals.feeds_beside(@budget, @set_aside, id).map(it => it.term())
   prove terms == @settled_terms(id) + meaning.terms_beside(@budget, @set_aside, id)
-  error = units.rounded_up(error_with(@policy.outlook, terms, @budget.causes.keys()))
+  error = combined_error(@budget, @policy.outlook, terms)
 
   if Amount.of(error) is some(amount) { :open(amount) } else { :unset }
 }

@@ -44,11 +44,11 @@ pub fn fault(it: Budget) -> Text? {
   none
 }
 
-fn row_fault(it: Budget, id: Id, row: Row) -> Str? {
+fn row_fault(it: Budget, id: Id, row: Row) -> Text? {
   groups = it.groups_above(id)
   if row.parent is not none and groups.is_empty() { return "is in a group that doesn't exist" }
   if groups.has(id) { return "is inside itself" }
-  if groups.size > max_nesting { return "can't be more than 12 groups deep" }
+  if groups.size > max_nesting { return "can't be more than {max_nesting} groups deep" }
   if row.kind.cause() is some(cause) and not it.causes.has(cause) {
     return "comes from a cause that doesn't exist"
   }

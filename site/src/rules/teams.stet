@@ -1,8 +1,7 @@
 // Each team's part of the budget, wherever in the tree its contributions are.
 import fields { Fields }
-import ./allowances { error_with, promised_term }
+import ./allowances { combined_error, promised_term }
 import ./budget { Budget }
-import ./combining { Term }
 import ./report { Line }
 import ./totals
 import ./units { Id, Nm }
@@ -20,13 +19,9 @@ pub fn of(budget: Budget, lines: [Line]) -> List<Team> {
     Team {
       name,
       contributions: feeds.size,
-      error: combined(budget, feeds.map(it => it.term())),
-      allowed: combined(budget, feeds.map(it => promised_term(budget, it))),
+      error: combined_error(budget, :signed, feeds.map(it => it.term())),
+      allowed: combined_error(budget, :signed, feeds.map(it => promised_term(budget, it))),
       flagged: own.filter(line => line.standing.needs_attention()).map(line => line.id),
     }
   })
-}
-
-fn combined(budget: Budget, terms: [Term]) -> Nm {
-  units.rounded_up(error_with(:signed, terms, budget.causes.keys()))
 }

@@ -76,7 +76,7 @@ view Cells(line: Line) {
       if line.row.allowance is :locked(_) {
         <Icon name={icons.lock}/><span class="sr-only">"locked at "</span>
       }
-      if line.row.allowance.amount() is some(amount) { "{amount}" } else { "—" }
+      {wording.allowance(line.row.allowance.amount())}
     </span>
     <Gauge line={line}/>
     <span class="standing"><StandingMark standing={line.standing}/></span>

@@ -107,7 +107,7 @@ view Cell(revision: Revision, field: Str) {
         class.danger={is_short}
         data-tip={if is_short { "Less than today’s error" } else { none }}
       >
-        if revision.draft is some(amount) { "{amount}" } else { "—" }
+        {wording.allowance(revision.draft)}
       </b>
     }
     else => {
@@ -117,7 +117,7 @@ view Cell(revision: Revision, field: Str) {
         } else if revision.change is some(change) {
           {wording.signed(change)}
         } else {
-          "—"
+          {wording.no_figure}
         }
       </span>
     }

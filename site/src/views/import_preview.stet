@@ -6,7 +6,7 @@ import ../rules/budget { Budget }
 import ../rules/plans { Change, Plan }
 import ../rules/totals
 import ../rules/tree
-import ../rules/units { Amount, Id }
+import ../rules/units { Id }
 import ../wording
 import ./marks { StandingMark }
 
@@ -88,20 +88,18 @@ fn change_line(shown: Preview, id: Id, change: Change) -> ChangeLine {
   (what, was, becomes): (Text, Text, Text) = match change {
     :kind(from, to) => ("Kind", wording.source(before, from), wording.source(before, to))
     :error(from, _) => ("Error", wording.error(row.kind, from.abs()), new_error(shown, id))
-    :allowance(from, to) => ("Allowance", figure(from), figure(to))
+    :allowance(from, to) => ("Allowance", wording.allowance(from), wording.allowance(to))
   }
 
   ChangeLine { id, name: row.name, inside: wording.path(before, row.parent), what, was, becomes }
 }
 
 fn new_error(shown: Preview, id: Id) -> Text {
-  :contribution(own) = shown.plan.after.rows[id].kind else return "—"
+  :contribution(own) = shown.plan.after.rows[id].kind else return wording.no_figure
   error = wording.directed(own.source, own.size)
 
   if shown.rounded.has(id) { "{error} (rounded)" } else { error }
 }
-
-fn figure(allowance: Amount?) -> Text { allowance.map(amount => "{amount}") else "—" }
 
 view Changes(shown: Preview) {
   live columns = [
@@ -142,7 +140,7 @@ fn new_line(shown: Preview, id: Id) -> NewLine {
     team: tree.team_of(after, id),
     kind: wording.kind(after, row.kind),
     error: new_error(shown, id),
-    allowance: figure(row.allowance.amount()),
+    allowance: wording.allowance(row.allowance.amount()),
   }
 }
 
