@@ -143,8 +143,11 @@ fn Growth.tally_if_scaled(self, femtometers: Int) -> Tally {
   total
 }
 
+// The row's error today.
+pub fn Growth.own_error(self) -> Nm { units.rounded_up(@own) }
+
 // The change that takes the row to nothing.
-pub fn Growth.least_change(self) -> Nm { -units.rounded_up(@own) }
+pub fn Growth.least_change(self) -> Nm { -@own_error() }
 
 pub fn Growth.greatest_change(self) -> Nm {
   Nm.units((@largest - @own) / units.femtometers_per_picometer)

@@ -111,7 +111,7 @@ fn line_for(budget: Budget, all: [Feed], spare: Int, id: Id) -> Line {
   row = budget.rows[id]
   growth = room.growth_of(budget, all, id)
   figures = Figures {
-    error: totals.error_of(budget, id),
+    error: growth?.own_error() else totals.error_of(budget, id),
     room: room.room_of(budget, id, growth),
     allowance: row.allowance,
     spare,
